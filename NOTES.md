@@ -1,0 +1,22 @@
+# Notes
+
+## Open questions about the spec
+SPEC.md is a brief, so these were decided here. The owner may want another answer.
+
+- **Does the queue stop when the timing is impossible?** No. The conflict is named, and the staff
+  carry on, with the overdue jobs first. One late job shouldn't halt a wedding.
+- **Which jobs can spoil?** Only those that the manager marks `can_redo`. A late main course
+  shouldn't order the starter served again, so any other job gets a conflict instead.
+- **What does confirming a moment mean?** That it has happened. It can be dated back, but not ahead,
+  and a mistyped time can't be corrected, since recorded times never move.
+- **What if two recorded times break a gap?** Nothing can mend that, so it's listed as `missed`, and
+  doesn't make the rest of the day impossible.
+
+## Rules that must always hold
+1. No job is offered before its earliest start, or before what it follows has happened.
+2. Of the jobs on offer, the one with the nearest latest start comes first.
+3. Recorded times never move.
+4. An impossible schedule is reported, with a chain of gaps that really does conflict, to the minute.
+5. A spoiled preparation is ordered redone, and one that's still good isn't.
+6. Two people never hold the same job.
+7. Only an event's manager and staff can see it, and only its manager can change its timing.
