@@ -1,5 +1,5 @@
-import server/scenarios { anonymous, kill, start, stored_rows }
-import ./scenes { sign_up, with_server }
+import server/scenarios { anonymous, kill, start }
+import ./scenes { Party, create_event, hire, set_up_party, sign_up, with_server }
 
 test "an event is saved once for each idempotency key, and survives a crash" with scenarios {
   with_server(() => {
@@ -10,7 +10,7 @@ test "an event is saved once for each idempotency key, and survives a crash" wit
 
     kill()
     start([])
-    expect stored_rows("events").size == 1
+    expect ann.get("/events").int_at("events.size") == 1
   })
 }
 
@@ -18,5 +18,34 @@ test "an event needs a title, and a manager who is signed in" with scenarios {
   with_server(() => {
     expect sign_up("ann").post("/events", `{"title":" "}`).status() == 400
     expect anonymous().post("/events", `{"title":"A wedding"}`).status() == 401
+  })
+}
+
+test "staff see an event from when they're added until they leave or are dismissed" with scenarios {
+  with_server(() => {
+    (ann, sam) = (sign_up("ann"), sign_up("sam"))
+    path = create_event(ann, "A wedding")
+    expect sam.get(path).status() == 404
+    for remover in [ann, sam] {
+      member = hire(ann, path, "Sam")
+      expect sam.get(path).int_at("crew.size") == 2
+      expect sam.get("/events").text_at("events.0.title") == "A wedding"
+      expect remover.delete("{path}/staff/{member}").status() == 204
+      expect sam.get(path).status() == 404
+      expect sam.get("/events").int_at("events.size") == 0
+    }
+  })
+}
+
+test "only the manager chooses the staff, or deletes the event" with scenarios {
+  with_server(() => {
+    Party { path, manager, sam, .. } = set_up_party()
+    expect manager.post("{path}/staff", `{"name":"nobody"}`).status() == 400
+    expect manager.delete("{path}/staff/{hire(manager, path, "ann")}").status() == 409
+    expect sam.post("{path}/staff", `{"name":"tia"}`).status() == 403
+    expect sam.delete("{path}/staff/{hire(manager, path, "tia")}").status() == 403
+    expect sam.delete(path).status() == 403
+    expect manager.delete(path).status() == 204
+    expect sam.get("/events").int_at("events.size") == 0
   })
 }

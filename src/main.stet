@@ -8,10 +8,15 @@ import server/auth
 import server/config
 import server/http
 import server/members
+import server/private_rows
 import server/saved_state
+import ./access
 import ./accounts
 import ./events
 import ./state { database }
+
+// A saved event can only be opened by `access.event`, whose claims say for whom.
+claim never uses private_rows.read_as except [access.event]
 
 fn add_routes(edit router: http.Router<Text>) {
   accounts.add_routes(edit router)

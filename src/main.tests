@@ -1,22 +1,47 @@
 // Tests of the whole server, most of which find each route by themselves.
 import server/access_test { Customer }
 import server/request_search
-import server/scenarios { day, wait }
-import ./scenes { log_in, sign_up, with_server }
+import server/scenarios { anonymous, day, wait }
+import server/two_worlds
+import ./scenes { create_event, hire, log_in, sign_up, with_server }
 
 fn set_up_customer(name: Str) -> Customer {
   (manager, spare) = (sign_up(name), log_in(name))
-  Customer { people: [manager], leavers: [(spare, spare.new_request("POST", "/logout", ""))] }
+  (waiter, temp) = (sign_up("{name}-waiter"), sign_up("{name}-temp"))
+  path = create_event(manager, "The wedding of {name}")
+  _ = hire(manager, path, "{name}-waiter")
+  dismissal = manager.new_request("DELETE", "{path}/staff/{hire(manager, path, "{name}-temp")}", "")
+  Customer {
+    people: [manager, waiter],
+    refused: [(waiter, "DELETE /events/:id"), (waiter, "POST /events/:id/staff")],
+    leavers: [(spare, spare.new_request("POST", "/logout", "")), (temp, dismissal)],
+  }
 }
 
 test "each route keeps customers apart" with scenarios {
   set_time_limit(5m)
-  access_test.run(with_server, set_up_customer)
+
+  // Staff work for many managers, so any member can be added by name.
+  access_test.run(with_server, set_up_customer, [:shared_input("POST /events/:id/staff", "name")])
 }
 
 // This fails if a generated request breaks a rule in state.stet, causes a panic or gets a 500.
 test "no sequence of requests breaks a rule" (seed: request_search.Seed) with scenarios {
   request_search.run(with_server, seed, set_up_customer)
+}
+
+// This runs in two worlds, and Ann creates her event in only one. Then Bo and a guest try every
+// route, and the test fails if they're sent anything different.
+test "nobody else can tell that Ann has an event" with scenarios {
+  set_time_limit(5m)
+  two_worlds.run(with_server, worlds => {
+    (ann, bo) = (sign_up("ann"), set_up_customer("bo").people[0])
+    _ = worlds.secretly(
+      owner: ann,
+      outsiders: [bo, anonymous()],
+      () => ann.post("/events", `{"title":"An elopement"}`),
+    )
+  })
 }
 
 test "an old session needs the password to delete the account" with scenarios {

@@ -16,8 +16,16 @@ pub EventIndexes is store.Indexes<Text, Private<Event>> {
   fn add_keys(edit self, _id: Text, event: Private<Event>) { @manager.add(event.owner) }
 }
 
+pub data CrewIndexes { member: store.Index<Text> }
+
+pub CrewIndexes is store.Indexes<(Text, Text), Text> {
+  fn add_keys(edit self, key: (Text, Text), _name: Text) { @member.add(key.1) }
+}
+
 pub type State {
   pub events: store.Table<Text, Private<Event>, store.InMemory, EventIndexes> = store.Table(),
+  // The names of each event's manager and staff, by the event's id and the member's.
+  pub crew: store.Table<(Text, Text), Text, store.InMemory, CrewIndexes> = store.Table(),
 }
 
 pub State is store.Tables
@@ -25,11 +33,19 @@ pub State is store.Tables
 pub const database = saved_state.Database<State>.new()
 
 const max_events = 200
+const max_crew = 200
 
-// Deletes the events that a removed member managed. The library calls it as that member.
+pub fn State.remove_event(edit self, id: Str) {
+  @events.remove(id)
+  _ = @crew.remove_range(:under(id))
+}
+
+// Deletes the events that a removed member managed, and takes them off other crews. The library
+// calls it as that member.
 pub fn State.remove_member(edit self, edit tx: Tx, _member_id: Str) {
-  State { events: _ } = self  // A new table won't compile until it's listed here.
-  for id in @events.all_with_key(it => it.manager, tx.user_id).keys() { @events.remove(id) }
+  State { events: _, crew: _ } = self  // A new table won't compile until it's listed here.
+  for id in @events.all_with_key(it => it.manager, tx.user_id).keys() { @remove_event(id) }
+  for key in @crew.all_with_key(it => it.member, tx.user_id).keys() { @crew.remove(key) }
 }
 
 pub State is saved_state.Stored {
@@ -37,7 +53,7 @@ pub State is saved_state.Stored {
 
   // This runs after every change, whichever route made it. If a rule is broken, nothing is saved.
   fn rules(before: State, after: State, edit tx: Tx) {
-    State { events } = after  // A new table won't compile until it's listed here.
+    State { events, crew } = after  // A new table won't compile until it's listed here.
 
     keeps_manager = events.all_changes(before.events, (_, old_row, new_row) => {
       manager = old_row?.owner else tx.user_id
@@ -45,6 +61,25 @@ pub State is saved_state.Stored {
     })
 
     tx.guard_rule("an event belongs to whoever created it", keeps_manager)
+
+    only_by_crew = events.all_changes(before.events, (id, old_row, _) => {
+      old_row is none or before.crew.has((id, tx.user_id))
+    })
+
+    tx.guard_rule("only its crew can change an event", only_by_crew)
+
+    only_by_manager = crew.all_changes(before.crew, ((id, member), _, name) => {
+      is_leaving = member == tx.user_id and name is none
+      is_leaving or (before.events.get(id) else events.get(id))?.owner == tx.user_id
+    })
+
+    tx.guard_rule("only the manager chooses the crew, but anyone can leave it", only_by_manager)
+
+    tx.guard_rule(
+      "a crew has at most 200 people",
+      crew.all_changes(before.crew, ((id, _), _, _) => crew.count_under(id) <= max_crew),
+      message: "This event has too many staff.",
+    )
 
     tx.guard_rule(
       "a member manages at most 200 events",

@@ -25,7 +25,12 @@ fn main() {
   login = Login { name: "ann", password: "a long password" }
   token = api.post_json<Joined>("/join", json.encode(login)).token
   api.auth = web.bearer_from_secret(copy token, url)
-  _ = api.post_json<Event>("/events", `{"title":"A wedding"}`)
+  event = api.post_json<Event>("/events", `{"title":"A wedding"}`)
+
+  // The event is really on the disk.
+  _ = exec.stop(server, :kill, 0s)
+  server = start()
+  if api.get_json<Event>("/events/{event.id}") != event { panic("the event is lost") }
 
   // On Windows, :term is a kill.
   stopped = exec.stop(server, :term, 10s)

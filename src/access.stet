@@ -1,0 +1,53 @@
+// Who may do what. Handlers look inside an event only through `event`, and don't test the caller
+// themselves.
+import error
+import server/http
+import server/private_rows
+import server/saved_state { Tx }
+import ./state { Event, State }
+
+// Who is asking.
+pub check Viewer { pub readonly id: Text }
+
+pub fn viewer_for(caller: http.SignedIn<Text>) -> Viewer {
+  claim result.id == caller.id
+
+  Viewer { id: caller.id }
+}
+
+// Who a change is for, which a handler can't set.
+pub fn writer_for(tx: Tx) -> Viewer {
+  claim result.id == tx.user_id
+
+  Viewer { id: tx.user_id }
+}
+
+pub type Role = manager | staff
+
+// Returns none unless the member is on the event's crew.
+pub fn role(state: State, event_id: Str, member_id: Str) -> Role? {
+  stored = try state.events.get(event_id)
+  if not state.crew.has((event_id, member_id)) { return none }
+  if stored.owner == member_id { :manager } else { :staff }
+}
+
+// Returns the event to a viewer who has at least the `needed` role. An outsider gets 404, as if it
+// didn't exist.
+pub fn event(state: State, viewer: Viewer, id: Str, needed: Role) -> Event {
+  claim if succeeds { state.crew.has((id, viewer.id)) }
+  claim if succeeds and needed is :manager { state.events.get(id)?.owner == viewer.id }
+
+  held = error.found(role(state, id, viewer.id))
+  if needed is :manager and held is not :manager { fail managers_only() }
+  stored = error.found(state.events.get(id))
+  error.found(stored.read(private_rows.read_as(stored.owner)))
+}
+
+// Staff may leave, and the manager may dismiss any of them.
+pub fn permit_dismissal(state: State, viewer: Viewer, event_id: Str, member_id: Str) {
+  _ = event(state, viewer, event_id, if member_id == viewer.id { :staff } else { :manager })
+}
+
+fn managers_only() -> error.Error {
+  error.forbidden("only the event's manager may do that", code: "managers_only")
+}
