@@ -1,0 +1,122 @@
+// The arithmetic of the day: numbered points in time, and links that keep them apart. It knows
+// nothing of jobs or staff. Times are whole minutes since 1970.
+
+// This point is always at time 0, so a link from it is an earliest time, and one to it a latest.
+pub const origin = 0
+
+// Where a link comes from, so that a conflict can be put into words.
+pub type Reason = recorded | now | earliest | latest | delay | min_gap | max_gap | duration
+
+// `to` comes at least `minutes` after `from`. A maximum is a link back, with negative minutes.
+pub data Link { from: Size, to: Size, minutes: Int, reason: Reason }
+
+// A point is open until its time is recorded, and an open point can't come before `now`.
+pub data Network { now: Int, recorded: List<Int?>, links: List<Link> }
+  where recorded.size > origin and recorded[origin] == some(0),
+    every link in links { link.from < recorded.size and link.to < recorded.size }
+
+pub fn Network.is_open(self, point: Size) -> Bool { @recorded[point] is none }
+
+// By how many minutes these times miss the link, which is 0 or less if they meet it.
+pub spec fn shortfall(link: Link, times: [Int]) -> Int {
+  (times.get(link.from) else 0) + link.minutes - (times.get(link.to) else 0)
+}
+
+// Whether there's a time for each point that keeps to what's recorded, and puts no other in the
+// past.
+pub spec fn Network.fits_the_record(self, times: [Int]) -> Bool {
+  times.size == @recorded.size and every point, recorded in @recorded {
+    if recorded is some(time) { times[point] == time } else { times[point] >= @now }
+  }
+}
+
+// Whether no open point comes too soon.
+pub spec fn Network.is_late_enough(self, times: [Int]) -> Bool {
+  @fits_the_record(times) and every link in @links {
+    if @is_open(link.to) { shortfall(link, times) <= 0 }
+  }
+}
+
+// Whether no open point comes too late.
+pub spec fn Network.is_soon_enough(self, times: [Int]) -> Bool {
+  @fits_the_record(times) and every link in @links {
+    if @is_open(link.from) { shortfall(link, times) <= 0 }
+  }
+}
+
+// Each point's earliest time, and the link that last pushed it there.
+pub data Earliest { times: List<Int>, pushed_by: List<Link?> }
+
+// Some links go round in a circle that gains time, so they would push their points on forever.
+pub data Circular {}
+
+// This is the Bellman-Ford algorithm. A link to a recorded point can't push it, so a deadline that
+// can't be met still leaves each point an earliest time.
+pub fn Network.earliest(self) -> Earliest {
+  claim if succeeds { @is_late_enough(result.times) }
+  claim if succeeds {
+    every other: List<Int> {
+      if @is_late_enough(other) {
+        every point, time in result.times { time <= other[point] }
+      }
+    }
+  }
+
+  var times = @recorded.map(time => time else @now)
+  var pushed_by = List<Link?>.filled(times.size, none)
+  for _ in 0..times.size {
+    var is_settled = true
+    for link in @links {
+      time = times[link.from] + link.minutes
+      if @is_open(link.to) and time > times[link.to] {
+        times[link.to] = time
+        pushed_by[link.to] = link
+        is_settled = false
+      }
+    }
+
+    if is_settled { return Earliest { times, pushed_by } }
+  }
+
+  // A chain with no circle has fewer links than there are points, so it would have settled.
+  fail Circular {}
+}
+
+// Returns each point's latest time, or none if nothing limits it. It's before the earliest if the
+// point is already too late. Call this only once `earliest` has succeeded.
+pub fn Network.latest(self) -> List<Int?> {
+  claim result.size == @recorded.size
+  claim every point, time in @recorded {
+    if time is not none { result[point] == time }
+  }
+
+  claim every link in @links {
+    if @is_open(link.from) and result[link.to] is some(limit) {
+      result[link.from] is some(time) and time + link.minutes <= limit
+    }
+  }
+
+  claim every other: List<Int> {
+    if @is_soon_enough(other) {
+      every point, latest in result {
+        if latest is some(time) { other[point] <= time }
+      }
+    }
+  }
+
+  var times = copy @recorded
+  for _ in 0..times.size {
+    var is_settled = true
+    for link in reverse @links {
+      time = (times[link.to] else continue) - link.minutes
+      if @is_open(link.from) and not (times[link.from] is some(limit) and limit <= time) {
+        times[link.from] = time
+        is_settled = false
+      }
+    }
+
+    if is_settled { return times }
+  }
+
+  panic("the links are circular, which `earliest` would have reported")
+}
