@@ -1,5 +1,6 @@
 // The arithmetic of the day: numbered points in time, and links that keep them apart. It knows
 // nothing of jobs or staff. Times are whole minutes since 1970.
+part conflicts
 
 // This point is always at time 0, so a link from it is an earliest time, and one to it a latest.
 pub const origin = 0
@@ -47,12 +48,11 @@ pub spec fn Network.is_soon_enough(self, times: [Int]) -> Bool {
 // Each point's earliest time, and the link that last pushed it there.
 pub data Earliest { times: List<Int>, pushed_by: List<Link?> }
 
-// Some links go round in a circle that gains time, so they would push their points on forever.
-pub data Circular {}
-
 // This is the Bellman-Ford algorithm. A link to a recorded point can't push it, so a deadline that
-// can't be met still leaves each point an earliest time.
+// can't be met still leaves each point an earliest time. But if links go round in a circle that
+// gains time, they would push their points on forever, so it fails with that circle as a Conflict.
 pub fn Network.earliest(self) -> Earliest {
+  claim if fails Conflict(circle) { @has_conflict(circle) }
   claim if succeeds { @is_late_enough(result.times) }
   claim if succeeds {
     every other: List<Int> {
@@ -64,6 +64,7 @@ pub fn Network.earliest(self) -> Earliest {
 
   var times = @recorded.map(time => time else @now)
   var pushed_by = List<Link?>.filled(times.size, none)
+  var last_pushed: Size = origin
   for _ in 0..times.size {
     var is_settled = true
     for link in @links {
@@ -71,6 +72,7 @@ pub fn Network.earliest(self) -> Earliest {
       if @is_open(link.to) and time > times[link.to] {
         times[link.to] = time
         pushed_by[link.to] = link
+        last_pushed = link.to
         is_settled = false
       }
     }
@@ -79,7 +81,7 @@ pub fn Network.earliest(self) -> Earliest {
   }
 
   // A chain with no circle has fewer links than there are points, so it would have settled.
-  fail Circular {}
+  fail @checked(circle_behind(last_pushed, pushed_by))
 }
 
 // Returns each point's latest time, or none if nothing limits it. It's before the earliest if the

@@ -39,7 +39,7 @@ test "earliest and latest times agree with a table of all chains" (sketch: Sketc
   }
 
   if is_circular {
-    expect network.earliest() fails Circular { .. }
+    expect network.earliest() fails Conflict { .. }
     return
   }
 
@@ -72,4 +72,44 @@ test "a chain through every point settles, whichever way its links are listed" {
   network = Network { now: 0, recorded, links }
   expect network.earliest().times[50] == 149
   expect network.latest()[1] == 151
+}
+
+fn conflict_in(network: Network) -> Conflict? {
+  earliest = network.earliest() catch circle { return circle }
+  network.worst_conflict(earliest)
+}
+
+// Tries every timetable of two open points, which have to fall within these bounds if they can.
+fn is_possible(network: Network) -> Bool {
+  for first in 2..=40 {
+    for second in 2..=40 {
+      times = [0, network.recorded[1] else 0, network.recorded[2] else 0, first, second]
+      is_met = network.links.all(link => {
+        max(link.from, link.to) < 3 or times[link.to] - times[link.from] >= link.minutes
+      })
+
+      if is_met { return true }
+    }
+  }
+
+  false
+}
+
+test "a conflict is found just when no timetable works" (sketch: Sketch, past: [SmallTime; 2]) {
+  network = Sketch { ..sketch, recorded: [some(past[0]), some(past[1]), none, none] }.network()
+  expect (conflict_in(network) is none) == is_possible(network)
+}
+
+test "any network's conflict passes its check" (sketch: Sketch) {
+  if conflict_in(sketch.network()) is some(conflict) { expect conflict.short_by > 0 }
+}
+
+test "the worst conflict is the one reported, from its earliest bound to its latest" {
+  wait = Link { from: 1, to: 2, minutes: 30, reason: :min_gap }
+  curfew = Link { from: 2, to: origin, minutes: -110, reason: :latest }
+  links = [Link { from: 2, to: origin, minutes: -129, reason: :latest }, curfew, wait]
+  conflict = conflict_in(Network { now: 105, recorded: [some(0), some(100), none], links })
+  expect conflict?.short_by == 20
+  expect conflict?.chain
+    == [Link { from: origin, to: 1, minutes: 100, reason: :recorded }, wait, curfew]
 }

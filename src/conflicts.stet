@@ -1,0 +1,173 @@
+// Says why a network's timing is impossible.
+part of network
+
+// A closed chain of links. It ends where it began, so it takes no time at all, and yet its links
+// ask for `short_by` minutes.
+pub type Conflict { pub readonly chain: List<Link>, pub readonly short_by: Int }
+
+// A link, and how many minutes it's missed by.
+pub data Breach { link: Link, minutes: Int }
+
+spec fn is_joined(chain: [Link]) -> Bool {
+  every i in 1..chain.size { chain[i - 1].to == chain[i].from }
+}
+
+// Whether the link is one of the network's, or says what it has recorded or that it's `now`.
+pub spec fn Network.requires(self, link: Link) -> Bool {
+  @links.has(link)
+    or (link.from == origin
+      and link.reason is :now
+      and link.minutes == @now
+      and link.to < @recorded.size
+      and @recorded[link.to] is none)
+    or (link.from == origin
+      and link.reason is :recorded
+      and link.to < @recorded.size
+      and @recorded[link.to] == some(link.minutes))
+    or (link.to == origin
+      and link.reason is :recorded
+      and link.from < @recorded.size
+      and @recorded[link.from] is some(time)
+      and link.minutes == -time)
+}
+
+// Whether the conflict is made of the network's own requirements, and every timetable misses them
+// by exactly `short_by` minutes in all.
+pub spec fn Network.has_conflict(self, conflict: Conflict) -> Bool {
+  conflict.short_by > 0
+    and (every link in conflict.chain { @requires(link) })
+    and every times: List<Int> {
+      conflict.chain.sum(link => shortfall(link, times)) == conflict.short_by
+    }
+}
+
+// Along a chain, each point's time is added once and taken away once, apart from those at its ends.
+proof fn times_cancel_out(chain: [Link], times: [Int]) {
+  require chain.size > 0, is_joined(chain)
+  claim chain.sum(link => shortfall(link, times))
+    == chain.sum(link => link.minutes)
+      + (times.get(chain[0].from) else 0)
+      - (times.get(chain[chain.size - 1].to) else 0)
+
+  if chain.size > 1 { times_cancel_out(chain[..chain.size - 1], times) }
+}
+
+// What a conflict is for: nothing that the manager or the staff could do would meet it.
+pub proof fn no_timetable_meets_a_conflict(network: Network, conflict: Conflict, times: List<Int>) {
+  require network.has_conflict(conflict), network.fits_the_record(times)
+  claim not every link in network.links { shortfall(link, times) <= 0 }
+
+  // Meeting every link would leave the chain short by nothing.
+  if every link in network.links { shortfall(link, times) <= 0 } {
+    prove every link in conflict.chain { shortfall(link, times) <= 0 }
+    prove conflict.chain.sum(link => shortfall(link, times)) <= 0
+  }
+}
+
+// Every conflict is made here, so a slip in finding its chain can't be reported as a fact.
+fn Network.checked(self, take chain: List<Link>) -> Conflict {
+  claim @has_conflict(result)
+
+  short_by = chain.sum(link => link.minutes)
+  if short_by <= 0 { panic("the chain doesn't conflict") }
+  if chain[chain.size - 1].to != chain[0].from { panic("the chain isn't closed") }
+  for i in 1..chain.size {
+    if chain[i - 1].to != chain[i].from { panic("the chain is broken") }
+  }
+
+  for link in chain {
+    is_required = link == @floor(link.to) or some(link) == @ceiling(link.from) or @links.has(link)
+    if not is_required { panic("the chain has a link that nobody asked for") }
+  }
+
+  prove every times: List<Int> { chain.sum(link => shortfall(link, times)) == short_by } by {
+    times_cancel_out(chain, times)
+  }
+
+  Conflict { chain, short_by }
+}
+
+// The link that holds a point back before any other has pushed it.
+fn Network.floor(self, point: Size) -> Link {
+  match @recorded[point] {
+    some(time) => Link { from: origin, to: point, minutes: time, reason: :recorded }
+    none => Link { from: origin, to: point, minutes: @now, reason: :now }
+  }
+}
+
+// The link that keeps a recorded point from being any later.
+fn Network.ceiling(self, point: Size) -> Link? {
+  Link { from: point, to: origin, minutes: -(try @recorded[point]), reason: :recorded }
+}
+
+// Returns the links that these times miss.
+pub fn Network.breaches(self, times: [Int]) -> List<Breach> {
+  require times.size == @recorded.size
+  claim every breach in result {
+    @links.has(breach.link)
+      and breach.minutes == shortfall(breach.link, times)
+      and breach.minutes > 0
+  }
+
+  claim every link in @links {
+    if shortfall(link, times) > 0 {
+      any breach in result { breach.link == link }
+    }
+  }
+
+  var breaches = List<Breach>()
+  for link in @links {
+    minutes = times[link.from] + link.minutes - times[link.to]
+    if minutes > 0 { breaches.push(Breach { link, minutes }) }
+  }
+
+  breaches
+}
+
+// Returns the conflict that's short by the most minutes, among those that involve an open point.
+// A link between two recorded points is history, and isn't a conflict even if it was missed.
+pub fn Network.worst_conflict(self, earliest: Earliest) -> Conflict? {
+  require earliest.times.size == @recorded.size
+  claim if result is some(conflict) { @has_conflict(conflict) }
+  claim if result is none {
+    every link in @links {
+      if @is_open(link.from) { shortfall(link, earliest.times) <= 0 }
+    }
+  }
+
+  breaches = @breaches(earliest.times).filter(breach => @is_open(breach.link.from))
+  worst = try breaches.max_by(breach => breach.minutes)
+
+  var chain: List<Link> = [worst.link], point = worst.link.from
+  while earliest.pushed_by[point] is some(link) {
+    chain.push(link)
+    point = link.from
+  }
+
+  if point != origin { chain.push(@floor(point)) }
+  chain.reverse()
+  if worst.link.to != origin {
+    chain.push(@ceiling(worst.link.to) else panic("only a recorded point can't be pushed"))
+  }
+
+  @checked(chain)
+}
+
+// Returns the circle of links that keeps pushing this point.
+fn circle_behind(pushed: Size, pushed_by: [Link?]) -> List<Link> {
+  // Going back once for each point is sure to end on the circle.
+  var point = pushed
+  for _ in pushed_by {
+    point = (pushed_by[point] else panic("a circle has no beginning")).from
+  }
+
+  var chain = List<Link>()
+  start = point
+  while chain.is_empty() or point != start {
+    link = pushed_by[point] else panic("a circle has no beginning")
+    chain.push(link)
+    point = link.from
+  }
+
+  chain.reversed()
+}
