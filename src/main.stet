@@ -13,6 +13,7 @@ import server/saved_state
 import ./access
 import ./accounts
 import ./events
+import ./planning
 import ./state { database }
 
 // A saved event can only be opened by `access.event`, whose claims say for whom.
@@ -21,6 +22,7 @@ claim never uses private_rows.read_as except [access.event]
 fn add_routes(edit router: http.Router<Text>) {
   accounts.add_routes(edit router)
   events.add_routes(edit router)
+  planning.add_routes(edit router)
   router.health("/healthz", () => true)
 }
 

@@ -3,17 +3,21 @@ import server/access_test { Customer }
 import server/request_search
 import server/scenarios { anonymous, day, wait }
 import server/two_worlds
-import ./scenes { create_event, hire, log_in, sign_up, with_server }
+import ./scenes { champagne_plan, create_event, hire, log_in, sign_up, with_server }
 
 fn set_up_customer(name: Str) -> Customer {
   (manager, spare) = (sign_up(name), log_in(name))
   (waiter, temp) = (sign_up("{name}-waiter"), sign_up("{name}-temp"))
   path = create_event(manager, "The wedding of {name}")
   _ = hire(manager, path, "{name}-waiter")
+  _ = manager.put("{path}/plan", champagne_plan.replace("flutes", "flutes for {name}"))
   dismissal = manager.new_request("DELETE", "{path}/staff/{hire(manager, path, "{name}-temp")}", "")
   Customer {
     people: [manager, waiter],
-    refused: [(waiter, "DELETE /events/:id"), (waiter, "POST /events/:id/staff")],
+    refused: [
+      (waiter, "DELETE /events/:id"),
+      (waiter, "POST PUT /events/:id/staff /events/:id/plan"),
+    ],
     leavers: [(spare, spare.new_request("POST", "/logout", "")), (temp, dismissal)],
   }
 }

@@ -34,3 +34,22 @@ pub fn create_event(manager: TestClient, title: Str) -> Text {
 pub fn hire(manager: TestClient, path: Str, name: Str) -> Text {
   manager.post("{path}/staff", json.object().put("name", name).finish()).text_at("id")
 }
+
+// A scene begins just after 09:00 on this day.
+pub const champagne_plan: Str = `
+  {
+    "moments": [
+      {"name": "speeches", "earliest": "2027-03-01T09:10:00Z"},
+      {"name": "toast", "latest": "2027-03-01T11:00:00Z"}
+    ],
+    "jobs": [
+      {"name": "pour", "minutes": 5, "can_redo": true, "note": "120 flutes"},
+      {"name": "clear", "minutes": 15}
+    ],
+    "gaps": [
+      {"from": "speeches", "to": "toast", "min": 20},
+      {"from": "pour.finish", "to": "toast", "max": 10},
+      {"from": "toast", "to": "clear.start", "max": 30}
+    ]
+  }
+  `

@@ -3,12 +3,13 @@
 import server/private_rows { Private }
 import server/saved_state { Tx }
 import server/store
+import ./plan { Plan }
 
 pub type Title = Text
   where not it.is_blank() and it.char_count() <= 120, "must have 1 to 120 characters"
 
 // One celebration. Its row's owner is its manager.
-pub data Event { title: Title }
+pub data Event { title: Title, plan: Plan = Plan {} }
 
 pub data EventIndexes { manager: store.Index<Text> }
 
@@ -34,6 +35,12 @@ pub const database = saved_state.Database<State>.new()
 
 const max_events = 200
 const max_crew = 200
+
+// Replaces an event that `access.event` has returned.
+pub fn State.save_event(edit self, id: Str, take event: Event) {
+  manager = @events.get(id)?.owner else panic("the event was read in this change")
+  @events.put(id, Private(manager, event))
+}
 
 pub fn State.remove_event(edit self, id: Str) {
   @events.remove(id)
