@@ -1,9 +1,12 @@
 // The routes by which a manager enters an event's plan.
+import json { Json }
 import server/http { Request, Response, SignedIn }
 import server/verbs { Verbs }
 import ./access
-import ./plan { Draft }
+import ./plan { Draft, Plan }
+import ./requirements
 import ./state { database }
+import ./wording { ConflictReply }
 
 pub fn add_routes(edit router: http.Router<Text>) {
   router.read("GET /events/:id/plan", show_plan)
@@ -23,7 +26,30 @@ fn replace_plan(caller: SignedIn<Text>, request: Request, id: Str, draft: Draft)
   database.write(request, caller, (state, tx) => {
     var event = access.event(state, access.writer_for(tx), id, :manager)
     event.plan = draft.to_plan()
+    if refusal(event.plan) is some(why) { return http.json(409, json.encode(why)) }
     state.save_event(id, event)
     http.empty(204)
   })
+}
+
+data Refusal is Json {
+  error: Text,
+  message: Text,
+  conflict: ConflictReply? = none,
+  points: List<Text>? = none,
+}
+
+// A plan that's wrong whatever the time is a slip of the pen, and has no windows, so it isn't
+// saved.
+fn refusal(plan: Plan) -> Refusal? {
+  if requirements.impossible_circle(plan) is some(circle) {
+    return Refusal {
+      error: "impossible_plan",
+      message: "these gaps can't all be met, at any time",
+      conflict: wording.conflict(plan, circle),
+    }
+  }
+
+  points = (try requirements.waiting_circle(plan)).map(point => plan.point_name(point))
+  Refusal { error: "circular_plan", message: "these points would wait for each other", points }
 }

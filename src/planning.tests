@@ -37,3 +37,43 @@ test "a bad plan is refused with the field that's wrong, and the old one stays" 
     expect manager.get("{path}/plan").text_at("jobs.0.name") == "pour"
   })
 }
+
+test "gaps that could never be met are refused with their chain" with scenarios {
+  with_server(() => {
+    Party { path, manager, .. } = set_up_party()
+    plan = `
+      {"moments": [{"name": "toast"}, {"name": "cake"}],
+       "jobs": [{"name": "pour", "minutes": 5}],
+       "gaps": [{"from": "pour.finish", "to": "toast", "min": 3},
+                {"from": "toast", "to": "cake", "min": 9},
+                {"from": "pour.start", "to": "toast", "max": 7}]}
+      `
+
+    reply = manager.put("{path}/plan", plan)
+    expect reply.status() == 409 and reply.int_at("conflict.short_by") == 1
+    expect reply.int_at("conflict.chain.size") == 3
+    expect reply.contains("it takes 5 minutes from pour.start to pour.finish")
+    expect reply.contains("toast is at least 3 minutes after pour.finish")
+    expect reply.contains("toast is at most 7 minutes after pour.start")
+    expect manager.get("{path}/plan").int_at("jobs.size") == 0
+
+    // One more minute is enough.
+    expect manager.put("{path}/plan", plan.replace("7", "8")).status() == 204
+  })
+}
+
+test "jobs that would wait for each other are refused" with scenarios {
+  with_server(() => {
+    Party { path, manager, .. } = set_up_party()
+    plan = `
+      {"jobs": [{"name": "a", "minutes": 1}, {"name": "b", "minutes": 1}],
+       "gaps": [{"from": "a.start", "to": "b.start"}, {"from": "b.start", "to": "a.start"}]}
+      `
+
+    reply = manager.put("{path}/plan", plan)
+    expect reply.status() == 409 and reply.text_at("error") == "circular_plan"
+    expect reply.int_at("points.size") == 2
+      and reply.contains("a.start")
+      and reply.contains("b.start")
+  })
+}

@@ -44,7 +44,7 @@ pub const champagne_plan: Str = `
     ],
     "jobs": [
       {"name": "pour", "minutes": 5, "can_redo": true, "note": "120 flutes"},
-      {"name": "clear", "minutes": 15}
+      {"name": "clear", "minutes": 15, "earliest": "2027-03-01T09:00:00Z", "latest": "2027-03-01T12:00:00Z"}
     ],
     "gaps": [
       {"from": "speeches", "to": "toast", "min": 20},

@@ -1,0 +1,77 @@
+// Turns what a plan asks for into the links of a network.
+import ./network { Link, Network, origin }
+import ./plan { Gap, Job, Plan }
+import ./times { Time }
+
+// `recorded` has the time of each point that has already happened, and 0 for the origin.
+pub fn network_of(plan: Plan, take recorded: List<Int?>, now: Int) -> Network {
+  require recorded.size == plan.point_count(), recorded[origin] == some(0)
+
+  var links = List<Link>()
+  for i, moment in plan.moments {
+    point = plan.moment_point(i)
+    links.append(limit_links(point, moment.earliest, moment.latest, recorded[point] is none))
+  }
+
+  for i, job in plan.jobs {
+    (start, finish) = (plan.start_point(i), plan.finish_point(i))
+    links.append(limit_links(start, job.earliest, job.latest, recorded[start] is none))
+
+    // A job is planned to take exactly its minutes. Once it has started it may run long, and once
+    // it has finished it took what it took.
+    if recorded[finish] is none {
+      links.push(Link { from: start, to: finish, minutes: job.minutes, reason: :duration })
+    }
+
+    if recorded[start] is none {
+      links.push(Link { from: finish, to: start, minutes: -job.minutes, reason: :duration })
+    }
+  }
+
+  for gap in plan.gaps {
+    links.push(Link { from: gap.from, to: gap.to, minutes: gap.min, reason: :min_gap })
+    if gap.max is some(most) {
+      links.push(Link { from: gap.to, to: gap.from, minutes: -most, reason: :max_gap })
+    }
+  }
+
+  Network { now, recorded, links }
+}
+
+// An earliest time only holds a point back, so it's left out once the point has happened. A latest
+// time stays, to show whether it was missed.
+fn limit_links(point: Size, earliest: Time?, latest: Time?, is_open: Bool) -> List<Link> {
+  var links = List<Link>()
+  if is_open and earliest is some(time) {
+    links.push(Link { from: origin, to: point, minutes: time.minutes, reason: :earliest })
+  }
+
+  if latest is some(time) {
+    links.push(Link { from: point, to: origin, minutes: -time.minutes, reason: :latest })
+  }
+
+  links
+}
+
+// The recorded times of a day on which nothing has happened yet.
+pub fn nothing_recorded(plan: Plan) -> List<Int?> {
+  List.filled_by(plan.point_count(), point => if point == origin { some(0) } else { none })
+}
+
+// Returns a circle of gaps and durations that couldn't be met on any day, if the plan has one.
+// Recording a time only takes such links away, so a plan without one never gains one.
+pub fn impossible_circle(plan: Plan) -> network.Conflict? {
+  _ = network_of(plan, nothing_recorded(plan), 0).earliest() catch circle { return circle }
+  none
+}
+
+// Returns a circle of points that each follow the one before, if the plan has one. Gaps of 0
+// minutes can make one that isn't impossible, but whose jobs would wait for each other forever.
+pub fn waiting_circle(plan: Plan) -> List<Size>? {
+  links = plan.gaps.map(gap => Link { from: gap.from, to: gap.to, minutes: 1, reason: :min_gap })
+  _ = Network { now: 0, recorded: nothing_recorded(plan), links }.earliest() catch circle {
+    return circle.chain.map(link => link.from)
+  }
+
+  none
+}
