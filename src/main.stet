@@ -15,6 +15,7 @@ import ./accounts
 import ./events
 import ./planning
 import ./state { database }
+import ./timing
 
 // A saved event can only be opened by `access.event`, whose claims say for whom.
 claim never uses private_rows.read_as except [access.event]
@@ -23,6 +24,7 @@ fn add_routes(edit router: http.Router<Text>) {
   accounts.add_routes(edit router)
   events.add_routes(edit router)
   planning.add_routes(edit router)
+  timing.add_routes(edit router)
   router.health("/healthz", () => true)
 }
 

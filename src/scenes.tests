@@ -1,6 +1,7 @@
 // Helpers for the tests that run the real server on a simulated network, disk and clock.
 import json
-import server/scenarios { TestClient, anonymous, as_user }
+import time
+import server/scenarios { Reply, TestClient, anonymous, as_user, checkpoint, move_clock }
 import ./main
 
 pub fn with_server(scene: fn()) { scenarios.run(main.main, scene) }
@@ -53,3 +54,31 @@ pub const champagne_plan: Str = `
     ]
   }
   `
+
+pub fn champagne_party() -> Party {
+  party = set_up_party()
+  expect party.manager.put("{party.path}/plan", champagne_plan).status() == 204
+  party
+}
+
+pub fn Party.schedule(self) -> Reply { @sam.get("{@path}/schedule") }
+
+// Tests write a time of the scene's day as "09:30".
+pub fn in_full(time_of_day: Str) -> Text { "2027-03-01T{time_of_day}:00Z" }
+
+pub fn in_short(text: Str) -> Text { text.replace("2027-03-01T", "").replace(":00Z", "") }
+
+// Sets the server's clock to one second past this minute.
+pub fn move_clock_to(time_of_day: Str) {
+  target = time.parse(in_full(time_of_day)) else panic("that isn't a time of day")
+  move_clock(target + 1s - Moment.from_ms(checkpoint().at))
+}
+
+pub fn window(reply: Reply, path: Str) -> Text {
+  in_short("{reply.text_at("{path}.earliest")} to {reply.text_at("{path}.latest")}")
+}
+
+pub fn chain_of(reply: Reply) -> List<Text> {
+  size = reply.int_at("conflict.chain.size")
+  List.filled_by(size, i => in_short(reply.text_at("conflict.chain.{i}.text")))
+}

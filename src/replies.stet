@@ -1,0 +1,56 @@
+// How a schedule is shown to callers.
+import json { Json }
+import ./schedule { Schedule }
+import ./state { Event }
+import ./times { Time }
+import ./wording { ConflictReply }
+
+pub data WindowReply { earliest: Time, latest: Time? }
+pub WindowReply is Json { writes_null = true }
+
+pub data MomentReply { name: Text, window: WindowReply }
+pub MomentReply is Json { writes_null = true }
+
+pub data JobReply { name: Text, note: Text, start: WindowReply, finish: WindowReply }
+pub JobReply is Json { writes_null = true }
+
+pub data ScheduleReply {
+  now: Time,
+  conflict: ConflictReply?,
+  moments: List<MomentReply>,
+  jobs: List<JobReply>,
+}
+
+pub ScheduleReply is Json { writes_null = true }
+
+pub fn whole(event: Event, day: Schedule) -> ScheduleReply {
+  plan = event.plan
+  ScheduleReply {
+    now: Time { minutes: day.now },
+    conflict: day.conflict.map(conflict => wording.conflict(plan, conflict)),
+    moments: List.filled_by(plan.moments.size, index => moment(event, day, index)),
+    jobs: List.filled_by(plan.jobs.size, index => job(event, day, index)),
+  }
+}
+
+fn moment(event: Event, day: Schedule, index: Size) -> MomentReply {
+  name = event.plan.moments[index].name
+  MomentReply { name, window: window(day, event.plan.moment_point(index)) }
+}
+
+pub fn job(event: Event, day: Schedule, index: Size) -> JobReply {
+  planned = event.plan.jobs[index]
+  JobReply {
+    name: planned.name,
+    note: planned.note,
+    start: window(day, event.plan.start_point(index)),
+    finish: window(day, event.plan.finish_point(index)),
+  }
+}
+
+fn window(day: Schedule, point: Size) -> WindowReply {
+  found = day.windows[point]
+  WindowReply { earliest: Time { minutes: found.earliest }, latest: time_of(found.latest) }
+}
+
+fn time_of(minute: Int?) -> Time? { Time { minutes: try minute } }
