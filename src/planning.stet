@@ -27,6 +27,7 @@ fn replace_plan(caller: SignedIn<Text>, request: Request, id: Str, draft: Draft)
     var event = access.event(state, access.writer_for(tx), id, :manager)
     event.plan = draft.to_plan()
     if refusal(event.plan) is some(why) { return http.json(409, json.encode(why)) }
+    event.delays.retain((name, _) => event.plan.find_moment(name) is not none)
     state.save_event(id, event)
     http.empty(204)
   })

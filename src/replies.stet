@@ -8,7 +8,7 @@ import ./wording { ConflictReply }
 pub data WindowReply { earliest: Time, latest: Time? }
 pub WindowReply is Json { writes_null = true }
 
-pub data MomentReply { name: Text, window: WindowReply }
+pub data MomentReply { name: Text, delayed_until: Time?, window: WindowReply }
 pub MomentReply is Json { writes_null = true }
 
 pub data JobReply { name: Text, note: Text, start: WindowReply, finish: WindowReply }
@@ -35,7 +35,11 @@ pub fn whole(event: Event, day: Schedule) -> ScheduleReply {
 
 fn moment(event: Event, day: Schedule, index: Size) -> MomentReply {
   name = event.plan.moments[index].name
-  MomentReply { name, window: window(day, event.plan.moment_point(index)) }
+  MomentReply {
+    name,
+    delayed_until: time_of(event.delays.get(name)),
+    window: window(day, event.plan.moment_point(index)),
+  }
 }
 
 pub fn job(event: Event, day: Schedule, index: Size) -> JobReply {

@@ -4,13 +4,21 @@ import ./plan { Gap, Job, Plan }
 import ./times { Time }
 
 // `recorded` has the time of each point that has already happened, and 0 for the origin.
-pub fn network_of(plan: Plan, take recorded: List<Int?>, now: Int) -> Network {
+pub fn network_of(
+  plan: Plan,
+  delays: Map<Text, Int>,
+  take recorded: List<Int?>,
+  now: Int,
+) -> Network {
   require recorded.size == plan.point_count(), recorded[origin] == some(0)
 
   var links = List<Link>()
   for i, moment in plan.moments {
     point = plan.moment_point(i)
     links.append(limit_links(point, moment.earliest, moment.latest, recorded[point] is none))
+    if recorded[point] is none and delays.get(moment.name) is some(until) {
+      links.push(Link { from: origin, to: point, minutes: until, reason: :delay })
+    }
   }
 
   for i, job in plan.jobs {
@@ -61,7 +69,7 @@ pub fn nothing_recorded(plan: Plan) -> List<Int?> {
 // Returns a circle of gaps and durations that couldn't be met on any day, if the plan has one.
 // Recording a time only takes such links away, so a plan without one never gains one.
 pub fn impossible_circle(plan: Plan) -> network.Conflict? {
-  _ = network_of(plan, nothing_recorded(plan), 0).earliest() catch circle { return circle }
+  _ = network_of(plan, Map(), nothing_recorded(plan), 0).earliest() catch circle { return circle }
   none
 }
 

@@ -63,6 +63,11 @@ pub fn champagne_party() -> Party {
 
 pub fn Party.schedule(self) -> Reply { @sam.get("{@path}/schedule") }
 
+pub fn Party.delay(self, moment: Str, until: Str) -> Reply {
+  body = json.object().put("until", in_full(until)).finish()
+  @manager.post("{@path}/moments/{moment}/delay", body)
+}
+
 // Tests write a time of the scene's day as "09:30".
 pub fn in_full(time_of_day: Str) -> Text { "2027-03-01T{time_of_day}:00Z" }
 

@@ -14,7 +14,8 @@ pub data Schedule {
 }
 
 pub fn of(event: Event, now: Int) -> Schedule {
-  network = requirements.network_of(event.plan, requirements.nothing_recorded(event.plan), now)
+  recorded = requirements.nothing_recorded(event.plan)
+  network = requirements.network_of(event.plan, event.delays, recorded, now)
   earliest = network.earliest() catch _ { panic("a plan with an impossible circle isn't saved") }
   latest = network.latest()
   windows = List.filled_by(latest.size, point => {

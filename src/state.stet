@@ -9,7 +9,13 @@ pub type Title = Text
   where not it.is_blank() and it.char_count() <= 120, "must have 1 to 120 characters"
 
 // One celebration. Its row's owner is its manager.
-pub data Event { title: Title, plan: Plan = Plan {} }
+pub data Event {
+  title: Title,
+  plan: Plan = Plan {},
+  // The minute that each delayed moment is put off until, by its name. These are kept apart from
+  // the plan, so that sending a corrected plan doesn't undo them.
+  delays: Map<Text, Int> = Map(),
+}
 
 pub data EventIndexes { manager: store.Index<Text> }
 

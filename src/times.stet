@@ -18,10 +18,14 @@ pub Time is FromText {
 
   fn read(text: Str) -> Time? {
     micros = (try time.parse(text)).micros()
-    minutes = micros / 60_000_000
-    if micros % 60_000_000 != 0 or not (first_minute <= minutes < minute_after_2999) { return none }
-    Time { minutes }
+    if micros % 60_000_000 != 0 { return none }
+    Time.of(micros / 60_000_000)
   }
+}
+
+// Returns none if the minute is outside the years that a caller may name.
+pub fn Time.of(minutes: Int) -> Time? {
+  if first_minute <= minutes < minute_after_2999 { Time { minutes } } else { none }
 }
 
 // The minute that a reading of the clock falls in.

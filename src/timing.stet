@@ -1,14 +1,20 @@
-// The routes that show an event's schedule.
-import server/http { Request, SignedIn }
+// The routes that show an event's schedule, and by which its manager says how the day is going.
+// Each change replies with the schedule that follows from it.
+import error
+import json { Json }
+import server/http { Request, Response, SignedIn }
 import server/verbs { Verbs }
 import ./access
+import ./plan { SomeMinutes }
 import ./replies { ScheduleReply }
 import ./schedule
-import ./state { database }
-import ./times
+import ./state { database, Event }
+import ./times { Time }
 
 pub fn add_routes(edit router: http.Router<Text>) {
   router.read("GET /events/:id/schedule", show_schedule)
+  router.write("POST /events/:id/moments/:name/delay", delay)
+  router.write("DELETE /events/:id/moments/:name/delay", withdraw_delay)
 }
 
 fn show_schedule(caller: SignedIn<Text>, request: Request, id: Str) -> ScheduleReply {
@@ -17,4 +23,45 @@ fn show_schedule(caller: SignedIn<Text>, request: Request, id: Str) -> ScheduleR
     event = access.event(state, access.viewer_for(caller), id, :staff)
     replies.whole(event, schedule.of(event, now))
   })
+}
+
+// `change` is given the event, the index of the moment that's named, and the minute.
+fn change_moment(
+  caller: SignedIn<Text>,
+  request: Request,
+  id: Str,
+  name: Str,
+  change: fn(edit Event, Size, Int) fails error.Error,
+) -> Response {
+  database.write(request, caller, (state, tx) => {
+    var event = access.event(state, access.writer_for(tx), id, :manager)
+    now = times.minute_of(tx.now)
+    moment = error.found(event.plan.find_moment(name))
+    change(edit event, moment, now)
+    reply = replies.whole(event, schedule.of(event, now))
+    state.save_event(id, event)
+    http.json_of(200, reply)
+  })
+}
+
+// `minutes` counts from the moment's earliest time as it stands.
+data Delay is Json { until: Time? = none, minutes: SomeMinutes? = none }
+
+fn delay(caller: SignedIn<Text>, request: Request, id: Str, name: Str, asked: Delay) -> Response {
+  change_moment(caller, request, id, name, (event, moment, now) => {
+    until = match (asked.until, asked.minutes) {
+      (some(time), none) => time
+      (none, some(minutes)) => {
+        earliest = schedule.of(event, now).windows[event.plan.moment_point(moment)].earliest
+        error.check_field("minutes", Time.of(earliest + minutes), "would pass the year 2999")
+      }
+      else => fail error.bad_request("send either `until` or `minutes`")
+    }
+
+    event.delays[name] = until.minutes
+  })
+}
+
+fn withdraw_delay(caller: SignedIn<Text>, request: Request, id: Str, name: Str) -> Response {
+  change_moment(caller, request, id, name, (event, _, _) => { _ = event.delays.swap_remove(name) })
 }

@@ -1,5 +1,7 @@
 import server/scenarios
-import ./scenes { Party, chain_of, champagne_party, move_clock_to, window, with_server }
+import ./scenes {
+  Party, chain_of, champagne_party, champagne_plan, move_clock_to, window, with_server,
+}
 
 test "windows follow from the gaps" with scenarios {
   with_server(() => {
@@ -29,5 +31,59 @@ test "a moment that hasn't happened slips with the clock, until the day is impos
       "toast is at least 20 minutes after speeches",
       "toast can't be after 11:00",
     ]
+  })
+}
+
+test "a delay moves what's tied to the moment, until it's replaced or withdrawn" with scenarios {
+  with_server(() => {
+    party = champagne_party()
+    Party { path, manager, .. } = party
+    expect window(party.delay("speeches", "09:40"), "jobs.0.start") == "09:45 to 10:55"
+
+    later = manager.post("{path}/moments/speeches/delay", `{"minutes":15}`)
+    expect window(later, "jobs.0.start") == "10:00 to 10:55"
+    expect window(party.delay("speeches", "09:20"), "jobs.0.start") == "09:25 to 10:55"
+
+    withdrawn = manager.delete("{path}/moments/speeches/delay")
+    expect window(withdrawn, "jobs.0.start") == "09:15 to 10:55"
+  })
+}
+
+test "a delay outlasts a new plan, unless that drops its moment" with scenarios {
+  with_server(() => {
+    party = champagne_party()
+    _ = party.delay("speeches", "09:40")
+    _ = party.manager.put("{party.path}/plan", champagne_plan)
+    expect window(party.schedule(), "moments.0.window") == "09:40 to 10:40"
+
+    for plan in [`{}`, champagne_plan] { _ = party.manager.put("{party.path}/plan", plan) }
+    expect window(party.schedule(), "moments.0.window") == "09:10 to 10:40"
+  })
+}
+
+test "a delay past a deadline is saved, and the conflict is named" with scenarios {
+  with_server(() => {
+    day = champagne_party().delay("speeches", "10:52")
+    expect day.status() == 200 and day.int_at("conflict.short_by") == 12
+    expect chain_of(day) == [
+      "speeches is delayed until 10:52",
+      "toast is at least 20 minutes after speeches",
+      "toast can't be after 11:00",
+    ]
+  })
+}
+
+test "a delay needs the manager, a moment, and one way of saying how long" with scenarios {
+  with_server(() => {
+    party = champagne_party()
+    toast = "{party.path}/moments/toast/delay"
+    expect party.sam.post(toast, `{"minutes":5}`).status() == 403
+    expect party.delay("pour", "10:00").status() == 404
+    for body in [`{}`, `{"minutes":0}`, `{"minutes":5,"until":"2027-03-01T10:00:00Z"}`] {
+      expect party.manager.post(toast, body).status() == 400
+    }
+
+    expect party.manager.post(toast, `{"until":"2999-12-31T23:59:00Z"}`).status() == 200
+    expect party.manager.post(toast, `{"minutes":1}`).status() == 400
   })
 }
