@@ -17,8 +17,8 @@ import ./planning
 import ./state { database }
 import ./timing
 
-// A saved event can only be opened by `access.event`, whose claims say for whom.
-claim never uses private_rows.read_as except [access.event]
+// A saved event can only be opened by `access.event`, whose claims say for whom, and by the rules.
+claim never uses private_rows.read_as except [access.event, state.State.rules]
 
 fn add_routes(edit router: http.Router<Text>) {
   accounts.add_routes(edit router)

@@ -3,9 +3,9 @@ import json { Json }
 import ./schedule { Schedule }
 import ./state { Event }
 import ./times { Time }
-import ./wording { ConflictReply }
+import ./wording { BreachReply, ConflictReply }
 
-pub data WindowReply { earliest: Time, latest: Time? }
+pub data WindowReply { recorded: Time?, earliest: Time, latest: Time? }
 pub WindowReply is Json { writes_null = true }
 
 pub data MomentReply { name: Text, delayed_until: Time?, window: WindowReply }
@@ -17,6 +17,7 @@ pub JobReply is Json { writes_null = true }
 pub data ScheduleReply {
   now: Time,
   conflict: ConflictReply?,
+  missed: List<BreachReply>,
   moments: List<MomentReply>,
   jobs: List<JobReply>,
 }
@@ -28,6 +29,7 @@ pub fn whole(event: Event, day: Schedule) -> ScheduleReply {
   ScheduleReply {
     now: Time { minutes: day.now },
     conflict: day.conflict.map(conflict => wording.conflict(plan, conflict)),
+    missed: day.missed.map(breach => wording.breach(plan, breach)),
     moments: List.filled_by(plan.moments.size, index => moment(event, day, index)),
     jobs: List.filled_by(plan.jobs.size, index => job(event, day, index)),
   }
@@ -54,7 +56,11 @@ pub fn job(event: Event, day: Schedule, index: Size) -> JobReply {
 
 fn window(day: Schedule, point: Size) -> WindowReply {
   found = day.windows[point]
-  WindowReply { earliest: Time { minutes: found.earliest }, latest: time_of(found.latest) }
+  WindowReply {
+    recorded: time_of(found.recorded),
+    earliest: Time { minutes: found.earliest },
+    latest: time_of(found.latest),
+  }
 }
 
 fn time_of(minute: Int?) -> Time? { Time { minutes: try minute } }

@@ -68,6 +68,11 @@ pub fn Party.delay(self, moment: Str, until: Str) -> Reply {
   @manager.post("{@path}/moments/{moment}/delay", body)
 }
 
+pub fn Party.confirm(self, moment: Str, at: Str? = none) -> Reply {
+  body = if at is some(time) { json.object().put("at", in_full(time)).finish() } else { `{}` }
+  @manager.post("{@path}/moments/{moment}/confirm", body)
+}
+
 // Tests write a time of the scene's day as "09:30".
 pub fn in_full(time_of_day: Str) -> Text { "2027-03-01T{time_of_day}:00Z" }
 

@@ -1,26 +1,39 @@
 // Works out an event's windows as they stand at one minute. Nothing here is saved, so a moment that
 // hasn't been confirmed slips with the clock, and everything that's tied to it follows.
-import ./network { Conflict }
+import ./network { Breach, Conflict }
 import ./requirements
 import ./state { Event }
 
 // `latest` is none if nothing limits the point, and is before `earliest` if it's already too late.
-pub data Window { earliest: Int, latest: Int? }
+pub data Window { recorded: Int?, earliest: Int, latest: Int? }
 
 pub data Schedule {
   now: Int,
   windows: List<Window>,  // by point
   conflict: Conflict?,
+  missed: List<Breach>,  // what recorded times have already broken
 }
 
 pub fn of(event: Event, now: Int) -> Schedule {
-  recorded = requirements.nothing_recorded(event.plan)
+  recorded = recorded_times(event)
   network = requirements.network_of(event.plan, event.delays, recorded, now)
   earliest = network.earliest() catch _ { panic("a plan with an impossible circle isn't saved") }
   latest = network.latest()
   windows = List.filled_by(latest.size, point => {
-    Window { earliest: earliest.times[point], latest: latest[point] }
+    Window { recorded: recorded[point], earliest: earliest.times[point], latest: latest[point] }
   })
 
-  Schedule { now, windows, conflict: network.worst_conflict(earliest) }
+  missed = network.breaches(earliest.times).filter(breach => not network.is_open(breach.link.from))
+  Schedule { now, windows, conflict: network.worst_conflict(earliest), missed }
+}
+
+// Returns the time of each point that has happened.
+fn recorded_times(event: Event) -> List<Int?> {
+  plan = event.plan
+  var recorded = requirements.nothing_recorded(plan)
+  for i, moment in plan.moments {
+    recorded[plan.moment_point(i)] = event.records.confirmed.get(moment.name)
+  }
+
+  recorded
 }

@@ -4,6 +4,7 @@ import server/private_rows { Private }
 import server/saved_state { Tx }
 import server/store
 import ./plan { Plan }
+import ./records { Records }
 
 pub type Title = Text
   where not it.is_blank() and it.char_count() <= 120, "must have 1 to 120 characters"
@@ -15,6 +16,7 @@ pub data Event {
   // The minute that each delayed moment is put off until, by its name. These are kept apart from
   // the plan, so that sending a corrected plan doesn't undo them.
   delays: Map<Text, Int> = Map(),
+  records: Records = Records(),
 }
 
 pub data EventIndexes { manager: store.Index<Text> }
@@ -41,6 +43,7 @@ pub const database = saved_state.Database<State>.new()
 
 const max_events = 200
 const max_crew = 200
+const max_records = 5000
 
 // Replaces an event that `access.event` has returned.
 pub fn State.save_event(edit self, id: Str, take event: Event) {
@@ -81,6 +84,21 @@ pub State is saved_state.Stored {
 
     tx.guard_rule("only its crew can change an event", only_by_crew)
 
+    never_move = events.all_changes(before.events, (_, old_row, new_row) => {
+      match (old_row, new_row) {
+        (some(was), some(is_now)) => {
+          reader = private_rows.read_as(was.owner)
+          was.read(reader) is some(earlier)
+            and is_now.read(reader) is some(later)
+            and later.records.keeps_times_of(earlier.records)
+        }
+        else => true
+      }
+    })
+
+    kept_never_move = tx.keeps_rule("recorded times never move", never_move)
+    proved require kept_never_move
+
     only_by_manager = crew.all_changes(before.crew, ((id, member), _, name) => {
       is_leaving = member == tx.user_id and name is none
       is_leaving or (before.events.get(id) else events.get(id))?.owner == tx.user_id
@@ -92,6 +110,18 @@ pub State is saved_state.Stored {
       "a crew has at most 200 people",
       crew.all_changes(before.crew, ((id, _), _, _) => crew.count_under(id) <= max_crew),
       message: "This event has too many staff.",
+    )
+
+    has_room = events.all_changes(before.events, (_, _, new_row) => {
+      row = new_row else return true
+      row.read(private_rows.read_as(row.owner)) is some(event)
+        and event.records.size() <= max_records
+    })
+
+    tx.guard_rule(
+      "an event has at most 5,000 records",
+      has_room,
+      message: "This event has too many records.",
     )
 
     tx.guard_rule(

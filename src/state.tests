@@ -2,10 +2,11 @@
 // would notice if a rule were weakened or removed.
 
 // Returns whether the rules let `user_id` make this edit, starting from a State in which Ann
-// manages the event "0", and Sam is on its staff.
+// manages the event "0", Sam is on its staff, and its toast was at minute 5.
 fn is_allowed(user_id: Str, make_edit: fn(edit State)) -> Bool {
   var before = State {}
   add_event(edit before, "ann", "0")
+  before.events.put("0", with_confirmed([("toast", 5)]))
   before.crew.put(("0", "sam"), "Sam")
   var after = copy before, tx = saved_state.fake_tx(user_id, Moment.epoch())
   make_edit(edit after)
@@ -18,6 +19,15 @@ fn add_event(edit state: State, manager: Str, id: Str) {
   state.crew.put((id, manager), manager)
 }
 
+fn with_confirmed(moments: [(Text, Int)]) -> Private<Event> {
+  var event = Event { title: "A wedding" }
+  for (name, minute) in moments {
+    event.records.confirm(name, minute, minute) catch _ { panic("a moment is named twice") }
+  }
+
+  Private("ann", event)
+}
+
 test "an event belongs to whoever created it" {
   expect is_allowed("bo", state => add_event(edit state, "bo", "1"))
   expect is_allowed("ann", state => state.events.remove("0"))
@@ -28,9 +38,21 @@ test "an event belongs to whoever created it" {
 }
 
 test "only its crew can change an event" {
-  renamed = Private("ann", Event { title: "Another" })
-  expect is_allowed("sam", state => state.events.put("0", renamed))
-  expect not is_allowed("bo", state => state.events.put("0", renamed))
+  changed = with_confirmed([("toast", 5), ("cake", 6)])
+  expect is_allowed("sam", state => state.events.put("0", changed))
+  expect not is_allowed("bo", state => state.events.put("0", changed))
+}
+
+test "recorded times never move" {
+  expect not is_allowed("ann", state => state.events.put("0", with_confirmed([("toast", 6)])))
+  expect not is_allowed("ann", state => state.events.put("0", with_confirmed([])))
+}
+
+test "an event has at most 5,000 records" {
+  size = each(5000, 5001)
+  moments = List.filled_by(size, i => (if i == 0 { "toast" } else { "{i}" }, 5))
+  expect is_allowed("ann", state => state.events.put("0", with_confirmed(moments)))
+    == (size == 5000)
 }
 
 test "only the manager chooses the crew, but anyone can leave it" {

@@ -6,6 +6,7 @@ import server/http { Request, Response, SignedIn }
 import server/verbs { Verbs }
 import ./access
 import ./plan { SomeMinutes }
+import ./records
 import ./replies { ScheduleReply }
 import ./schedule
 import ./state { database, Event }
@@ -15,6 +16,7 @@ pub fn add_routes(edit router: http.Router<Text>) {
   router.read("GET /events/:id/schedule", show_schedule)
   router.write("POST /events/:id/moments/:name/delay", delay)
   router.write("DELETE /events/:id/moments/:name/delay", withdraw_delay)
+  router.write("POST /events/:id/moments/:name/confirm", confirm)
 }
 
 fn show_schedule(caller: SignedIn<Text>, request: Request, id: Str) -> ScheduleReply {
@@ -49,6 +51,7 @@ data Delay is Json { until: Time? = none, minutes: SomeMinutes? = none }
 
 fn delay(caller: SignedIn<Text>, request: Request, id: Str, name: Str, asked: Delay) -> Response {
   change_moment(caller, request, id, name, (event, moment, now) => {
+    if event.records.confirmed.has(name) { fail records.already_confirmed() }
     until = match (asked.until, asked.minutes) {
       (some(time), none) => time
       (none, some(minutes)) => {
@@ -64,4 +67,19 @@ fn delay(caller: SignedIn<Text>, request: Request, id: Str, name: Str, asked: De
 
 fn withdraw_delay(caller: SignedIn<Text>, request: Request, id: Str, name: Str) -> Response {
   change_moment(caller, request, id, name, (event, _, _) => { _ = event.delays.swap_remove(name) })
+}
+
+// Without `at`, the moment is happening now.
+data Sighting is Json { at: Time? = none }
+
+fn confirm(
+  caller: SignedIn<Text>,
+  request: Request,
+  id: Str,
+  name: Str,
+  seen: Sighting,
+) -> Response {
+  change_moment(caller, request, id, name, (event, _, now) => {
+    event.records.confirm(name, seen.at?.minutes else now, now)
+  })
 }

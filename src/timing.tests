@@ -1,6 +1,7 @@
-import server/scenarios
+import server/scenarios { power_loss, start }
 import ./scenes {
-  Party, chain_of, champagne_party, champagne_plan, move_clock_to, window, with_server,
+  Party, chain_of, champagne_party, champagne_plan, move_clock_to, set_up_party, window,
+  with_server,
 }
 
 test "windows follow from the gaps" with scenarios {
@@ -85,5 +86,55 @@ test "a delay needs the manager, a moment, and one way of saying how long" with 
 
     expect party.manager.post(toast, `{"until":"2999-12-31T23:59:00Z"}`).status() == 200
     expect party.manager.post(toast, `{"minutes":1}`).status() == 400
+  })
+}
+
+test "a confirmed moment stays where it was, whatever comes after" with scenarios {
+  with_server(() => {
+    party = champagne_party()
+    move_clock_to("09:20")
+    expect party.confirm("speeches", "09:21").status() == 400
+    expect window(party.confirm("speeches", "09:18"), "jobs.0.start") == "09:23 to 10:55"
+
+    expect party.confirm("speeches").status() == 409
+    expect party.delay("speeches", "10:00").status() == 409
+    for plan in [`{}`, champagne_plan] { _ = party.manager.put("{party.path}/plan", plan) }
+    power_loss()
+    start([])
+    move_clock_to("10:00")
+    day = party.schedule()
+    expect day.text_at("moments.0.window.recorded") == "2027-03-01T09:18:00Z"
+    expect window(day, "moments.0.window") == "09:18 to 09:18"
+  })
+}
+
+test "a moment may come before it was expected" with scenarios {
+  with_server(() => {
+    party = champagne_party()
+    _ = party.delay("speeches", "10:00")
+    day = party.confirm("speeches")
+    expect window(day, "moments.1.window") == "09:20 to 11:00"
+    expect day.json_at("conflict") == "null" and day.int_at("missed.size") == 0
+  })
+}
+
+test "a gap between two recorded times is missed, and is no longer a conflict" with scenarios {
+  with_server(() => {
+    party = set_up_party()
+    plan = `
+      {"moments": [{"name": "speeches"}, {"name": "toast"}],
+       "gaps": [{"from": "speeches", "to": "toast", "min": 20}]}
+      `
+
+    _ = party.manager.put("{party.path}/plan", plan)
+    expect chain_of(party.confirm("toast")) == [
+      "speeches is still to come, and it's now 09:00",
+      "toast is at least 20 minutes after speeches",
+      "toast happened at 09:00",
+    ]
+
+    day = party.confirm("speeches", "08:43")
+    expect day.json_at("conflict") == "null" and day.int_at("missed.0.short_by") == 3
+    expect day.text_at("missed.0.requirement.text") == "toast is at least 20 minutes after speeches"
   })
 }

@@ -1,6 +1,6 @@
 // Puts links and conflicts into the plan's own names, for a program to check and a person to read.
 import json { Json }
-import ./network { Conflict, Link, Reason, origin }
+import ./network { Breach, Conflict, Link, Reason, origin }
 import ./plan { Plan }
 import ./times { Time }
 
@@ -26,7 +26,13 @@ pub fn conflict(plan: Plan, found: Conflict) -> ConflictReply {
   }
 }
 
-pub fn requirement(plan: Plan, link: Link) -> Requirement {
+pub data BreachReply is Json { short_by: Int, requirement: Requirement }
+
+pub fn breach(plan: Plan, found: Breach) -> BreachReply {
+  BreachReply { short_by: found.minutes, requirement: requirement(plan, found.link) }
+}
+
+fn requirement(plan: Plan, link: Link) -> Requirement {
   if link.from == origin or link.to == origin { limit(plan, link) } else { gap(plan, link) }
 }
 
