@@ -16,6 +16,7 @@ import ./events
 import ./planning
 import ./state { database }
 import ./timing
+import ./work
 
 // A saved event can only be opened by `access.event`, whose claims say for whom, and by the rules.
 claim never uses private_rows.read_as except [access.event, state.State.rules]
@@ -25,6 +26,7 @@ fn add_routes(edit router: http.Router<Text>) {
   events.add_routes(edit router)
   planning.add_routes(edit router)
   timing.add_routes(edit router)
+  work.add_routes(edit router)
   router.health("/healthz", () => true)
 }
 

@@ -11,8 +11,9 @@ fn set_up_customer(name: Str) -> Customer {
   path = create_event(manager, "The wedding of {name}")
   _ = hire(manager, path, "{name}-waiter")
   _ = manager.put("{path}/plan", champagne_plan.replace("flutes", "flutes for {name}"))
-  _ = manager.post("{path}/moments/toast/delay", `{"until":"2027-03-01T09:35:00Z"}`)
   _ = manager.post("{path}/moments/speeches/delay", `{"minutes":1}`)
+  _ = manager.post("{path}/moments/speeches/confirm", `{"at":"2027-03-01T08:40:00Z"}`)
+  _ = manager.post("{path}/moments/toast/delay", `{"until":"2027-03-01T09:10:00Z"}`)
   dismissal = manager.new_request("DELETE", "{path}/staff/{hire(manager, path, "{name}-temp")}", "")
   Customer {
     people: [manager, waiter],

@@ -1,5 +1,6 @@
 // How a schedule is shown to callers.
 import json { Json }
+import ./queue
 import ./schedule { Schedule }
 import ./state { Event }
 import ./times { Time }
@@ -11,7 +12,17 @@ pub WindowReply is Json { writes_null = true }
 pub data MomentReply { name: Text, delayed_until: Time?, window: WindowReply }
 pub MomentReply is Json { writes_null = true }
 
-pub data JobReply { name: Text, note: Text, start: WindowReply, finish: WindowReply }
+pub type Status = held | ready
+
+pub data JobReply {
+  name: Text,
+  note: Text,
+  status: Status,
+  waiting_for: List<Text>,
+  start: WindowReply,
+  finish: WindowReply,
+}
+
 pub JobReply is Json { writes_null = true }
 
 pub data ScheduleReply {
@@ -49,6 +60,8 @@ pub fn job(event: Event, day: Schedule, index: Size) -> JobReply {
   JobReply {
     name: planned.name,
     note: planned.note,
+    status: if day.queue.has(index) { :ready } else { :held },
+    waiting_for: queue.awaited(event.plan, day.windows, index).map(it => event.plan.point_name(it)),
     start: window(day, event.plan.start_point(index)),
     finish: window(day, event.plan.finish_point(index)),
   }

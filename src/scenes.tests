@@ -55,13 +55,21 @@ pub const champagne_plan: Str = `
   }
   `
 
-pub fn champagne_party() -> Party {
+pub fn champagne_party() -> Party { party_with(champagne_plan) }
+
+pub fn party_with(plan: Str) -> Party {
   party = set_up_party()
-  expect party.manager.put("{party.path}/plan", champagne_plan).status() == 204
+  expect party.manager.put("{party.path}/plan", plan).status() == 204
   party
 }
 
 pub fn Party.schedule(self) -> Reply { @sam.get("{@path}/schedule") }
+
+// Returns the names of the jobs on offer.
+pub fn Party.queue(self) -> List<Text> {
+  reply = @sam.get("{@path}/queue")
+  List.filled_by(reply.int_at("jobs.size"), i => reply.text_at("jobs.{i}.name"))
+}
 
 pub fn Party.delay(self, moment: Str, until: Str) -> Reply {
   body = json.object().put("until", in_full(until)).finish()

@@ -1,6 +1,7 @@
 // Works out an event's windows as they stand at one minute. Nothing here is saved, so a moment that
 // hasn't been confirmed slips with the clock, and everything that's tied to it follows.
 import ./network { Breach, Conflict }
+import ./queue
 import ./requirements
 import ./state { Event }
 
@@ -10,6 +11,7 @@ pub data Window { recorded: Int?, earliest: Int, latest: Int? }
 pub data Schedule {
   now: Int,
   windows: List<Window>,  // by point
+  queue: List<Size>,      // the jobs on offer
   conflict: Conflict?,
   missed: List<Breach>,  // what recorded times have already broken
 }
@@ -24,7 +26,13 @@ pub fn of(event: Event, now: Int) -> Schedule {
   })
 
   missed = network.breaches(earliest.times).filter(breach => not network.is_open(breach.link.from))
-  Schedule { now, windows, conflict: network.worst_conflict(earliest), missed }
+  Schedule {
+    now,
+    windows,
+    queue: queue.of(event.plan, windows, now),
+    conflict: network.worst_conflict(earliest),
+    missed,
+  }
 }
 
 // Returns the time of each point that has happened.
