@@ -4,6 +4,7 @@ import error
 import server/http
 import server/private_rows
 import server/saved_state { Tx }
+import ./records { Attempt }
 import ./state { Event, State }
 
 // Who is asking.
@@ -46,6 +47,13 @@ pub fn event(state: State, viewer: Viewer, id: Str, needed: Role) -> Event {
 // Staff may leave, and the manager may dismiss any of them.
 pub fn permit_dismissal(state: State, viewer: Viewer, event_id: Str, member_id: Str) {
   _ = event(state, viewer, event_id, if member_id == viewer.id { :staff } else { :manager })
+}
+
+// A job can be finished or released by whoever claimed it, or by the manager.
+pub fn permit_handling(state: State, viewer: Viewer, event_id: Str, attempt: Attempt) {
+  if attempt.by != viewer.id and role(state, event_id, viewer.id) != :manager {
+    fail error.forbidden("someone else claimed this job", code: "not_yours")
+  }
 }
 
 fn managers_only() -> error.Error {

@@ -10,10 +10,15 @@ fn set_up_customer(name: Str) -> Customer {
   (waiter, temp) = (sign_up("{name}-waiter"), sign_up("{name}-temp"))
   path = create_event(manager, "The wedding of {name}")
   _ = hire(manager, path, "{name}-waiter")
-  _ = manager.put("{path}/plan", champagne_plan.replace("flutes", "flutes for {name}"))
+  plan = champagne_plan.replace(
+    `"jobs": [`,
+    `"jobs": [{"name": "wipe", "minutes": 1, "note": "flutes"},`,
+  )
+  _ = manager.put("{path}/plan", plan.replace("flutes", "flutes for {name}"))
   _ = manager.post("{path}/moments/speeches/delay", `{"minutes":1}`)
   _ = manager.post("{path}/moments/speeches/confirm", `{"at":"2027-03-01T08:40:00Z"}`)
   _ = manager.post("{path}/moments/toast/delay", `{"until":"2027-03-01T09:10:00Z"}`)
+  for action in ["claim", "release", "claim"] { _ = waiter.post("{path}/jobs/pour/{action}", "") }
   dismissal = manager.new_request("DELETE", "{path}/staff/{hire(manager, path, "{name}-temp")}", "")
   Customer {
     people: [manager, waiter],

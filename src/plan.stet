@@ -46,6 +46,8 @@ pub fn Plan.point_count(self) -> Size { @start_point(@jobs.size) }
 
 pub fn Plan.find_moment(self, name: Str) -> Size? { @moments.find_where(it => it.name == name) }
 
+pub fn Plan.find_job(self, name: Str) -> Size? { @jobs.find_where(it => it.name == name) }
+
 // Returns the job that starts or finishes at this point, if one does.
 pub fn Plan.job_at(self, point: Size) -> Size? {
   if point > @moments.size { (point - 1 - @moments.size) / 2 } else { none }

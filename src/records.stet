@@ -2,8 +2,21 @@
 import error
 import server/store
 
+// Why an attempt no longer counts. Its times stay on record.
+pub type Discard = released
+
+// One go at a job, by the member whose id is `by`.
+pub data Attempt {
+  job: Text,
+  by: Text,
+  started: Int,
+  finished: Int? = none,
+  discarded: Discard? = none,
+}
+
 pub type Records {
   pub readonly confirmed: Map<Text, Int> = Map(),  // the minute of each moment that has happened
+  pub readonly attempts: List<Attempt> = [],       // oldest first
 }
   claim every method { @keeps_times_of(old self) }
 
@@ -14,10 +27,20 @@ pub fn Records.new() -> Records { Records {} }
 
 // Whether each time that was recorded `earlier` is still here, and hasn't moved.
 pub fn Records.keeps_times_of(self, earlier: Records) -> Bool {
-  every moment, minute in earlier.confirmed { @confirmed.get(moment) == minute }
+  keeps_moments = every moment, minute in earlier.confirmed { @confirmed.get(moment) == minute }
+  keeps_moments
+    and earlier.attempts.size <= @attempts.size
+    and every i, was in earlier.attempts { @attempts[i].keeps_times_of(was) }
 }
 
-pub fn Records.size(self) -> Int { @confirmed.size }
+fn Attempt.keeps_times_of(self, was: Attempt) -> Bool {
+  @job == was.job
+    and @by == was.by
+    and @started == was.started
+    and (was.finished is none or @finished == was.finished)
+}
+
+pub fn Records.size(self) -> Int { @confirmed.size + @attempts.size }
 
 pub fn Records.confirm(edit self, moment: Str, minute: Int, now: Int) {
   claim succeeds == (minute <= now and not (old @confirmed).has(moment))
@@ -33,4 +56,40 @@ pub fn Records.confirm(edit self, moment: Str, minute: Int, now: Int) {
 
 pub fn already_confirmed() -> error.Error {
   error.conflict("this moment has already happened", code: "already_confirmed")
+}
+
+// Returns the attempt at this job that counts, if there is one.
+pub fn Records.current(self, job: Str) -> Attempt? { @attempts[try @find_current(job)] }
+
+fn Records.find_current(self, job: Str) -> Size? {
+  @attempts.find_where(attempt => attempt.job == job and attempt.discarded is none)
+}
+
+pub fn Records.start(edit self, job: Str, by: Str, now: Int) {
+  require @current(job) is none
+
+  @attempts.push(Attempt { job, by, started: now })
+}
+
+pub fn Records.finish(edit self, job: Str, now: Int) {
+  index = @find_in_progress(job)
+  if now < @attempts[index].started {
+    fail error.conflict(
+      "the server's clock is earlier than this job's start",
+      code: "clock_set_back",
+    )
+  }
+
+  @attempts[index].finished = now
+}
+
+// Puts a job that's in progress back, for someone else to start afresh.
+pub fn Records.release(edit self, job: Str) {
+  index = @find_in_progress(job)
+  @attempts[index].discarded = :released
+}
+
+fn Records.find_in_progress(self, job: Str) -> Size {
+  if @find_current(job) is some(index) and @attempts[index].finished is none { return index }
+  fail error.conflict("this job isn't in progress", code: "not_in_progress")
 }

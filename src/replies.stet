@@ -1,5 +1,6 @@
 // How a schedule is shown to callers.
 import json { Json }
+import ./plan { Plan }
 import ./queue
 import ./schedule { Schedule }
 import ./state { Event }
@@ -12,12 +13,13 @@ pub WindowReply is Json { writes_null = true }
 pub data MomentReply { name: Text, delayed_until: Time?, window: WindowReply }
 pub MomentReply is Json { writes_null = true }
 
-pub type Status = held | ready
+pub type Status = held | ready | in_progress | done
 
 pub data JobReply {
   name: Text,
   note: Text,
   status: Status,
+  claimed_by: Text?,
   waiting_for: List<Text>,
   start: WindowReply,
   finish: WindowReply,
@@ -60,11 +62,18 @@ pub fn job(event: Event, day: Schedule, index: Size) -> JobReply {
   JobReply {
     name: planned.name,
     note: planned.note,
-    status: if day.queue.has(index) { :ready } else { :held },
+    status: status(event.plan, day, index),
+    claimed_by: event.records.current(planned.name)?.by,
     waiting_for: queue.awaited(event.plan, day.windows, index).map(it => event.plan.point_name(it)),
     start: window(day, event.plan.start_point(index)),
     finish: window(day, event.plan.finish_point(index)),
   }
+}
+
+fn status(plan: Plan, day: Schedule, index: Size) -> Status {
+  if day.windows[plan.finish_point(index)].recorded is not none { return :done }
+  if day.windows[plan.start_point(index)].recorded is not none { return :in_progress }
+  if day.queue.has(index) { :ready } else { :held }
 }
 
 fn window(day: Schedule, point: Size) -> WindowReply {

@@ -81,6 +81,11 @@ pub fn Party.confirm(self, moment: Str, at: Str? = none) -> Reply {
   @manager.post("{@path}/moments/{moment}/confirm", body)
 }
 
+// `action` is "claim", "finish" or "release".
+pub fn Party.work(self, client: TestClient, action: Str, job: Str) -> Reply {
+  client.post("{@path}/jobs/{job}/{action}", "")
+}
+
 // Tests write a time of the scene's day as "09:30".
 pub fn in_full(time_of_day: Str) -> Text { "2027-03-01T{time_of_day}:00Z" }
 

@@ -43,5 +43,11 @@ fn recorded_times(event: Event) -> List<Int?> {
     recorded[plan.moment_point(i)] = event.records.confirmed.get(moment.name)
   }
 
+  for i, job in plan.jobs {
+    attempt = event.records.current(job.name) else continue
+    recorded[plan.start_point(i)] = attempt.started
+    recorded[plan.finish_point(i)] = attempt.finished
+  }
+
   recorded
 }

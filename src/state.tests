@@ -83,3 +83,19 @@ test "a removed member's events and places are deleted, and nobody else's are" {
   expect state.events.all().keys() == ["1"]
   expect state.crew.all().keys() == [("1", "bo")]
 }
+
+test "a job's start and finish never move" {
+  var before = Records(), after = Records()
+  before.start("pour", "sam", 5)
+  after.start("pour", "sam", 5)
+  after.finish("pour", 9)
+  expect after.keeps_times_of(before) and not before.keeps_times_of(after)
+
+  before.finish("pour", 10)
+  expect not after.keeps_times_of(before)
+
+  var restarted = Records()
+  restarted.start("pour", "sam", 6)
+  restarted.finish("pour", 10)
+  expect not restarted.keeps_times_of(before) and not Records().keeps_times_of(before)
+}

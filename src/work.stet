@@ -1,15 +1,21 @@
-// The routes by which the staff see what's ready.
+// The routes by which the staff see what's ready, claim it and finish it.
+import error
 import json { Json }
-import server/http { Request, SignedIn }
+import server/http { Request, Response, SignedIn }
 import server/verbs { Verbs }
 import ./access
+import ./records { Records }
 import ./replies { JobReply }
 import ./schedule
-import ./state { database }
+import ./state { database, Event }
 import ./times { Time }
 
 pub fn add_routes(edit router: http.Router<Text>) {
   router.read("GET /events/:id/queue", show_queue)
+  router.write("POST /events/:id/claim", claim_first)
+  router.write("POST /events/:id/jobs/:name/claim", claim_named)
+  router.write("POST /events/:id/jobs/:name/finish", finish)
+  router.write("POST /events/:id/jobs/:name/release", release)
 }
 
 data QueueReply is Json { now: Time, is_impossible: Bool, jobs: List<JobReply> }
@@ -24,5 +30,75 @@ fn show_queue(caller: SignedIn<Text>, request: Request, id: Str) -> QueueReply {
       is_impossible: day.conflict is not none,
       jobs: day.queue.map(job => replies.job(event, day, job)),
     }
+  })
+}
+
+fn claim_first(caller: SignedIn<Text>, request: Request, id: Str) -> Response {
+  claim_job(caller, request, id, none)
+}
+
+fn claim_named(caller: SignedIn<Text>, request: Request, id: Str, name: Str) -> Response {
+  claim_job(caller, request, id, name)
+}
+
+// The queue is worked out in the change that takes from it, so two callers can't get the same job.
+fn claim_job(caller: SignedIn<Text>, request: Request, id: Str, name: Str?) -> Response {
+  database.write(request, caller, (state, tx) => {
+    var event = access.event(state, access.writer_for(tx), id, :staff)
+    now = times.minute_of(tx.now)
+    job = choose_job(event, schedule.of(event, now).queue, name)
+    event.records.start(event.plan.jobs[job].name, tx.user_id, now)
+    reply = replies.job(event, schedule.of(event, now), job)
+    state.save_event(id, event)
+    http.json_of(200, reply)
+  })
+}
+
+// Returns the job that's named, or else the first on offer.
+fn choose_job(event: Event, offered: [Size], name: Str?) -> Size {
+  claim if succeeds { offered.has(result) }
+  claim if succeeds and name is none { result == offered[0] }
+
+  wanted = name else {
+    return offered.first() else fail error.conflict("no job is ready", code: "nothing_ready")
+  }
+
+  job = error.found(event.plan.find_job(wanted))
+  if not offered.has(job) {
+    fail error.conflict("this job isn't on offer", code: "not_ready")
+  }
+
+  job
+}
+
+fn finish(caller: SignedIn<Text>, request: Request, id: Str, name: Str) -> Response {
+  handle_job(caller, request, id, name, (records, now) => records.finish(name, now))
+}
+
+fn release(caller: SignedIn<Text>, request: Request, id: Str, name: Str) -> Response {
+  handle_job(caller, request, id, name, (records, _) => records.release(name))
+}
+
+// `change` is given the event's records, and the minute.
+fn handle_job(
+  caller: SignedIn<Text>,
+  request: Request,
+  id: Str,
+  name: Str,
+  change: fn(edit Records, Int) fails error.Error,
+) -> Response {
+  database.write(request, caller, (state, tx) => {
+    viewer = access.writer_for(tx)
+    var event = access.event(state, viewer, id, :staff)
+    job = error.found(event.plan.find_job(name))
+    if event.records.current(name) is some(attempt) {
+      access.permit_handling(state, viewer, id, attempt)
+    }
+
+    now = times.minute_of(tx.now)
+    change(edit event.records, now)
+    reply = replies.job(event, schedule.of(event, now), job)
+    state.save_event(id, event)
+    http.json_of(200, reply)
   })
 }

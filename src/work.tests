@@ -1,5 +1,6 @@
-import server/scenarios
-import ./scenes { champagne_party, move_clock_to, party_with, with_server }
+import tasks
+import server/scenarios { Reply, TestClient }
+import ./scenes { champagne_party, move_clock_to, party_with, window, with_server }
 
 test "a job is offered from its earliest start, and not a minute before" with scenarios {
   with_server(() => {
@@ -44,5 +45,86 @@ test "the nearest latest start comes first, even once the day is impossible" wit
     move_clock_to("09:16")
     expect party.queue() == ["roast", "candles", "bread", "napkins"]
     expect party.sam.get("{party.path}/queue").json_at("is_impossible") == "true"
+  })
+}
+
+const table_plan: Str = `
+  {"jobs": [{"name": "cloths", "minutes": 10},
+            {"name": "cutlery", "minutes": 10},
+            {"name": "chairs", "minutes": 10, "latest": "2027-03-01T10:00:00Z"}],
+   "gaps": [{"from": "cloths.finish", "to": "cutlery.start"}]}
+  `
+
+test "a job that runs long holds the next one back, and a quick one lets it go" with scenarios {
+  with_server(() => {
+    party = party_with(table_plan)
+    expect party.sam.post("{party.path}/claim", "").text_at("name") == "chairs"
+    expect party.work(party.tia, "claim", "cutlery").text_at("error") == "not_ready"
+    expect party.work(party.tia, "claim", "cloths").text_at("status") == "in_progress"
+    expect party.sam.post("{party.path}/claim", "").text_at("error") == "nothing_ready"
+
+    end = each("09:03", "09:25")
+    move_clock_to(end)
+    expect party.queue() == []
+    done = party.work(party.tia, "finish", "cloths")
+    expect done.text_at("status") == "done"
+    expect window(done, "start") == "09:00 to 09:00" and window(done, "finish") == "{end} to {end}"
+    expect party.queue() == ["cutlery"]
+  })
+}
+
+test "a job is finished or released once, by whoever claimed it or by the manager" with scenarios {
+  with_server(() => {
+    party = party_with(table_plan)
+    action = each("finish", "release")
+    expect party.work(party.sam, action, "chairs").status() == 409
+    expect party.work(party.sam, action, "juggling").status() == 404
+    for (job, client) in [("chairs", party.sam), ("cloths", party.manager)] {
+      _ = party.work(party.sam, "claim", job)
+      expect party.work(party.tia, action, job).status() == 403
+      expect party.work(client, action, job).status() == 200
+      expect party.work(client, action, job).status() == 409
+    }
+
+    expect party.queue().join(" ") == if action == "release" { "chairs cloths" } else { "cutlery" }
+  })
+}
+
+test "a job can't finish before it started, if the clock is set back" with scenarios {
+  with_server(() => {
+    party = party_with(table_plan)
+    _ = party.work(party.sam, "claim", "chairs")
+    move_clock_to("08:00")
+    expect party.work(party.sam, "finish", "chairs").text_at("error") == "clock_set_back"
+  })
+}
+
+fn claim_first_as(client: TestClient, path: Str) -> Reply {
+  client.with_header("idempotency-key", "k").post("{path}/claim", "")
+}
+
+test "three people who claim at once share out the two jobs that are ready" with scenarios {
+  with_server(() => {
+    party = party_with(table_plan)
+    crew = [party.manager, party.sam, party.tia]
+    replies = simulate(only: [], () => tasks.map_index(3, i => claim_first_as(crew[i], party.path)))
+    outcomes =
+      replies.map(reply => reply.text_at(if reply.status() == 200 { "name" } else { "error" }))
+    expect outcomes.sorted() == ["chairs", "cloths", "nothing_ready"]
+  })
+}
+
+// This runs many times, each with a different fault: a crash, a power loss, a full disk or a failed
+// sync, at each write and sync in turn.
+test "whatever fails, an acknowledged claim is kept and a retry doesn't take a second job"
+    with scenarios {
+  set_time_limit(120s)
+  with_server(() => {
+    party = party_with(table_plan)
+    first = simulate(() => claim_first_as(party.sam, party.path))
+    if first.end is :status(200) { expect party.queue() == ["cloths"] }
+
+    expect claim_first_as(party.sam, party.path).text_at("name") == "chairs"
+    expect party.queue() == ["cloths"]
   })
 }
