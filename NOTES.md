@@ -24,3 +24,13 @@ SPEC.md is a brief, so these were decided here. The owner may want another answe
 ## Other rules
 - A manager can add any member to the staff by name, without asking them. They can leave at any time.
 - When a manager deletes their account, their events are deleted too.
+- A job is planned to take exactly its `minutes`. Once it's started it may run long, and it can be
+  finished at any time. Finishing it early can spoil it, if a maximum gap counts from its finish.
+- An order to redo a job lapses if its cause goes, as when a delay is withdrawn or the toast happens
+  anyway. It's final once someone claims that job again, or one that it directly follows.
+- A job can spoil while it's in progress. Whoever has it can still finish or release it, until
+  someone claims the redo.
+- A job stays with someone who leaves the staff, until the manager finishes or releases it.
+- Delays and records go by name. A new plan keeps the delays of the moments that it still has. It
+  keeps every record, so a job that's dropped and later put back is still done.
+- If the server's clock is set back, a job can't be finished until the clock reaches its start again.

@@ -3,7 +3,7 @@ import error
 import server/store
 
 // Why an attempt no longer counts. Its times stay on record.
-pub type Discard = released
+pub type Discard = released | spoiled
 
 // One go at a job, by the member whose id is `by`.
 pub data Attempt {
@@ -87,6 +87,15 @@ pub fn Records.finish(edit self, job: Str, now: Int) {
 pub fn Records.release(edit self, job: Str) {
   index = @find_in_progress(job)
   @attempts[index].discarded = :released
+}
+
+pub fn Records.discard_spoiled(edit self, job: Str) {
+  index = @find_current(job) else panic("only an attempt can spoil")
+  @attempts[index].discarded = :spoiled
+}
+
+pub fn Records.has_spoiled(self, job: Str) -> Bool {
+  @attempts.any(attempt => attempt.job == job and attempt.discarded == :spoiled)
 }
 
 fn Records.find_in_progress(self, job: Str) -> Size {

@@ -20,6 +20,8 @@ pub data JobReply {
   note: Text,
   status: Status,
   claimed_by: Text?,
+  is_redo: Bool,
+  spoiled_by: BreachReply?,
   waiting_for: List<Text>,
   start: WindowReply,
   finish: WindowReply,
@@ -59,11 +61,14 @@ fn moment(event: Event, day: Schedule, index: Size) -> MomentReply {
 
 pub fn job(event: Event, day: Schedule, index: Size) -> JobReply {
   planned = event.plan.jobs[index]
+  spoiled = day.spoiled[index]
   JobReply {
     name: planned.name,
     note: planned.note,
     status: status(event.plan, day, index),
-    claimed_by: event.records.current(planned.name)?.by,
+    claimed_by: if spoiled is none { event.records.current(planned.name)?.by } else { none },
+    is_redo: spoiled is not none or event.records.has_spoiled(planned.name),
+    spoiled_by: spoiled.map(breach => wording.breach(event.plan, breach)),
     waiting_for: queue.awaited(event.plan, day.windows, index).map(it => event.plan.point_name(it)),
     start: window(day, event.plan.start_point(index)),
     finish: window(day, event.plan.finish_point(index)),

@@ -46,7 +46,12 @@ fn claim_job(caller: SignedIn<Text>, request: Request, id: Str, name: Str?) -> R
   database.write(request, caller, (state, tx) => {
     var event = access.event(state, access.writer_for(tx), id, :staff)
     now = times.minute_of(tx.now)
-    job = choose_job(event, schedule.of(event, now).queue, name)
+    day = schedule.of(event, now)
+    job = choose_job(event, day.queue, name)
+    for spoiled in day.discarded_by_claiming(event.plan, job) {
+      event.records.discard_spoiled(event.plan.jobs[spoiled].name)
+    }
+
     event.records.start(event.plan.jobs[job].name, tx.user_id, now)
     reply = replies.job(event, schedule.of(event, now), job)
     state.save_event(id, event)

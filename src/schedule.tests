@@ -1,0 +1,138 @@
+// Spoiled preparations, as the manager and the staff see them.
+import server/scenarios
+import ./scenes { Party, chain_of, champagne_plan, move_clock_to, party_with, window, with_server }
+
+fn Party.do_job(self, job: Str, from: Str, until: Str) {
+  move_clock_to(from)
+  expect @work(@sam, "claim", job).status() == 200
+  move_clock_to(until)
+  expect @work(@sam, "finish", job).status() == 200
+}
+
+// The champagne is poured by 09:20, so it's good for a toast up to 09:30.
+fn poured(plan: Str) -> Party {
+  party = party_with(plan)
+  move_clock_to("09:10")
+  _ = party.confirm("speeches")
+  party.do_job("pour", "09:15", "09:20")
+  party
+}
+
+test "a delay spoils the champagne, which is held back and then poured again" with scenarios {
+  with_server(() => {
+    party = poured(champagne_plan)
+    expect party.delay("toast", "09:30").text_at("jobs.0.status") == "done"
+
+    day = party.delay("toast", "09:50")
+    expect day.text_at("jobs.0.status") == "held" and day.json_at("jobs.0.is_redo") == "true"
+    expect day.int_at("jobs.0.spoiled_by.short_by") == 20
+    expect day.contains("toast is at most 10 minutes after pour.finish")
+    expect day.json_at("conflict") == "null" and window(day, "jobs.0.start") == "09:35 to 10:55"
+
+    party.do_job("pour", "09:35", "09:40")
+    move_clock_to("09:50")
+    expect party.confirm("toast").int_at("missed.size") == 0
+    expect party.queue() == ["clear"]
+  })
+}
+
+test "the clock alone spoils it, a minute past its limit" with scenarios {
+  with_server(() => {
+    party = poured(champagne_plan)
+    move_clock_to("09:30")
+    expect party.queue() == []
+    move_clock_to("09:31")
+    expect party.queue() == ["pour"]
+    expect window(party.schedule(), "moments.1.window") == "09:36 to 11:00"
+  })
+}
+
+test "the order lapses if the delay is withdrawn" with scenarios {
+  with_server(() => {
+    party = poured(champagne_plan)
+    _ = party.delay("toast", "10:30")
+    day = party.manager.delete("{party.path}/moments/toast/delay")
+    expect day.text_at("jobs.0.status") == "done" and day.json_at("jobs.0.is_redo") == "false"
+  })
+}
+
+test "nothing is poured again for a toast that has been drunk" with scenarios {
+  with_server(() => {
+    party = poured(champagne_plan)
+    move_clock_to("09:33")
+    at = each("09:30", "09:33")
+    day = party.confirm("toast", at)
+    expect day.json_at("conflict") == "null" and party.queue() == ["clear"]
+    expect day.int_at("missed.size") == if at == "09:30" { 0 } else { 1 }
+  })
+}
+
+test "a job that can't be redone makes a conflict instead" with scenarios {
+  with_server(() => {
+    day = poured(champagne_plan.replace("true", "false")).delay("toast", "09:37")
+    expect day.text_at("jobs.0.status") == "done" and day.int_at("conflict.short_by") == 7
+    expect chain_of(day) == [
+      "toast is delayed until 09:37",
+      "toast is at most 10 minutes after pour.finish",
+      "pour.finish happened at 09:20",
+    ]
+  })
+}
+
+test "a redo that there's no time for is ordered, and reported as a conflict" with scenarios {
+  with_server(() => {
+    party = poured(champagne_plan)
+    move_clock_to("10:57")
+    expect party.queue() == ["pour"] and party.schedule().int_at("conflict.short_by") == 2
+    expect chain_of(party.schedule()) == [
+      "pour.start is still to come, and it's now 10:57",
+      "it takes 5 minutes from pour.start to pour.finish",
+      "toast is at least 0 minutes after pour.finish",
+      "toast can't be after 11:00",
+    ]
+  })
+}
+
+test "a redo takes with it what was built on it, and what would be stale by then" with scenarios {
+  with_server(() => {
+    party = party_with(`
+      {"moments": [{"name": "toast"}],
+       "jobs": [{"name": "polish", "minutes": 1, "can_redo": true},
+                {"name": "uncork", "minutes": 1, "can_redo": true},
+                {"name": "pour", "minutes": 1, "can_redo": true},
+                {"name": "trays", "minutes": 1, "can_redo": true}],
+       "gaps": [{"from": "polish.finish", "to": "pour.start"},
+                {"from": "uncork.finish", "to": "pour.start", "max": 5},
+                {"from": "pour.finish", "to": "trays.start"},
+                {"from": "trays.finish", "to": "toast"},
+                {"from": "pour.finish", "to": "toast", "max": 10}]}
+      `)
+
+    for i, job in ["polish", "uncork", "pour", "trays"] {
+      party.do_job(job, "09:0{i}", "09:0{i + 1}")
+    }
+
+    move_clock_to("09:20")
+    for i, job in ["uncork", "pour", "trays"] {
+      expect party.queue() == [job]
+      party.do_job(job, "09:2{i}", "09:2{i + 1}")
+    }
+
+    expect party.queue() == [] and party.confirm("toast").int_at("missed.size") == 0
+  })
+}
+
+test "a job that spoils in someone's hands passes to whoever claims the redo" with scenarios {
+  with_server(() => {
+    party = party_with(`
+      {"moments": [{"name": "toast"}], "jobs": [{"name": "pour", "minutes": 5, "can_redo": true}],
+       "gaps": [{"from": "pour.start", "to": "toast", "max": 15}]}
+      `)
+
+    _ = party.work(party.sam, "claim", "pour")
+    move_clock_to("09:16")
+    expect party.work(party.tia, "claim", "pour").json_at("is_redo") == "true"
+    expect party.work(party.sam, "finish", "pour").status() == 403
+    expect party.work(party.tia, "finish", "pour").status() == 200
+  })
+}
