@@ -1,7 +1,8 @@
-// How a schedule is shown to callers.
+// How a schedule and its records are shown to callers.
 import json { Json }
 import ./plan { Plan }
 import ./queue
+import ./records { Discard, Records }
 import ./schedule { Schedule }
 import ./state { Event }
 import ./times { Time }
@@ -87,6 +88,24 @@ fn window(day: Schedule, point: Size) -> WindowReply {
     recorded: time_of(found.recorded),
     earliest: Time { minutes: found.earliest },
     latest: time_of(found.latest),
+  }
+}
+
+pub data ConfirmedReply { name: Text, at: Time }
+pub data AttemptReply { job: Text, by: Text, started: Time, finished: Time?, discarded: Discard? }
+pub AttemptReply is Json { writes_null = true }
+pub data RecordsReply is Json { moments: List<ConfirmedReply>, attempts: List<AttemptReply> }
+
+pub fn history(kept: Records) -> RecordsReply {
+  RecordsReply {
+    moments: kept.confirmed.map((name, minutes) => ConfirmedReply { name, at: Time { minutes } }),
+    attempts: kept.attempts.map(attempt => AttemptReply {
+      job: attempt.job,
+      by: attempt.by,
+      started: Time { minutes: attempt.started },
+      finished: time_of(attempt.finished),
+      discarded: attempt.discarded,
+    }),
   }
 }
 

@@ -36,6 +36,22 @@ test "a delay spoils the champagne, which is held back and then poured again" wi
   })
 }
 
+test "a spoiled attempt stays on record beside its redo, even with no plan" with scenarios {
+  with_server(() => {
+    party = poured(champagne_plan)
+    party.do_job("pour", "09:40", "09:44")
+    _ = party.manager.put("{party.path}/plan", `{}`)
+
+    records = party.tia.get("{party.path}/records")
+    expect records.json_at("moments") == `[{"name":"speeches","at":"2027-03-01T09:10:00Z"}]`
+    expect records.int_at("attempts.size") == 2
+    expect records.text_at("attempts.0.finished") == "2027-03-01T09:20:00Z"
+    expect records.text_at("attempts.0.discarded") == "spoiled"
+    expect records.text_at("attempts.1.started") == "2027-03-01T09:40:00Z"
+    expect records.json_at("attempts.1.discarded") == "null"
+  })
+}
+
 test "the clock alone spoils it, a minute past its limit" with scenarios {
   with_server(() => {
     party = poured(champagne_plan)

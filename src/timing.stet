@@ -7,13 +7,14 @@ import server/verbs { Verbs }
 import ./access
 import ./plan { SomeMinutes }
 import ./records
-import ./replies { ScheduleReply }
+import ./replies { RecordsReply, ScheduleReply }
 import ./schedule
 import ./state { database, Event }
 import ./times { Time }
 
 pub fn add_routes(edit router: http.Router<Text>) {
   router.read("GET /events/:id/schedule", show_schedule)
+  router.read("GET /events/:id/records", show_records)
   router.write("POST /events/:id/moments/:name/delay", delay)
   router.write("DELETE /events/:id/moments/:name/delay", withdraw_delay)
   router.write("POST /events/:id/moments/:name/confirm", confirm)
@@ -24,6 +25,12 @@ fn show_schedule(caller: SignedIn<Text>, request: Request, id: Str) -> ScheduleR
   database.read(request, state => {
     event = access.event(state, access.viewer_for(caller), id, :staff)
     replies.whole(event, schedule.of(event, now))
+  })
+}
+
+fn show_records(caller: SignedIn<Text>, request: Request, id: Str) -> RecordsReply {
+  database.read(request, state => {
+    replies.history(access.event(state, access.viewer_for(caller), id, :staff).records)
   })
 }
 
