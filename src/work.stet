@@ -46,20 +46,25 @@ fn claim_job(caller: SignedIn<Text>, request: Request, id: Str, name: Str?) -> R
   database.write(request, caller, (state, tx) => {
     var event = access.event(state, access.writer_for(tx), id, :staff)
     now = times.minute_of(tx.now)
-    day = schedule.of(event, now)
-    job = choose_job(event, day.queue, name)
-    for spoiled in day.discarded_by_claiming(event.plan, job) {
-      event.records.discard_spoiled(event.plan.jobs[spoiled].name)
-    }
-
-    event.records.start(event.plan.jobs[job].name, tx.user_id, now)
+    job = take_job(edit event, name, tx.user_id, now)
     reply = replies.job(event, schedule.of(event, now), job)
     state.save_event(id, event)
     http.json_of(200, reply)
   })
 }
 
-// Returns the job that's named, or else the first on offer.
+// Starts the job that's named, or else the first on offer, and returns it.
+pub fn take_job(edit event: Event, name: Str?, member_id: Str, now: Int) -> Size {
+  day = schedule.of(event, now)
+  job = choose_job(event, day.queue, name)
+  for spoiled in day.discarded_by_claiming(event.plan, job) {
+    event.records.discard_spoiled(event.plan.jobs[spoiled].name)
+  }
+
+  event.records.start(event.plan.jobs[job].name, member_id, now)
+  job
+}
+
 fn choose_job(event: Event, offered: [Size], name: Str?) -> Size {
   claim if succeeds { offered.has(result) }
   claim if succeeds and name is none { result == offered[0] }
