@@ -1,6 +1,6 @@
 // Turns what a plan asks for into the links of a network.
 import ./network { Link, Network, origin }
-import ./plan { Gap, Job, Plan }
+import ./plan { Gap, Job, Occasion, Plan }
 import ./times { Time }
 
 // `recorded` has the time of each point that has already happened, and 0 for the origin.
@@ -11,6 +11,16 @@ pub fn network_of(
   now: Int,
 ) -> Network {
   require recorded.size == plan.point_count(), recorded[origin] == some(0)
+  claim result.now == now and result.recorded == old recorded
+  claim every i in 0..plan.moments.size {
+    has_moment(result.links, plan.moments[i], 1 + i, delays, old recorded)
+  }
+
+  claim every i in 0..plan.jobs.size {
+    has_job(result.links, plan.jobs[i], plan.start_point(i), old recorded)
+  }
+
+  claim every gap in plan.gaps { has_gap(result.links, gap) }
 
   var links = List<Link>()
   for i, moment in plan.moments {
@@ -44,6 +54,43 @@ pub fn network_of(
   }
 
   Network { now, recorded, links }
+}
+
+pub spec fn has_moment(
+  links: [Link],
+  moment: Occasion,
+  point: Size,
+  delays: Map<Text, Int>,
+  recorded: [Int?],
+) -> Bool {
+  if recorded.get(point) is some(none) {
+    has_limits(links, point, moment.earliest, moment.latest)
+      and if delays.get(moment.name) is some(until) { has_link(links, origin, point, until) }
+  }
+}
+
+pub spec fn has_job(links: [Link], job: Job, start: Int, recorded: [Int?]) -> Bool {
+  (if recorded.get(start + 1) is some(none) { has_link(links, start, start + 1, job.minutes) })
+    and if recorded.get(start) is some(none) {
+      has_limits(links, start, job.earliest, job.latest)
+        and has_link(links, start + 1, start, -job.minutes)
+    }
+}
+
+pub spec fn has_gap(links: [Link], gap: Gap) -> Bool {
+  has_link(links, gap.from, gap.to, gap.min)
+    and if gap.max is some(most) { has_link(links, gap.to, gap.from, -most) }
+}
+
+spec fn has_limits(links: [Link], point: Int, earliest: Time?, latest: Time?) -> Bool {
+  (if earliest is some(time) { has_link(links, origin, point, time.minutes) })
+    and if latest is some(time) { has_link(links, point, origin, -time.minutes) }
+}
+
+spec fn has_link(links: [Link], from: Int, to: Int, minutes: Int) -> Bool {
+  any link in links {
+    link.from == from and link.to == to and link.minutes == minutes
+  }
 }
 
 // An earliest time only holds a point back, so it's left out once the point has happened. A latest

@@ -1,6 +1,8 @@
 // Works out an event's windows as they stand at one minute. Nothing here is saved, so a moment that
 // hasn't been confirmed slips with the clock, and everything that's tied to it follows.
-import ./network { Breach, Conflict, Earliest, Network }
+part promises
+
+import ./network { Breach, Conflict, Earliest, Network, shortfall }
 import ./plan { Plan }
 import ./queue
 import ./requirements
@@ -21,13 +23,36 @@ pub data Schedule {
 // A spoiled job is planned again as if it had never been done. That can only make other points
 // later, which may spoil more jobs, so this goes round until none does.
 pub fn of(event: Event, now: Int) -> Schedule {
+  claim result.now == now and result.windows.size == event.plan.point_count()
+  claim result.opens_late_enough(event.plan, event.delays)
+  claim if result.conflict is none { result.is_workable(event.plan) }
+  claim every job in result.queue {
+    job < event.plan.jobs.size
+      and result.windows[event.plan.start_point(job)].earliest <= now
+      and result.is_safe_to_start(event.plan, job)
+  }
+
+  claim queue.is_by_urgency(event.plan, result.windows, result.queue)
+  claim result.leaves_nothing_stale(event.plan)
+  claim follows_the_records(event, result.windows.map(window => window.recorded), result.spoiled)
+
   plan = event.plan
   var recorded = recorded_times(event), spoiled = List<Breach?>.filled(plan.jobs.size, none)
   loop {
+    invariant follows_the_records(event, recorded, spoiled)
+
     network = requirements.network_of(plan, event.delays, copy recorded, now)
     earliest = network.earliest() catch _ { panic("a plan with an impossible circle isn't saved") }
     var is_settled = true
-    for breach in network.breaches(earliest.times) {
+    breaches = network.breaches(earliest.times)
+    for done, breach in breaches {
+      invariant if is_settled { recorded == network.recorded }
+      invariant if is_settled {
+        every i in 0..done { job_spoiled_by(plan, network, breaches[i]) is none }
+      }
+
+      invariant follows_the_records(event, recorded, spoiled)
+
       job = job_spoiled_by(plan, network, breach) else continue
       spoiled[job] = breach
       recorded[plan.start_point(job)] = none
@@ -35,7 +60,19 @@ pub fn of(event: Event, now: Int) -> Schedule {
       is_settled = false
     }
 
-    if is_settled { return settled(plan, network, earliest, spoiled) }
+    if not is_settled { continue }
+
+    prove every link in network.links {
+      if plan.job_at(link.to) is some(job)
+          and plan.jobs[job].can_redo
+          and network.is_open(link.from) {
+        shortfall(link, earliest.times) <= 0
+      }
+    }
+
+    day = settled(plan, network, earliest, spoiled)
+    prove day.windows.map(window => window.recorded) == network.recorded
+    return day
   }
 }
 
@@ -85,6 +122,8 @@ pub fn Schedule.discarded_by_claiming(self, plan: Plan, job: Size) -> List<Size>
 
 // Returns the time of each point that has happened.
 fn recorded_times(event: Event) -> List<Int?> {
+  claim follows_the_records(event, result, List<Breach?>.filled(event.plan.jobs.size, none))
+
   plan = event.plan
   var recorded = requirements.nothing_recorded(plan)
   for i, moment in plan.moments {
@@ -92,9 +131,14 @@ fn recorded_times(event: Event) -> List<Int?> {
   }
 
   for i, job in plan.jobs {
-    attempt = event.records.current(job.name) else continue
-    recorded[plan.start_point(i)] = attempt.started
-    recorded[plan.finish_point(i)] = attempt.finished
+    invariant every j in 0..i {
+      recorded[plan.start_point(j)] == event.records.current(plan.jobs[j].name)?.started
+        and recorded[plan.start_point(j) + 1] == event.records.current(plan.jobs[j].name)?.finished
+    }
+
+    attempt = event.records.current(job.name)
+    recorded[plan.start_point(i)] = attempt?.started
+    recorded[plan.finish_point(i)] = attempt?.finished
   }
 
   recorded

@@ -55,9 +55,15 @@ fn claim_job(caller: SignedIn<Text>, request: Request, id: Str, name: Str?) -> R
 
 // Starts the job that's named, or else the first on offer, and returns it.
 pub fn take_job(edit event: Event, name: Str?, member_id: Str, now: Int) -> Size {
+  claim if succeeds { schedule.of(old event, now).queue.has(result) }
+  claim if succeeds and name is none { result == schedule.of(old event, now).queue[0] }
+  claim event.records.keeps_times_of((old event).records)
+
   day = schedule.of(event, now)
   job = choose_job(event, day.queue, name)
   for spoiled in day.discarded_by_claiming(event.plan, job) {
+    invariant event.records.keeps_times_of((old event).records)
+
     event.records.discard_spoiled(event.plan.jobs[spoiled].name)
   }
 

@@ -1,0 +1,119 @@
+// What `schedule.of` is proved to keep to, in the plan's terms and not the network's.
+part of schedule
+
+// Whether no window opens sooner than the plan, the delays and the clock allow.
+pub spec fn Schedule.opens_late_enough(self, plan: Plan, delays: Map<Text, Int>) -> Bool {
+  require @windows.size == plan.point_count()
+
+  times = @windows.map(window => window.earliest)
+  keeps_clock = every window in @windows {
+    if window.recorded is some(time) { window.earliest == time } else { window.earliest >= @now }
+  }
+
+  keeps_moments = every i, moment in plan.moments {
+    if @is_open(1 + i) {
+      (if moment.earliest is some(time) { times[1 + i] >= time.minutes })
+        and if delays.get(moment.name) is some(until) { times[1 + i] >= until }
+    }
+  }
+
+  keeps_jobs = every i, job in plan.jobs {
+    start = plan.start_point(i)
+    (if @is_open(start + 1) { times[start + 1] >= times[start] + job.minutes })
+      and (if @is_open(start) { times[start] >= times[start + 1] - job.minutes })
+      and if @is_open(start) and job.earliest is some(time) { times[start] >= time.minutes }
+  }
+
+  keeps_gaps = every gap in plan.gaps {
+    (if @is_open(gap.to) { times[gap.to] >= times[gap.from] + gap.min })
+      and if @is_open(gap.from) and gap.max is some(most) {
+        times[gap.from] >= times[gap.to] - most
+      }
+  }
+
+  keeps_clock and keeps_moments and keeps_jobs and keeps_gaps
+}
+
+// Whether doing everything at its earliest time would also meet each latest time, and each gap that
+// has one end still to come.
+pub spec fn Schedule.is_workable(self, plan: Plan) -> Bool {
+  require @windows.size == plan.point_count()
+
+  keeps_moments = every i, moment in plan.moments {
+    if @is_open(1 + i) and moment.latest is some(time) { @windows[1 + i].earliest <= time.minutes }
+  }
+
+  keeps_jobs = every i, job in plan.jobs {
+    start = plan.start_point(i)
+    if @is_open(start) and job.latest is some(time) { @windows[start].earliest <= time.minutes }
+  }
+
+  keeps_gaps = every gap in plan.gaps {
+    if @is_open(gap.from) or @is_open(gap.to) {
+      minutes = @windows[gap.to].earliest - @windows[gap.from].earliest
+      minutes >= gap.min and if gap.max is some(most) { minutes <= most }
+    }
+  }
+
+  keeps_moments and keeps_jobs and keeps_gaps
+}
+
+// Whether the job could be started now without harm: it's not in anyone's hands, all that it
+// follows happened long enough ago, and it wouldn't be stale by the time of whatever it's for.
+pub spec fn Schedule.is_safe_to_start(self, plan: Plan, job: Size) -> Bool {
+  require @windows.size == plan.point_count(), job < plan.jobs.size
+
+  start = plan.start_point(job)
+  keeps_gaps = every gap in plan.gaps {
+    (if gap.to == start {
+      @windows[gap.from].recorded is some(time) and time + gap.min <= @now
+    })
+      and if gap.max is some(most) {
+        (if gap.from == start { @windows[gap.to].earliest <= @now + most })
+          and if gap.from == start + 1 and @is_open(start + 1) {
+            @windows[gap.to].earliest <= @now + plan.jobs[job].minutes + most
+          }
+      }
+  }
+
+  @is_open(start)
+    and keeps_gaps
+    and if plan.jobs[job].earliest is some(time) { time.minutes <= @now }
+}
+
+// Whether each job that could be redone, and isn't to be, will still be fresh for what's to come.
+pub spec fn Schedule.leaves_nothing_stale(self, plan: Plan) -> Bool {
+  require @windows.size == plan.point_count()
+
+  every gap in plan.gaps {
+    if plan.job_at(gap.from) is some(job) and plan.jobs[job].can_redo and @is_open(gap.to) {
+      if gap.max is some(most) {
+        @windows[gap.to].earliest <= @windows[gap.from].earliest + most
+      }
+    }
+  }
+}
+
+// Whether each point has just the time that was recorded for it, apart from those of spoiled jobs.
+pub spec fn follows_the_records(event: Event, recorded: [Int?], spoiled: [Breach?]) -> Bool {
+  plan = event.plan
+  if recorded.size != plan.point_count() or spoiled.size != plan.jobs.size { return false }
+
+  keeps_moments = every i, moment in plan.moments {
+    recorded[1 + i] == event.records.confirmed.get(moment.name)
+  }
+
+  keeps_moments and every i, job in plan.jobs {
+    start = plan.start_point(i)
+    if spoiled[i] is none {
+      recorded[start] == event.records.current(job.name)?.started
+        and recorded[start + 1] == event.records.current(job.name)?.finished
+    } else {
+      job.can_redo and recorded[start] is none and recorded[start + 1] is none
+    }
+  }
+}
+
+spec fn Schedule.is_open(self, point: Int) -> Bool {
+  @windows.get(point) is some(window) and window.recorded is none
+}
