@@ -25,8 +25,13 @@ fn add_routes(edit router: http.Router<Text>) {
   accounts.add_routes(edit router)
   events.add_routes(edit router)
   planning.add_routes(edit router)
-  timing.add_routes(edit router)
-  work.add_routes(edit router)
+
+  // The largest plan can take over 100 ms to work out, which is too near the usual limit.
+  router.with(http.Options { cpu: 2s }, group => {
+    timing.add_routes(edit group)
+    work.add_routes(edit group)
+  })
+
   router.health("/healthz", () => true)
 }
 

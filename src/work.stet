@@ -67,6 +67,7 @@ pub fn take_job(edit event: Event, name: Str?, member_id: Str, now: Int) -> Size
     event.records.discard_spoiled(event.plan.jobs[spoiled].name)
   }
 
+  // allow(slow-guard): one more scan of the attempts is what makes sure that nobody else has it.
   event.records.start(event.plan.jobs[job].name, member_id, now)
   job
 }

@@ -9,6 +9,50 @@ import web
 data Login is Json { name: Text, password: Text }
 data Joined is Json { token: Text }
 data Event is Json { id: Text }
+data Gap { from: Text, to: Text, max: Int? = none }
+data Named { name: Text }
+data Job { name: Text, minutes: Int = 1, note: Text, can_redo: Bool = true }
+data Plan is Json { moments: List<Named>, jobs: List<Job>, gaps: List<Gap> }
+data JobState is Json { status: Text, is_redo: Bool }
+data Schedule is Json { jobs: List<JobState> }
+
+fn job_name(i: Int) -> Text { "job-{i.zero_pad(36)}" }
+fn moment_name(i: Int) -> Text { "moment-{i.zero_pad(33)}" }
+
+// The largest plan, in the shape that's slowest to work out. It's one chain, in which each job only
+// keeps for a few minutes, so delaying the last moment spoils all 200, one after another.
+fn largest_plan() -> Plan {
+  var gaps = List<Gap>()
+  for i in 0..200 {
+    to = if i < 199 { "{job_name(i + 1)}.start" } else { moment_name(0) }
+    gaps.push(Gap { from: "{job_name(i)}.finish", to, max: 3 })
+  }
+
+  for i in 0..800 {
+    gaps.push(Gap { from: moment_name(i % 99), to: moment_name(i % 99 + 1), max: 3 })
+  }
+
+  Plan {
+    moments: List.filled_by(100, i => Named { name: moment_name(i) }),
+    jobs: List.filled_by(200, i => Job { name: job_name(i), note: "🥂".repeat(200) }),
+    gaps,
+  }
+}
+
+// Swaps the first job for a new one that's tied to nothing, and so is on offer.
+fn with_loose_first_job(take plan: Plan) -> Plan {
+  plan.jobs[0].name = "napkins"
+  plan.gaps.remove(0)
+  plan
+}
+
+// Fails unless the server answers with a 2xx, and logs how long that took.
+fn timed(api: web.Client, method: Str, path: Url, body: Str = "") -> web.Response {
+  began = Clock.monotonic()
+  response = api.request(path, web.Request { method, body: :bytes("application/json", body) })
+  Console.print("{method} {Str(path)}: {Clock.monotonic() - began}")
+  response
+}
 
 // Starts the server, and waits until it says that it's ready.
 fn start() -> exec.Child {
@@ -25,12 +69,31 @@ fn main() {
   login = Login { name: "ann", password: "a long password" }
   token = api.post_json<Joined>("/join", json.encode(login)).token
   api.auth = web.bearer_from_secret(copy token, url)
-  event = api.post_json<Event>("/events", `{"title":"A wedding"}`)
+  id = api.post_json<Event>("/events", `{"title":"A wedding"}`).id
+  _ = timed(api, "PUT", "/events/{id}/plan", json.encode(largest_plan()))
+  for i in 0..200 {
+    for action in ["claim", "finish"] {
+      _ = api.post_json<JobState>("/events/{id}/jobs/{job_name(i)}/{action}", `{}`)
+    }
+  }
 
-  // The event is really on the disk.
+  _ = timed(api, "POST", "/events/{id}/moments/{moment_name(99)}/delay", `{"minutes":5000}`)
+  _ = timed(api, "POST", "/events/{id}/moments/{moment_name(99)}/delay", `{"minutes":1}`)
+
+  // It's all really on the disk.
   _ = exec.stop(server, :kill, 0s)
   server = start()
-  if api.get_json<Event>("/events/{event.id}") != event { panic("the event is lost") }
+  day = json.decode<Schedule>(timed(api, "GET", "/events/{id}/schedule").body)
+  if day.jobs.count(job => job.is_redo and job.status == "held") != 200 {
+    panic("the delay should have spoiled every job")
+  }
+
+  _ = timed(api, "GET", "/events/{id}/queue")
+  _ = timed(api, "GET", "/events/{id}/records")
+
+  // A claim has to work through the same cascade, inside a change.
+  _ = timed(api, "PUT", "/events/{id}/plan", json.encode(with_loose_first_job(largest_plan())))
+  _ = timed(api, "POST", "/events/{id}/claim")
 
   // On Windows, :term is a kill.
   stopped = exec.stop(server, :term, 10s)
