@@ -11,6 +11,9 @@ SPEC.md is a brief, so these were decided here. The owner may want another answe
   and a mistyped time can't be corrected, since recorded times never move.
 - **What if two recorded times break a gap?** Nothing can mend that, so it's listed as `missed`, and
   doesn't make the rest of the day impossible.
+- **Does an expected time count as a deadline?** No. A moment can slip as far as the `latest` times
+  and the maximum gaps allow, and latest starts come from those. To have the staff hurry for a
+  moment, give it a `latest`.
 
 ## Rules that must always hold
 1. No job is offered before its earliest start, or before what it follows has happened.
