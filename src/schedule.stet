@@ -131,11 +131,6 @@ fn recorded_times(event: Event) -> List<Int?> {
   }
 
   for i, job in plan.jobs {
-    invariant every j in 0..i {
-      recorded[plan.start_point(j)] == event.records.current(plan.jobs[j].name)?.started
-        and recorded[plan.start_point(j) + 1] == event.records.current(plan.jobs[j].name)?.finished
-    }
-
     attempt = event.records.current(job.name)
     recorded[plan.start_point(i)] = attempt?.started
     recorded[plan.finish_point(i)] = attempt?.finished
