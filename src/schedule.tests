@@ -152,3 +152,62 @@ test "a job that spoils in someone's hands passes to whoever claims the redo" wi
     expect party.work(party.tia, "finish", "pour").status() == 200
   })
 }
+
+// Trays are laid once pouring has begun, and the cake has nothing to do with either.
+const two_counters_plan: Str = `
+  {"moments": [{"name": "toast"}],
+   "jobs": [{"name": "pour", "minutes": 1, "can_redo": true},
+            {"name": "trays", "minutes": 1, "can_redo": true},
+            {"name": "plates", "minutes": 1},
+            {"name": "cake", "minutes": 1, "can_redo": true},
+            {"name": "sweep", "minutes": 1}],
+   "gaps": [{"from": "pour.start", "to": "trays.start"},
+            {"from": "plates.finish", "to": "cake.start"},
+            {"from": "pour.finish", "to": "toast", "max": 10},
+            {"from": "cake.finish", "to": "toast", "max": 10}]}
+  `
+
+// Everything but the sweeping is done by 09:04. Then a delay spoils the pouring, the trays and the
+// cake, and it's 09:10.
+fn with_three_jobs_spoiled() -> Party {
+  party = party_with(two_counters_plan)
+  for i, job in ["pour", "trays", "plates", "cake"] { party.do_job(job, "09:0{i}", "09:0{i + 1}") }
+
+  move_clock_to("09:10")
+  _ = party.delay("toast", "09:21")
+  expect party.queue() == ["pour", "cake", "sweep"]
+  party
+}
+
+// Takes the cause of the spoiling away, and returns each job's status.
+fn Party.statuses_after_an_early_toast(self) -> List<Text> {
+  day = @confirm("toast")
+  List.filled_by(day.int_at("jobs.size"), i => day.text_at("jobs.{i}.status"))
+}
+
+test "claiming an unrelated job makes no redo final" with scenarios {
+  with_server(() => {
+    party = with_three_jobs_spoiled()
+    expect party.work(party.tia, "claim", "sweep").status() == 200
+    expect party.statuses_after_an_early_toast() == ["done", "done", "done", "done", "in_progress"]
+  })
+}
+
+test "claiming a redo makes it final for the jobs that follow its start, and no others"
+    with scenarios {
+  with_server(() => {
+    party = with_three_jobs_spoiled()
+    expect party.work(party.tia, "claim", "pour").status() == 200
+    expect party.statuses_after_an_early_toast()
+      == ["in_progress", "ready", "done", "done", "ready"]
+  })
+}
+
+test "a spoiled job is shown as nobody's, until its order lapses" with scenarios {
+  with_server(() => {
+    party = poured(champagne_plan)
+    sam = party.schedule().text_at("jobs.0.claimed_by")
+    expect party.delay("toast", "10:30").json_at("jobs.0.claimed_by") == "null"
+    expect party.delay("toast", "09:30").text_at("jobs.0.claimed_by") == sam
+  })
+}

@@ -1,6 +1,6 @@
 import tasks
 import server/scenarios { Reply, TestClient }
-import ./scenes { champagne_party, move_clock_to, party_with, window, with_server }
+import ./scenes { champagne_party, hire, move_clock_to, party_with, window, with_server }
 
 test "a job is offered from its earliest start, and not a minute before" with scenarios {
   with_server(() => {
@@ -87,6 +87,30 @@ test "a job is finished or released once, by whoever claimed it or by the manage
     }
 
     expect party.queue().join(" ") == if action == "release" { "chairs cloths" } else { "cutlery" }
+  })
+}
+
+test "a job shows who claimed it, until they release it" with scenarios {
+  with_server(() => {
+    party = party_with(table_plan)
+    (sam, tia) = (hire(party.manager, party.path, "sam"), hire(party.manager, party.path, "tia"))
+    expect party.schedule().json_at("jobs.0.claimed_by") == "null"
+    expect party.work(party.sam, "claim", "cloths").text_at("claimed_by") == sam
+    expect party.work(party.sam, "release", "cloths").json_at("claimed_by") == "null"
+    expect party.work(party.tia, "claim", "cloths").text_at("claimed_by") == tia
+    expect party.work(party.manager, "finish", "cloths").text_at("claimed_by") == tia
+  })
+}
+
+test "a job stays with someone who leaves, until the manager releases it" with scenarios {
+  with_server(() => {
+    party = party_with(table_plan)
+    tia = party.work(party.tia, "claim", "cloths").text_at("claimed_by")
+    leaving = each("{party.path}/staff/{tia}", "/me")
+    expect party.tia.delete(leaving).status() == 204
+    expect party.schedule().text_at("jobs.0.claimed_by") == tia
+    expect party.work(party.sam, "claim", "cloths").text_at("error") == "not_ready"
+    expect party.work(party.manager, "release", "cloths").text_at("status") == "ready"
   })
 }
 
