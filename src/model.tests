@@ -1,8 +1,9 @@
 // Plays random days, and compares each schedule, as it's sent, with a slow model. The model goes by
-// names and by the words of README.md, and calls none of the code that works a schedule out.
+// names and by the words of README.md and NOTES.md. It keeps its own records, decides for itself
+// what's refused, and calls none of the code that it checks.
 import random
 import ./plan { Draft, DraftGap, Job, Occasion }
-import ./replies { ScheduleReply, WindowReply }
+import ./replies { AttemptReply, JobReply, RecordsReply, ScheduleReply, Status, WindowReply }
 import ./requirements
 import ./schedule
 import ./state { Event }
@@ -13,36 +14,58 @@ import ./work
 const moments: List<Text> = ["speeches", "toast"]
 const jobs: List<Text> = ["chill", "pour", "serve"]
 
+// All that the model has been told.
+data Day {
+  now: Int,
+  draft: Draft,
+  delays: Map<Text, Time> = Map(),
+  confirmed: Map<Text, Int> = Map(),
+  attempts: List<AttemptReply> = [],
+}
+
+// Something that the manager or the staff might do, which may be refused.
+type Step =
+  | delay(moment: Text, until: Time)
+  | confirm(moment: Text, at: Time)
+  | claim(member: Text, job: Text?)
+  | finish(job: Text)
+  | release(job: Text)
+
 // The point `later` is at least `minutes` after `sooner`. The point "" is always at minute 0.
 data Rule { sooner: Text, later: Text, minutes: Int }
 
 // The day as it would stand if some jobs were to be redone.
 data Model { happened: Map<Text, Int>, open: List<Text>, rules: List<Rule> }
 
-fn model_of(draft: Draft, event: Event, redone: [Text], now: Int) -> Model {
+// A job's attempts come one after another, so only its last can count.
+fn Day.find_attempt(self, job: Str) -> Size? {
+  last = try @attempts.find_last_where(it => it.job == job)
+  if @attempts[last].discarded is none { last } else { none }
+}
+
+fn Day.attempt(self, job: Str, redone: [Text]) -> AttemptReply? {
+  if redone.has(job) { none } else { @attempts[try @find_attempt(job)] }
+}
+
+fn Day.model(self, redone: [Text]) -> Model {
   var model = Model { happened: Map.of_pairs([("", 0)]), open: [], rules: [] }
-  for moment in draft.moments {
-    model.add_point(moment.name, event.records.confirmed.get(moment.name), now)
+  for moment in @draft.moments {
+    model.add_point(moment.name, @confirmed.get(moment.name), @now)
     model.add_limits(moment.name, moment.earliest, moment.latest)
-    model.add_limits(
-      moment.name,
-      event.delays.get(moment.name).map(it => Time { minutes: it }),
-      none,
-    )
+    model.add_limits(moment.name, @delays.get(moment.name), none)
   }
 
-  for job in draft.jobs {
+  for job in @draft.jobs {
     (start, finish) = ("{job.name}.start", "{job.name}.finish")
-    last = event.records.attempts.last_where(it => it.job == job.name)
-    attempt = if redone.has(job.name) or last?.discarded is not none { none } else { last }
-    model.add_point(start, attempt?.started, now)
-    model.add_point(finish, attempt?.finished, now)
+    attempt = @attempt(job.name, redone)
+    model.add_point(start, attempt?.started.minutes, @now)
+    model.add_point(finish, attempt?.finished?.minutes, @now)
     model.add_limits(start, job.earliest, job.latest)
     if model.open.has(finish) { model.add(start, finish, job.minutes) }
     if model.open.has(start) { model.add(finish, start, -job.minutes) }
   }
 
-  for gap in draft.gaps {
+  for gap in @draft.gaps {
     model.add(gap.from, gap.to, gap.min)
     if gap.max is some(most) { model.add(gap.to, gap.from, -most) }
   }
@@ -98,17 +121,75 @@ fn Model.unmet(self) -> List<Rule> {
   )
 }
 
+fn job_at(point: Str) -> Str { point.cut('.').0 }
+
 // Tries every set of jobs, and returns the smallest that leaves nothing for another redo to mend.
-fn fewest_redone(draft: Draft, event: Event, now: Int) -> List<Text> {
+fn Day.fewest_redone(self) -> List<Text> {
   var sets: List<List<Text>> = [[]]
-  redoable = draft.jobs.filter(job => job.can_redo).map(job => Text(job.name))
+  redoable = @draft.jobs.filter(job => job.can_redo).map(job => Text(job.name))
   for name in redoable { sets += sets.map(set => set + [name]) }
 
   enough = sets.sorted_by(set => set.size).first_where(set => {
-    model_of(draft, event, set, now).unmet().all(rule => not redoable.has(rule.later.cut('.').0))
+    @model(set).unmet().all(rule => not redoable.has(job_at(rule.later)))
   })
 
   enough else panic("redoing every job leaves none to redo")
+}
+
+fn Day.awaited(self, model: Model, job: Str) -> Set<Text> {
+  gaps = @draft.gaps.filter(gap => gap.to == "{job}.start" and model.open.has(gap.from))
+  Set.of(gaps.map(gap => gap.from))
+}
+
+fn Day.queue(self, model: Model) -> List<Text> {
+  ready = @draft.jobs.map(job => Text(job.name)).filter(job => {
+    model.open.has("{job}.start")
+      and model.earliest("{job}.start") == @now
+      and @awaited(model, job).is_empty()
+  })
+
+  ready.sorted_by(job => model.latest("{job}.start") else Int.max_value())
+}
+
+// Returns false, and changes nothing, if the step should be refused.
+fn Day.apply(edit self, step: Step) -> Bool {
+  match step {
+    :delay(moment, until) => @delays[moment] = until
+    :confirm(moment, at) => {
+      if @confirmed.has(moment) or at.minutes > @now { return false }
+      @confirmed[moment] = at.minutes
+    }
+    :claim(member, job) => return @start_job(member, job)
+    :finish(job) | :release(job) => {
+      edit attempt = @attempts[@find_attempt(job) else return false]
+      if attempt.finished is not none { return false }
+      if step is :finish(_) {
+        attempt.finished = Time { minutes: @now }
+      } else {
+        attempt.discarded = :released
+      }
+    }
+  }
+
+  true
+}
+
+// An order to redo a job is final once someone claims that job, or one that it directly follows.
+fn Day.start_job(edit self, member: Str, wanted: Text?) -> Bool {
+  redone = @fewest_redone()
+  offered = @queue(@model(redone))
+  job = offered.first_where(it => wanted is none or wanted == it) else return false
+  for other in redone {
+    follows = @draft.gaps.any(gap => job_at(gap.from) == job and job_at(gap.to) == other)
+    if other == job or follows {
+      index = @find_attempt(other) else panic("there's nothing to redo")
+      @attempts[index].discarded = :spoiled
+    }
+  }
+
+  started = Time { minutes: @now }
+  @attempts.push(AttemptReply { job, by: member, started, finished: none, discarded: none })
+  true
 }
 
 // Reads a requirement as a caller would.
@@ -143,29 +224,51 @@ fn Model.check_reports(self, reply: ScheduleReply) {
     == missed.map(rule => (rule, @short_by(rule)))
 }
 
-fn check_schedule(draft: Draft, event: Event, now: Int) {
-  day = schedule.of(event, now)
-  reply = replies.whole(event, day)
-  redone = fewest_redone(draft, event, now)
-  expect reply.jobs.filter(job => job.spoiled_by is not none).map(job => job.name) == redone
+fn Day.check_job(self, model: Model, redone: [Text], job: JobReply) {
+  model.check_window("{job.name}.start", job.start)
+  model.check_window("{job.name}.finish", job.finish)
 
-  model = model_of(draft, event, redone, now)
-  model.check_reports(reply)
-  for moment in reply.moments { model.check_window(moment.name, moment.window) }
-  for job in reply.jobs {
-    model.check_window("{job.name}.start", job.start)
-    model.check_window("{job.name}.finish", job.finish)
+  attempt = @attempt(job.name, redone)
+  status: Status = match attempt {
+    some(it) => if it.finished is none { :in_progress } else { :done }
+    none => if @queue(model).has(job.name) { :ready } else { :held }
   }
 
-  ready = jobs.filter(job => {
-    start = "{job}.start"
-    model.open.has(start)
-      and model.earliest(start) == now
-      and draft.gaps.all(gap => gap.to != start or model.happened.has(gap.from))
-  })
+  expect job.status == status
+  expect job.claimed_by == attempt?.by
+  expect job.waiting_for.sorted() == @awaited(model, job.name).keys().sorted()
 
-  expect day.queue.map(job => jobs[job])
-    == ready.sorted_by(job => model.latest("{job}.start") else Int.max_value())
+  was_discarded = @attempts.any(it => it.job == job.name and it.discarded == :spoiled)
+  expect job.is_redo == (redone.has(job.name) or was_discarded)
+  expect (job.spoiled_by is not none) == redone.has(job.name)
+  if job.spoiled_by is some(breach) {
+    rule = rule_in(breach.requirement)
+    expect model.rules.has(rule) and job_at(rule.later) == job.name and model.open.has(rule.sooner)
+    expect breach.short_by > 0
+  }
+}
+
+// What the staff can see of an event.
+data Seen { schedule: ScheduleReply, queue: List<Text>, records: RecordsReply }
+
+fn Day.check(self, seen: Seen) {
+  expect seen.records.attempts == @attempts
+  expect seen.records.moments.map(it => (it.name, it.at.minutes))
+    == @confirmed.map((name, minute) => (name, minute))
+
+  redone = @fewest_redone()
+  model = @model(redone)
+  model.check_reports(seen.schedule)
+  expect seen.queue == @queue(model)
+
+  expect seen.schedule.moments.map(it => it.name) == @draft.moments.map(it => Text(it.name))
+  for moment in seen.schedule.moments {
+    model.check_window(moment.name, moment.window)
+    expect moment.delayed_until == @delays.get(moment.name)
+  }
+
+  expect seen.schedule.jobs.map(it => it.name) == @draft.jobs.map(it => Text(it.name))
+  for job in seen.schedule.jobs { @check_job(model, redone, job) }
 }
 
 fn sometimes(edit rng: random.Rng, from: Int, to: Int) -> Time? {
@@ -204,31 +307,57 @@ fn random_draft(edit rng: random.Rng) -> Draft {
   draft
 }
 
-// Does something that the manager or the staff might, which may be refused.
-fn random_step(edit rng: random.Rng, edit event: Event, now: Int) {
+fn random_step(edit rng: random.Rng, now: Int) -> Step {
   (moment, job) = (moments[rng.below(2)], jobs[rng.below(3)])
   match rng.below(12) {
-    0 => event.delays[moment] = now + rng.below(15)
-    1 => event.records.confirm(moment, now - rng.below(3), now)
-    2 => event.records.release(job)
-    3..=5 => { _ = work.take_job(edit event, none, "sam", now) }
-    6 => { _ = work.take_job(edit event, job, "tia", now) }
-    else => event.records.finish(job, now)
+    0 => :delay(moment, Time { minutes: now + rng.below(15) })
+    1 => :confirm(moment, Time { minutes: now + 1 - rng.below(4) })
+    2 => :release(job)
+    3..=5 => :claim("sam", none)
+    6 => :claim("tia", job)
+    else => :finish(job)
+  }
+}
+
+// Takes the step as its route would, and returns false if it's refused.
+fn apply_to(edit event: Event, step: Step, now: Int) -> Bool {
+  {
+    match step {
+      :delay(moment, until) => event.delays[moment] = until.minutes
+      :confirm(moment, at) => event.records.confirm(moment, at.minutes, now)
+      :claim(member, job) => { _ = work.take_job(edit event, job, member, now) }
+      :finish(job) => event.records.finish(job, now)
+      :release(job) => event.records.release(job)
+    }
+  } catch _ {
+    return false
+  }
+
+  true
+}
+
+fn look_at(event: Event, now: Int) -> Seen {
+  day = schedule.of(event, now)
+  Seen {
+    schedule: replies.whole(event, day),
+    queue: day.queue.map(job => Text(event.plan.jobs[job].name)),
+    records: replies.history(event.records),
   }
 }
 
 test "through a random day, each schedule agrees with the model" (seed: u64) {
   set_time_limit(120s)
-  var rng = random.new(seed), now = 3
-  draft = random_draft(edit rng)
-  var event = Event { title: "A wedding", plan: draft.to_plan() }
+  var rng = random.new(seed)
+  var day = Day { now: 3, draft: random_draft(edit rng) }
+  var event = Event { title: "A wedding", plan: day.draft.to_plan() }
   if requirements.impossible_circle(event.plan) is not none { return }
   if requirements.waiting_circle(event.plan) is not none { return }
 
   for _ in 0..30 {
-    check_schedule(draft, event, now)
-    random_step(edit rng, edit event, now) catch _ {}
-    now += rng.below(3)
+    day.check(look_at(event, day.now))
+    step = random_step(edit rng, day.now)
+    expect apply_to(edit event, step, day.now) == day.apply(step)
+    day.now += rng.below(3)
     for job in jobs {
       expect event.records.attempts.count(it => it.job == job and it.discarded is none) <= 1
     }
