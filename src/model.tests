@@ -3,8 +3,8 @@
 // what's refused, and calls none of the code that it checks.
 import random
 import ./plan { Draft, DraftGap, Job, Occasion }
+import ./planning
 import ./replies { AttemptReply, JobReply, RecordsReply, ScheduleReply, Status, WindowReply }
-import ./requirements
 import ./schedule
 import ./state { Event }
 import ./times { Time }
@@ -17,7 +17,7 @@ const jobs: List<Text> = ["chill", "pour", "serve"]
 // All that the model has been told.
 data Day {
   now: Int,
-  draft: Draft,
+  draft: Draft = Draft {},
   delays: Map<Text, Time> = Map(),
   confirmed: Map<Text, Int> = Map(),
   attempts: List<AttemptReply> = [],
@@ -26,10 +26,12 @@ data Day {
 // Something that the manager or the staff might do, which may be refused.
 type Step =
   | delay(moment: Text, until: Time)
+  | withdraw_delay(moment: Text)
   | confirm(moment: Text, at: Time)
   | claim(member: Text, job: Text?)
   | finish(job: Text)
   | release(job: Text)
+  | replace_plan(Draft)
 
 // The point `later` is at least `minutes` after `sooner`. The point "" is always at minute 0.
 data Rule { sooner: Text, later: Text, minutes: Int }
@@ -151,16 +153,46 @@ fn Day.queue(self, model: Model) -> List<Text> {
   ready.sorted_by(job => model.latest("{job}.start") else Int.max_value())
 }
 
+fn has_moment(draft: Draft, name: Str) -> Bool { draft.moments.any(it => it.name == name) }
+
+// Whether some chain of these rules leads from `point` back to `goal`, and has gained time by then.
+fn gains_time(rules: [Rule], point: Str, goal: Str, minutes: Int, visited: [Text] = []) -> Bool {
+  if point == goal { return minutes > 0 }
+  if visited.has(point) { return false }
+  onward = visited + [Text(point)]
+  rules.any(rule => {
+    rule.sooner == point and gains_time(rules, rule.later, goal, minutes + rule.minutes, onward)
+  })
+}
+
+// Whether the plan's gaps could never be met, or its points would wait for each other.
+fn is_circular(draft: Draft) -> Bool {
+  timing = Day { now: 0, draft }.model([]).rules.filter(it => it.sooner != "" and it.later != "")
+  waiting = draft.gaps.map(gap => Rule { sooner: gap.from, later: gap.to, minutes: 1 })
+  [timing, waiting].any(
+    rules => rules.any(it => gains_time(rules, it.later, it.sooner, it.minutes))
+  )
+}
+
 // Returns false, and changes nothing, if the step should be refused.
 fn Day.apply(edit self, step: Step) -> Bool {
   match step {
-    :delay(moment, until) => @delays[moment] = until
+    :delay(moment, until) => {
+      if not has_moment(@draft, moment) or @confirmed.has(moment) { return false }
+      @delays[moment] = until
+    }
+    :withdraw_delay(moment) => {
+      if not has_moment(@draft, moment) { return false }
+      @delays.retain((name, _) => name != moment)
+    }
     :confirm(moment, at) => {
-      if @confirmed.has(moment) or at.minutes > @now { return false }
+      if not has_moment(@draft, moment) or @confirmed.has(moment) { return false }
+      if at.minutes > @now { return false }
       @confirmed[moment] = at.minutes
     }
     :claim(member, job) => return @start_job(member, job)
     :finish(job) | :release(job) => {
+      if not @draft.jobs.any(it => it.name == job) { return false }
       edit attempt = @attempts[@find_attempt(job) else return false]
       if attempt.finished is not none { return false }
       if step is :finish(_) {
@@ -168,6 +200,11 @@ fn Day.apply(edit self, step: Step) -> Bool {
       } else {
         attempt.discarded = :released
       }
+    }
+    :replace_plan(draft) => {
+      if is_circular(draft) { return false }
+      @draft = draft
+      @delays.retain((name, _) => has_moment(draft, name))
     }
   }
 
@@ -307,27 +344,59 @@ fn random_draft(edit rng: random.Rng) -> Draft {
   draft
 }
 
-fn random_step(edit rng: random.Rng, now: Int) -> Step {
+// Takes a moment or a job out of the plan, with its gaps.
+fn without(take draft: Draft, name: Str) -> Draft {
+  draft.moments.retain(it => it.name != name)
+  draft.jobs.retain(it => it.name != name)
+  draft.gaps.retain(gap => job_at(gap.from) != name and job_at(gap.to) != name)
+  draft
+}
+
+// A new plan is the first one again or a wholly new one. It may leave something out, and may list
+// its moments and jobs in another order, which changes their numbers.
+fn random_revision(edit rng: random.Rng, first: Draft) -> Draft {
+  var draft = if rng.below(3) == 0 { random_draft(edit rng) } else { first }
+  if rng.below(3) == 0 { draft = without(draft, (moments + jobs)[rng.below(5)]) }
+  rng.shuffle(edit draft.moments)
+  rng.shuffle(edit draft.jobs)
+  draft
+}
+
+fn random_step(edit rng: random.Rng, first: Draft, now: Int) -> Step {
   (moment, job) = (moments[rng.below(2)], jobs[rng.below(3)])
-  match rng.below(12) {
-    0 => :delay(moment, Time { minutes: now + rng.below(15) })
-    1 => :confirm(moment, Time { minutes: now + 1 - rng.below(4) })
-    2 => :release(job)
-    3..=5 => :claim("sam", none)
-    6 => :claim("tia", job)
+  match rng.below(16) {
+    0..=1 => :delay(moment, Time { minutes: now + rng.below(15) })
+    2 => :withdraw_delay(moment)
+    3 => :confirm(moment, Time { minutes: now + 1 - rng.below(4) })
+    4 => :replace_plan(random_revision(edit rng, first))
+    5 => :release(job)
+    6..=8 => :claim("sam", none)
+    9..=10 => :claim("tia", job)
     else => :finish(job)
   }
 }
 
 // Takes the step as its route would, and returns false if it's refused.
 fn apply_to(edit event: Event, step: Step, now: Int) -> Bool {
+  match step {
+    :delay(moment, _) | :withdraw_delay(moment) | :confirm(moment, _) => {
+      if event.plan.find_moment(moment) is none { return false }
+      if step is :delay(_, _) and event.records.confirmed.has(moment) { return false }
+    }
+    :finish(job) | :release(job) => if event.plan.find_job(job) is none { return false }
+    :replace_plan(draft) => if planning.refusal(draft.to_plan()) is not none { return false }
+    :claim(_, _) => {}
+  }
+
   {
     match step {
       :delay(moment, until) => event.delays[moment] = until.minutes
+      :withdraw_delay(moment) => { _ = event.delays.swap_remove(moment) }
       :confirm(moment, at) => event.records.confirm(moment, at.minutes, now)
       :claim(member, job) => { _ = work.take_job(edit event, job, member, now) }
       :finish(job) => event.records.finish(job, now)
       :release(job) => event.records.release(job)
+      :replace_plan(draft) => planning.adopt(edit event, draft.to_plan())
     }
   } catch _ {
     return false
@@ -348,16 +417,18 @@ fn look_at(event: Event, now: Int) -> Seen {
 test "through a random day, each schedule agrees with the model" (seed: u64) {
   set_time_limit(120s)
   var rng = random.new(seed)
-  var day = Day { now: 3, draft: random_draft(edit rng) }
-  var event = Event { title: "A wedding", plan: day.draft.to_plan() }
-  if requirements.impossible_circle(event.plan) is not none { return }
-  if requirements.waiting_circle(event.plan) is not none { return }
+  first = random_draft(edit rng)
+  var day = Day { now: 3 }, event = Event { title: "A wedding" }
+  for turn in 0..40 {
+    step: Step = if turn == 0 {
+      :replace_plan(first)
+    } else {
+      random_step(edit rng, first, day.now)
+    }
 
-  for _ in 0..30 {
-    day.check(look_at(event, day.now))
-    step = random_step(edit rng, day.now)
     expect apply_to(edit event, step, day.now) == day.apply(step)
     day.now += rng.below(3)
+    day.check(look_at(event, day.now))
     for job in jobs {
       expect event.records.attempts.count(it => it.job == job and it.discarded is none) <= 1
     }

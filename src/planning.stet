@@ -5,7 +5,7 @@ import server/verbs { Verbs }
 import ./access
 import ./plan { Draft, Plan }
 import ./requirements
-import ./state { database }
+import ./state { database, Event }
 import ./wording { ConflictReply }
 
 pub fn add_routes(edit router: http.Router<Text>) {
@@ -25,15 +25,27 @@ fn show_plan(caller: SignedIn<Text>, request: Request, id: Str) -> Draft {
 fn replace_plan(caller: SignedIn<Text>, request: Request, id: Str, draft: Draft) -> Response {
   database.write(request, caller, (state, tx) => {
     var event = access.event(state, access.writer_for(tx), id, :manager)
-    event.plan = draft.to_plan()
-    if refusal(event.plan) is some(why) { return http.json(409, json.encode(why)) }
-    event.delays.retain((name, _) => event.plan.find_moment(name) is not none)
+    plan = draft.to_plan()
+    if refusal(plan) is some(why) { return http.json(409, json.encode(why)) }
+    adopt(edit event, plan)
     state.save_event(id, event)
     http.empty(204)
   })
 }
 
-data Refusal is Json {
+// A new plan keeps every record, and the delays of the moments that it still has.
+pub fn adopt(edit event: Event, take plan: Plan) {
+  claim identical(event, Event { ..old event, plan: old plan, delays: event.delays })
+  claim every name: Text {
+    is_kept = any moment in event.plan.moments { moment.name == name }
+    event.delays.get(name) == if is_kept { (old event).delays.get(name) } else { none }
+  }
+
+  event.delays.retain((name, _) => plan.find_moment(name) is not none)
+  event.plan = plan
+}
+
+pub data Refusal is Json {
   error: Text,
   message: Text,
   conflict: ConflictReply? = none,
@@ -42,7 +54,7 @@ data Refusal is Json {
 
 // A plan that's wrong whatever the time is a slip of the pen, and has no windows, so it isn't
 // saved.
-fn refusal(plan: Plan) -> Refusal? {
+pub fn refusal(plan: Plan) -> Refusal? {
   if requirements.impossible_circle(plan) is some(circle) {
     return Refusal {
       error: "impossible_plan",
