@@ -1,10 +1,13 @@
 // Plays random days, and compares each schedule, as it's sent, with a slow model. The model goes by
 // names and by the words of README.md and NOTES.md. It keeps its own records, decides for itself
 // what's refused, and calls none of the code that it checks.
+import json { Json }
 import random
+import server/scenarios { Reply, power_loss, start }
 import ./plan { Draft, DraftGap, Job, Occasion }
 import ./planning
 import ./replies { AttemptReply, JobReply, RecordsReply, ScheduleReply, Status, WindowReply }
+import ./scenes { Party, hire, in_short, move_clock_to, set_up_party, with_server }
 import ./schedule
 import ./state { Event }
 import ./times { Time }
@@ -13,6 +16,7 @@ import ./work
 
 const moments: List<Text> = ["speeches", "toast"]
 const jobs: List<Text> = ["chill", "pour", "serve"]
+const dawn = 30_064_860  // 09:00 on the day of a scene
 
 // All that the model has been told.
 data Day {
@@ -309,7 +313,7 @@ fn Day.check(self, seen: Seen) {
 }
 
 fn sometimes(edit rng: random.Rng, from: Int, to: Int) -> Time? {
-  if rng.below(4) == 0 { Time { minutes: from + rng.below(to - from) } } else { none }
+  if rng.below(4) == 0 { Time { minutes: dawn + from + rng.below(to - from) } } else { none }
 }
 
 // Most gaps go with the order of the day, so that most plans are accepted.
@@ -418,7 +422,7 @@ test "through a random day, each schedule agrees with the model" (seed: u64) {
   set_time_limit(120s)
   var rng = random.new(seed)
   first = random_draft(edit rng)
-  var day = Day { now: 3 }, event = Event { title: "A wedding" }
+  var day = Day { now: dawn + 3 }, event = Event { title: "A wedding" }
   for turn in 0..40 {
     step: Step = if turn == 0 {
       :replace_plan(first)
@@ -433,4 +437,86 @@ test "through a random day, each schedule agrees with the model" (seed: u64) {
       expect event.records.attempts.count(it => it.job == job and it.discarded is none) <= 1
     }
   }
+}
+
+// Sends the step to its route. The manager finishes and releases jobs, whoever claimed them.
+fn Party.send(self, step: Step) -> Reply {
+  match step {
+    :delay(moment, until) => @delay(moment, in_short("{until}"))
+    :withdraw_delay(moment) => @manager.delete("{@path}/moments/{moment}/delay")
+    :confirm(moment, at) => @confirm(moment, in_short("{at}"))
+    :claim(member, job) => {
+      client = if member == "sam" { @sam } else { @tia }
+      if job is some(name) {
+        @work(client, "claim", name)
+      } else {
+        client.post("{@path}/claim", "")
+      }
+    }
+    :finish(job) => @work(@manager, "finish", job)
+    :release(job) => @work(@manager, "release", job)
+    :replace_plan(draft) => @manager.put("{@path}/plan", json.encode(draft))
+  }
+}
+
+data Offer is Json { is_impossible: Bool, jobs: List<JobReply> }
+
+// `staff` has each member's id and name. The model goes by their names.
+fn with_names(reply: Reply, staff: [(Text, Text)]) -> Text {
+  var body = Text(reply.body)
+  for (id, name) in staff { body = body.replace(id, name) }
+  body
+}
+
+fn Party.look(self, staff: [(Text, Text)]) -> Seen {
+  whole = json.decode<ScheduleReply>(with_names(@schedule(), staff))
+  offer = json.decode<Offer>(with_names(@tia.get("{@path}/queue"), staff))
+  expect offer.is_impossible == (whole.conflict is not none)
+  expect offer.jobs.all(job => whole.jobs.has(job))
+
+  records = json.decode<RecordsReply>(with_names(@tia.get("{@path}/records"), staff))
+  Seen { schedule: whole, queue: offer.jobs.map(job => job.name), records }
+}
+
+// This plays far fewer days than the test above, but takes in the routes, the JSON and the disk.
+test "through a random day, the server agrees with the model" (seed: u64) with scenarios {
+  set_time_limit(120s)
+  with_server(() => {
+    party = set_up_party()
+    staff = ["sam", "tia"].map(name => (hire(party.manager, party.path, name), Text(name)))
+    var rng = random.new(seed), day = Day { now: dawn + 3 }
+    first = random_draft(edit rng)
+    for turn in 0..40 {
+      move_clock_to(in_short("{Time { minutes: day.now }}"))
+      step: Step = if turn == 0 {
+        :replace_plan(first)
+      } else {
+        random_step(edit rng, first, day.now)
+      }
+
+      reply = party.send(step)
+      expect reply.status() is (200 | 204 | 400 | 404 | 409)
+      expect (reply.status() < 300) == day.apply(step)
+
+      seen = party.look(staff)
+      day.check(seen)
+
+      // A change replies with what follows from it.
+      if reply.status() == 200 {
+        body = with_names(reply, staff)
+        if step is (:claim(_, _) | :finish(_) | :release(_)) {
+          expect seen.schedule.jobs.has(json.decode<JobReply>(body))
+        } else {
+          expect json.decode<ScheduleReply>(body) == seen.schedule
+        }
+      }
+
+      if rng.below(20) == 0 {
+        power_loss()
+        start([])
+      }
+
+      day.now += rng.below(3)
+    }
+  })
 }
