@@ -12,29 +12,41 @@ spec fn is_joined(chain: [Link]) -> Bool {
   every i in 1..chain.size { chain[i - 1].to == chain[i].from }
 }
 
-// Whether the link is one of the network's, or says what it has recorded or that it's `now`.
-pub spec fn Network.requires(self, link: Link) -> Bool {
-  @links.has(link)
-    or (link.from == origin
+// Whether the chain ends where it began, and its links still ask for `short_by` minutes.
+pub spec fn Conflict.adds_up(self) -> Bool {
+  @short_by > 0
+    and @chain.size > 0
+    and is_joined(@chain)
+    and @chain[@chain.size - 1].to == @chain[0].from
+    and @chain.sum(link => link.minutes) == @short_by
+}
+
+// Whether the link says just when a point happened, or that one is still to come and it's `now`.
+pub spec fn is_fact(link: Link, recorded: [Int?], now: Int) -> Bool {
+  (link.from == origin
       and link.reason is :now
-      and link.minutes == @now
-      and link.to < @recorded.size
-      and @recorded[link.to] is none)
+      and link.minutes == now
+      and link.to < recorded.size
+      and recorded[link.to] is none)
     or (link.from == origin
       and link.reason is :recorded
-      and link.to < @recorded.size
-      and @recorded[link.to] == some(link.minutes))
+      and link.to < recorded.size
+      and recorded[link.to] == some(link.minutes))
     or (link.to == origin
       and link.reason is :recorded
-      and link.from < @recorded.size
-      and @recorded[link.from] is some(time)
+      and link.from < recorded.size
+      and recorded[link.from] is some(time)
       and link.minutes == -time)
+}
+
+pub spec fn Network.requires(self, link: Link) -> Bool {
+  @links.has(link) or is_fact(link, @recorded, @now)
 }
 
 // Whether the conflict is made of the network's own requirements, and every timetable misses them
 // by exactly `short_by` minutes in all.
 pub spec fn Network.has_conflict(self, conflict: Conflict) -> Bool {
-  conflict.short_by > 0
+  conflict.adds_up()
     and (every link in conflict.chain { @requires(link) })
     and every times: List<Int> {
       conflict.chain.sum(link => shortfall(link, times)) == conflict.short_by

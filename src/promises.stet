@@ -58,6 +58,15 @@ pub spec fn Schedule.is_workable(self, plan: Plan) -> Bool {
   keeps_moments and keeps_jobs and keeps_gaps
 }
 
+// Whether the chain is closed, lacks exactly the minutes that it says, and has nothing in it but
+// the plan's own requirements, its delays, its recorded times and the clock.
+pub spec fn Schedule.is_true_conflict(self, event: Event, conflict: Conflict) -> Bool {
+  conflict.adds_up() and every link in conflict.chain {
+    requirements.is_asked_for(link, event.plan, event.delays, @recorded())
+      or is_fact(link, @recorded(), @now)
+  }
+}
+
 // Whether the job could be started now without harm: it's not in anyone's hands, all that it
 // follows happened long enough ago, and it wouldn't be stale by the time of whatever it's for.
 pub spec fn Schedule.is_safe_to_start(self, plan: Plan, job: Size) -> Bool {
@@ -113,6 +122,8 @@ pub spec fn follows_the_records(event: Event, recorded: [Int?], spoiled: [Breach
     }
   }
 }
+
+pub spec fn Schedule.recorded(self) -> [Int?] { @windows.map(window => window.recorded) }
 
 spec fn Schedule.is_open(self, point: Int) -> Bool {
   @windows.get(point) is some(window) and window.recorded is none

@@ -21,6 +21,7 @@ pub fn network_of(
   }
 
   claim every gap in plan.gaps { has_gap(result.links, gap) }
+  claim every link in result.links { is_asked_for(link, plan, delays, old recorded) }
 
   var links = List<Link>()
   for i, moment in plan.moments {
@@ -54,6 +55,57 @@ pub fn network_of(
   }
 
   Network { now, recorded, links }
+}
+
+// Whether the plan or a delay asks for just what the link says, and for the reason that it gives.
+pub spec fn is_asked_for(link: Link, plan: Plan, delays: Map<Text, Int>, recorded: [Int?]) -> Bool {
+  for_moment = any i, moment in plan.moments {
+    is_limit(link, 1 + i, moment.earliest, moment.latest, recorded)
+      or (link.reason is :delay
+        and link.from == origin
+        and link.to == 1 + i
+        and delays.get(moment.name) == link.minutes
+        and recorded.get(1 + i) is some(none))
+  }
+
+  for_job = any i, job in plan.jobs {
+    is_limit(link, plan.start_point(i), job.earliest, job.latest, recorded)
+      or is_duration(link, plan.start_point(i), job.minutes, recorded)
+  }
+
+  for_gap = any gap in plan.gaps { is_gap(link, gap) }
+  for_moment or for_job or for_gap
+}
+
+spec fn is_limit(link: Link, point: Int, earliest: Time?, latest: Time?, recorded: [Int?]) -> Bool {
+  match link.reason {
+    :earliest => link.from == origin
+      and link.to == point
+      and earliest?.minutes == link.minutes
+      and recorded.get(point) is some(none)
+    :latest => link.from == point
+      and link.to == origin
+      and latest is some(time)
+      and link.minutes == -time.minutes
+    else => false
+  }
+}
+
+spec fn is_duration(link: Link, start: Int, minutes: Int, recorded: [Int?]) -> Bool {
+  is_forward = link.from == start and link.to == start + 1 and link.minutes == minutes
+  is_back = link.from == start + 1 and link.to == start and link.minutes == -minutes
+  link.reason is :duration and (is_forward or is_back) and recorded.get(link.to) is some(none)
+}
+
+spec fn is_gap(link: Link, gap: Gap) -> Bool {
+  match link.reason {
+    :min_gap => link.from == gap.from and link.to == gap.to and link.minutes == gap.min
+    :max_gap => link.from == gap.to
+      and link.to == gap.from
+      and gap.max is some(most)
+      and link.minutes == -most
+    else => false
+  }
 }
 
 pub spec fn has_moment(

@@ -2,7 +2,7 @@
 // hasn't been confirmed slips with the clock, and everything that's tied to it follows.
 part promises
 
-import ./network { Breach, Conflict, Earliest, Network, shortfall }
+import ./network { Breach, Conflict, Earliest, Network, is_fact, shortfall }
 import ./plan { Plan }
 import ./queue
 import ./requirements
@@ -26,15 +26,20 @@ pub fn of(event: Event, now: Int) -> Schedule {
   claim result.now == now and result.windows.size == event.plan.point_count()
   claim result.opens_late_enough(event.plan, event.delays)
   claim if result.conflict is none { result.is_workable(event.plan) }
+  claim if result.conflict is some(conflict) { result.is_true_conflict(event, conflict) }
   claim every job in result.queue {
     job < event.plan.jobs.size
       and result.windows[event.plan.start_point(job)].earliest <= now
       and result.is_safe_to_start(event.plan, job)
   }
 
+  claim every job in 0..event.plan.jobs.size {
+    if queue.may_be_offered(event.plan, result.windows, job, now) { result.queue.has(job) }
+  }
+
   claim queue.is_by_urgency(event.plan, result.windows, result.queue)
   claim result.leaves_nothing_stale(event.plan)
-  claim follows_the_records(event, result.windows.map(window => window.recorded), result.spoiled)
+  claim follows_the_records(event, result.recorded(), result.spoiled)
 
   plan = event.plan
   var recorded = recorded_times(event), spoiled = List<Breach?>.filled(plan.jobs.size, none)
@@ -71,7 +76,7 @@ pub fn of(event: Event, now: Int) -> Schedule {
     }
 
     day = settled(plan, network, earliest, spoiled)
-    prove day.windows.map(window => window.recorded) == network.recorded
+    prove day.recorded() == network.recorded
     return day
   }
 }
