@@ -38,11 +38,21 @@ pub spec fn Network.is_late_enough(self, times: [Int]) -> Bool {
   }
 }
 
-// Whether no open point comes too late.
-pub spec fn Network.is_soon_enough(self, times: [Int]) -> Bool {
-  @fits_the_record(times) and every link in @links {
-    if @is_open(link.from) { shortfall(link, times) <= 0 }
-  }
+// Whether a time is at least `minutes` before a limit. For either, none is later than any time.
+pub spec fn is_in_time(time: Int?, minutes: Int, limit: Int?) -> Bool {
+  if limit is some(later) { time is some(sooner) and sooner + minutes <= later }
+}
+
+// Whether no open point comes too late. The clock isn't counted, so that such times exist even when
+// the day is impossible.
+pub spec fn Network.is_soon_enough(self, times: [Int?]) -> Bool {
+  times.size == @recorded.size
+    and (every point, recorded in @recorded {
+      if recorded is not none { times[point] == recorded }
+    })
+    and every link in @links {
+      if @is_open(link.from) { is_in_time(times[link.from], link.minutes, times[link.to]) }
+    }
 }
 
 // Each point's earliest time, and the link that last pushed it there.
@@ -87,22 +97,10 @@ pub fn Network.earliest(self) -> Earliest {
 // Returns each point's latest time, or none if nothing limits it. It's before the earliest if the
 // point is already too late. Call this only once `earliest` has succeeded.
 pub fn Network.latest(self) -> List<Int?> {
-  claim result.size == @recorded.size
-  claim every point, time in @recorded {
-    if time is not none { result[point] == time }
-  }
-
-  claim every link in @links {
-    if @is_open(link.from) and result[link.to] is some(limit) {
-      result[link.from] is some(time) and time + link.minutes <= limit
-    }
-  }
-
-  claim every other: List<Int> {
+  claim @is_soon_enough(result)
+  claim every other: List<Int?> {
     if @is_soon_enough(other) {
-      every point, latest in result {
-        if latest is some(time) { other[point] <= time }
-      }
+      every point, latest in result { is_in_time(other[point], 0, latest) }
     }
   }
 

@@ -34,6 +34,50 @@ pub spec fn Schedule.opens_late_enough(self, plan: Plan, delays: Map<Text, Int>)
   keeps_clock and keeps_moments and keeps_jobs and keeps_gaps
 }
 
+// Whether these times would be soon enough for each latest time and gap, however early they are. A
+// point whose time is none could be put off forever.
+pub spec fn is_soon_enough(plan: Plan, recorded: [Int?], times: [Int?]) -> Bool {
+  if recorded.size != plan.point_count() or times.size != recorded.size { return false }
+
+  keeps_record = every point, time in recorded {
+    if time is not none { times[point] == time }
+  }
+
+  keeps_moments = every i, moment in plan.moments {
+    if recorded[1 + i] is none { is_in_time(times[1 + i], 0, moment.latest?.minutes) }
+  }
+
+  keeps_jobs = every i, job in plan.jobs {
+    start = plan.start_point(i)
+    if recorded[start] is none {
+      is_in_time(times[start], 0, job.latest?.minutes)
+        and if recorded[start + 1] is none {
+          is_in_time(times[start], job.minutes, times[start + 1])
+            and is_in_time(times[start + 1], -job.minutes, times[start])
+        }
+    }
+  }
+
+  keeps_gaps = every gap in plan.gaps {
+    (if recorded[gap.from] is none { is_in_time(times[gap.from], gap.min, times[gap.to]) })
+      and if recorded[gap.to] is none and gap.max is some(most) {
+        is_in_time(times[gap.to], -most, times[gap.from])
+      }
+  }
+
+  keeps_record and keeps_moments and keeps_jobs and keeps_gaps
+}
+
+// Whether each window closes at the very last minute that the plan allows.
+pub spec fn Schedule.closes_exactly(self, plan: Plan) -> Bool {
+  is_soon_enough(plan, @recorded(), @windows.map(window => window.latest))
+    and every other: List<Int?> {
+      if is_soon_enough(plan, @recorded(), other) {
+        every point, window in @windows { is_in_time(other[point], 0, window.latest) }
+      }
+    }
+}
+
 // Whether doing everything at its earliest time would also meet each latest time, and each gap that
 // has one end still to come.
 pub spec fn Schedule.is_workable(self, plan: Plan) -> Bool {

@@ -2,7 +2,7 @@
 // hasn't been confirmed slips with the clock, and everything that's tied to it follows.
 part promises
 
-import ./network { Breach, Conflict, Earliest, Network, is_fact, shortfall }
+import ./network { Breach, Conflict, Earliest, Network, is_fact, is_in_time, shortfall }
 import ./plan { Plan }
 import ./queue
 import ./requirements
@@ -25,6 +25,7 @@ pub data Schedule {
 pub fn of(event: Event, now: Int) -> Schedule {
   claim result.now == now and result.windows.size == event.plan.point_count()
   claim result.opens_late_enough(event.plan, event.delays)
+  claim result.closes_exactly(event.plan)
   claim if result.conflict is none { result.is_workable(event.plan) }
   claim if result.conflict is some(conflict) { result.is_true_conflict(event, conflict) }
   claim every job in result.queue {
