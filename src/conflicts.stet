@@ -141,10 +141,8 @@ pub fn Network.breaches(self, times: [Int]) -> List<Breach> {
 pub fn Network.worst_conflict(self, earliest: Earliest) -> Conflict? {
   require earliest.times.size == @recorded.size
   claim if result is some(conflict) { @has_conflict(conflict) }
-  claim if result is none {
-    every link in @links {
-      if @is_open(link.from) { shortfall(link, earliest.times) <= 0 }
-    }
+  claim (result is none) == every link in @links {
+    if @is_open(link.from) { shortfall(link, earliest.times) <= 0 }
   }
 
   breaches = @breaches(earliest.times).filter(breach => @is_open(breach.link.from))

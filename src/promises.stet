@@ -1,37 +1,47 @@
 // What `schedule.of` is proved to keep to, in the plan's terms and not the network's.
 part of schedule
 
-// Whether no window opens sooner than the plan, the delays and the clock allow.
-pub spec fn Schedule.opens_late_enough(self, plan: Plan, delays: Map<Text, Int>) -> Bool {
-  require @windows.size == plan.point_count()
+// Whether these times keep to what's `recorded`, and put nothing else sooner than the plan, the
+// delays and the clock allow.
+pub spec fn is_late_enough(event: Event, recorded: [Int?], now: Int, times: [Int]) -> Bool {
+  plan = event.plan
+  if recorded.size != plan.point_count() or times.size != recorded.size { return false }
 
-  times = @windows.map(window => window.earliest)
-  keeps_clock = every window in @windows {
-    if window.recorded is some(time) { window.earliest == time } else { window.earliest >= @now }
+  keeps_clock = every point, happened in recorded {
+    if happened is some(time) { times[point] == time } else { times[point] >= now }
   }
 
   keeps_moments = every i, moment in plan.moments {
-    if @is_open(1 + i) {
+    if recorded[1 + i] is none {
       (if moment.earliest is some(time) { times[1 + i] >= time.minutes })
-        and if delays.get(moment.name) is some(until) { times[1 + i] >= until }
+        and if event.delays.get(moment.name) is some(until) { times[1 + i] >= until }
     }
   }
 
   keeps_jobs = every i, job in plan.jobs {
     start = plan.start_point(i)
-    (if @is_open(start + 1) { times[start + 1] >= times[start] + job.minutes })
-      and (if @is_open(start) { times[start] >= times[start + 1] - job.minutes })
-      and if @is_open(start) and job.earliest is some(time) { times[start] >= time.minutes }
+    (if recorded[start + 1] is none { times[start + 1] >= times[start] + job.minutes })
+      and (if recorded[start] is none { times[start] >= times[start + 1] - job.minutes })
+      and if recorded[start] is none and job.earliest is some(time) { times[start] >= time.minutes }
   }
 
   keeps_gaps = every gap in plan.gaps {
-    (if @is_open(gap.to) { times[gap.to] >= times[gap.from] + gap.min })
-      and if @is_open(gap.from) and gap.max is some(most) {
+    (if recorded[gap.to] is none { times[gap.to] >= times[gap.from] + gap.min })
+      and if recorded[gap.from] is none and gap.max is some(most) {
         times[gap.from] >= times[gap.to] - most
       }
   }
 
   keeps_clock and keeps_moments and keeps_jobs and keeps_gaps
+}
+
+// Whether each window opens at the very first minute that the plan, the delays and the clock allow.
+pub spec fn Schedule.opens_exactly(self, event: Event) -> Bool {
+  is_late_enough(event, @recorded(), @now, @earliest()) and every other: List<Int> {
+    if is_late_enough(event, @recorded(), @now, other) {
+      every point, window in @windows { window.earliest <= other[point] }
+    }
+  }
 }
 
 // Whether these times would be soon enough for each latest time and gap, however early they are. A
@@ -78,23 +88,23 @@ pub spec fn Schedule.closes_exactly(self, plan: Plan) -> Bool {
     }
 }
 
-// Whether doing everything at its earliest time would also meet each latest time, and each gap that
-// has one end still to come.
-pub spec fn Schedule.is_workable(self, plan: Plan) -> Bool {
-  require @windows.size == plan.point_count()
+// Whether these times meet every requirement that involves something still to come.
+pub spec fn is_workable(event: Event, recorded: [Int?], now: Int, times: [Int]) -> Bool {
+  plan = event.plan
+  if not is_late_enough(event, recorded, now, times) { return false }
 
   keeps_moments = every i, moment in plan.moments {
-    if @is_open(1 + i) and moment.latest is some(time) { @windows[1 + i].earliest <= time.minutes }
+    if recorded[1 + i] is none and moment.latest is some(time) { times[1 + i] <= time.minutes }
   }
 
   keeps_jobs = every i, job in plan.jobs {
     start = plan.start_point(i)
-    if @is_open(start) and job.latest is some(time) { @windows[start].earliest <= time.minutes }
+    if recorded[start] is none and job.latest is some(time) { times[start] <= time.minutes }
   }
 
   keeps_gaps = every gap in plan.gaps {
-    if @is_open(gap.from) or @is_open(gap.to) {
-      minutes = @windows[gap.to].earliest - @windows[gap.from].earliest
+    if recorded[gap.from] is none or recorded[gap.to] is none {
+      minutes = times[gap.to] - times[gap.from]
       minutes >= gap.min and if gap.max is some(most) { minutes <= most }
     }
   }
@@ -168,6 +178,7 @@ pub spec fn follows_the_records(event: Event, recorded: [Int?], spoiled: [Breach
 }
 
 pub spec fn Schedule.recorded(self) -> [Int?] { @windows.map(window => window.recorded) }
+pub spec fn Schedule.earliest(self) -> [Int] { @windows.map(window => window.earliest) }
 
 spec fn Schedule.is_open(self, point: Int) -> Bool {
   @windows.get(point) is some(window) and window.recorded is none

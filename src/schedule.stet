@@ -24,9 +24,16 @@ pub data Schedule {
 // later, which may spoil more jobs, so this goes round until none does.
 pub fn of(event: Event, now: Int) -> Schedule {
   claim result.now == now and result.windows.size == event.plan.point_count()
-  claim result.opens_late_enough(event.plan, event.delays)
+  claim result.opens_exactly(event)
   claim result.closes_exactly(event.plan)
-  claim if result.conflict is none { result.is_workable(event.plan) }
+  claim if result.conflict is none {
+    is_workable(event, result.recorded(), now, result.earliest())
+  }
+
+  claim if result.conflict is not none {
+    every times: List<Int> { not is_workable(event, result.recorded(), now, times) }
+  }
+
   claim if result.conflict is some(conflict) { result.is_true_conflict(event, conflict) }
   claim every job in result.queue {
     job < event.plan.jobs.size
