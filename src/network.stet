@@ -31,11 +31,13 @@ pub spec fn Network.fits_the_record(self, times: [Int]) -> Bool {
   }
 }
 
-// Whether no open point comes too soon.
+// Whether no point comes too soon. A recorded one may come later, as it would if it were redone.
 pub spec fn Network.is_late_enough(self, times: [Int]) -> Bool {
-  @fits_the_record(times) and every link in @links {
-    if @is_open(link.to) { shortfall(link, times) <= 0 }
-  }
+  times.size == @recorded.size
+    and (every point, recorded in @recorded { times[point] >= (recorded else @now) })
+    and every link in @links {
+      if @is_open(link.to) { shortfall(link, times) <= 0 }
+    }
 }
 
 // Whether a time is at least `minutes` before a limit. For either, none is later than any time.
@@ -63,7 +65,10 @@ pub data Earliest { times: List<Int>, pushed_by: List<Link?> }
 // gains time, they would push their points on forever, so it fails with that circle as a Conflict.
 pub fn Network.earliest(self) -> Earliest {
   claim if fails Conflict(circle) { @has_conflict(circle) }
-  claim if succeeds { @is_late_enough(result.times) }
+  claim if succeeds {
+    @fits_the_record(result.times) and @is_late_enough(result.times)
+  }
+
   claim if succeeds {
     every other: List<Int> {
       if @is_late_enough(other) {

@@ -144,42 +144,114 @@ pub spec fn Schedule.is_safe_to_start(self, plan: Plan, job: Size) -> Bool {
     and if plan.jobs[job].earliest is some(time) { time.minutes <= @now }
 }
 
-// Whether each job that could be redone, and isn't to be, will still be fresh for what's to come.
-pub spec fn Schedule.leaves_nothing_stale(self, plan: Plan) -> Bool {
-  require @windows.size == plan.point_count()
+// One way to get through the day: the jobs to redo, the recorded times that still count then, and a
+// time for every point. Only claims use it.
+pub data Timetable { is_redone: List<Bool>, recorded: List<Int?>, times: List<Int> }
 
-  every gap in plan.gaps {
-    if plan.job_at(gap.from) is some(job) and plan.jobs[job].can_redo and @is_open(gap.to) {
-      if gap.max is some(most) {
-        @windows[gap.to].earliest <= @windows[gap.from].earliest + most
+// Whether no job that could be redone comes too early for something that's still to happen.
+pub spec fn leaves_nothing_stale(plan: Plan, recorded: [Int?], times: [Int]) -> Bool {
+  recorded.size == plan.point_count() and times.size == recorded.size and every gap in plan.gaps {
+    minutes = times[gap.to] - times[gap.from]
+    (if can_redo_at(plan, gap.to) and recorded[gap.from] is none { minutes >= gap.min })
+      and if can_redo_at(plan, gap.from) and recorded[gap.to] is none and gap.max is some(most) {
+        minutes <= most
       }
-    }
   }
 }
 
-// Whether each point has just the time that was recorded for it, apart from those of spoiled jobs.
-pub spec fn follows_the_records(event: Event, recorded: [Int?], spoiled: [Breach?]) -> Bool {
+spec fn can_redo_at(plan: Plan, point: Size) -> Bool {
+  plan.job_at(point) is some(job) and plan.jobs.get(job)?.can_redo == true
+}
+
+// Whether the timetable redoes enough jobs for all of them to be fresh. It may miss a deadline.
+pub spec fn Timetable.is_fresh(self, event: Event, now: Int) -> Bool {
+  follows_the_records(event, @recorded, @is_redone)
+    and is_late_enough(event, @recorded, now, @times)
+    and leaves_nothing_stale(event.plan, @recorded, @times)
+}
+
+// Whether there's no way to keep any of the `spoiled` jobs. If the clock has been set back, a redo
+// could come before the attempt that it replaces, and then this promises nothing.
+pub spec fn wastes_nothing(event: Event, now: Int, spoiled: [Breach?]) -> Bool {
+  every other: Timetable {
+    if is_all_past(event, now) and other.is_fresh(event, now) { other.redoes(spoiled) }
+  }
+}
+
+spec fn Timetable.redoes(self, spoiled: [Breach?]) -> Bool {
+  @is_redone.size == spoiled.size and every job, breach in spoiled {
+    if breach is not none { @is_redone[job] }
+  }
+}
+
+spec fn is_all_past(event: Event, now: Int) -> Bool {
+  every attempt in event.records.attempts {
+    attempt.started <= now and if attempt.finished is some(time) { time <= now }
+  }
+}
+
+// Whether each point has just the time that was recorded for it, apart from those of redone jobs.
+pub spec fn follows_the_records(event: Event, recorded: [Int?], is_redone: [Bool]) -> Bool {
   plan = event.plan
-  if recorded.size != plan.point_count() or spoiled.size != plan.jobs.size { return false }
+  if recorded.size != plan.point_count() or is_redone.size != plan.jobs.size { return false }
 
   keeps_moments = every i, moment in plan.moments {
     recorded[1 + i] == event.records.confirmed.get(moment.name)
   }
 
-  keeps_moments and every i, job in plan.jobs {
+  recorded[origin] == some(0) and keeps_moments and every i, job in plan.jobs {
     start = plan.start_point(i)
-    if spoiled[i] is none {
+    if is_redone[i] {
+      job.can_redo and recorded[start] is none and recorded[start + 1] is none
+    } else {
       recorded[start] == event.records.current(job.name)?.started
         and recorded[start + 1] == event.records.current(job.name)?.finished
-    } else {
-      job.can_redo and recorded[start] is none and recorded[start + 1] is none
     }
   }
 }
+
+pub spec fn are_spoiled(spoiled: [Breach?]) -> [Bool] { spoiled.map(it => it is not none) }
 
 pub spec fn Schedule.recorded(self) -> [Int?] { @windows.map(window => window.recorded) }
 pub spec fn Schedule.earliest(self) -> [Int] { @windows.map(window => window.earliest) }
 
 spec fn Schedule.is_open(self, point: Int) -> Bool {
   @windows.get(point) is some(window) and window.recorded is none
+}
+
+// A timetable that redoes all that's `spoiled` so far is no sooner than the network's earliest
+// times. So it has to redo any job that those times spoil too.
+proof fn is_no_sooner(event: Event, network: Network, spoiled: [Breach?], other: Timetable) {
+  require follows_the_records(event, network.recorded, are_spoiled(spoiled))
+  require every link in network.links {
+    requirements.is_asked_for(link, event.plan, event.delays, network.recorded)
+  }
+
+  require is_all_past(event, network.now), other.is_fresh(event, network.now), other.redoes(spoiled)
+  claim network.is_late_enough(other.times)
+  claim every link in network.links {
+    if can_redo_at(event.plan, link.to) and network.is_open(link.from) {
+      shortfall(link, other.times) <= 0
+    }
+  }
+
+  claim every point, time in other.recorded {
+    if time is not none { network.recorded[point] == time }
+  }
+
+  plan = event.plan
+  prove every point, time in network.recorded {
+    other.recorded[point] == time
+      or (other.recorded[point] is none and time is some(past) and past <= network.now)
+  } by {
+    if point > plan.moments.size {
+      job = (point - 1 - plan.moments.size) / 2
+      prove job < plan.jobs.size
+      prove point == plan.start_point(job) or point == plan.start_point(job) + 1
+      prove are_spoiled(spoiled)[job] == (spoiled[job] is not none)
+    } else if point > 0 {
+      prove network.recorded[1 + (point - 1)]
+        == event.records.confirmed.get(plan.moments[point - 1].name)
+    }
+  }
 }

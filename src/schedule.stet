@@ -2,7 +2,7 @@
 // hasn't been confirmed slips with the clock, and everything that's tied to it follows.
 part promises
 
-import ./network { Breach, Conflict, Earliest, Network, is_fact, is_in_time, shortfall }
+import ./network { Breach, Conflict, Earliest, Network, is_fact, is_in_time, origin, shortfall }
 import ./plan { Plan }
 import ./queue
 import ./requirements
@@ -46,16 +46,32 @@ pub fn of(event: Event, now: Int) -> Schedule {
   }
 
   claim queue.is_by_urgency(event.plan, result.windows, result.queue)
-  claim result.leaves_nothing_stale(event.plan)
-  claim follows_the_records(event, result.recorded(), result.spoiled)
+  claim leaves_nothing_stale(event.plan, result.recorded(), result.earliest())
+  claim wastes_nothing(event, now, result.spoiled)
+  claim follows_the_records(event, result.recorded(), are_spoiled(result.spoiled))
 
   plan = event.plan
   var recorded = recorded_times(event), spoiled = List<Breach?>.filled(plan.jobs.size, none)
   loop {
-    invariant follows_the_records(event, recorded, spoiled)
+    invariant follows_the_records(event, recorded, are_spoiled(spoiled))
+    invariant wastes_nothing(event, now, spoiled)
 
     network = requirements.network_of(plan, event.delays, copy recorded, now)
     earliest = network.earliest() catch _ { panic("a plan with an impossible circle isn't saved") }
+    prove every other: Timetable {
+      if is_all_past(event, now) and other.is_fresh(event, now) {
+        every link in network.links {
+          if can_redo_at(plan, link.to)
+              and network.is_open(link.from)
+              and shortfall(link, earliest.times) > 0 {
+            plan.job_at(link.to) is some(job) and other.is_redone[job]
+          }
+        }
+      }
+    } by {
+      is_no_sooner(event, network, spoiled, other)
+    }
+
     var is_settled = true
     breaches = network.breaches(earliest.times)
     for done, breach in breaches {
@@ -64,7 +80,8 @@ pub fn of(event: Event, now: Int) -> Schedule {
         every i in 0..done { job_spoiled_by(plan, network, breaches[i]) is none }
       }
 
-      invariant follows_the_records(event, recorded, spoiled)
+      invariant follows_the_records(event, recorded, are_spoiled(spoiled))
+      invariant wastes_nothing(event, now, spoiled)
 
       job = job_spoiled_by(plan, network, breach) else continue
       spoiled[job] = breach
@@ -135,7 +152,7 @@ pub fn Schedule.discarded_by_claiming(self, plan: Plan, job: Size) -> List<Size>
 
 // Returns the time of each point that has happened.
 fn recorded_times(event: Event) -> List<Int?> {
-  claim follows_the_records(event, result, List<Breach?>.filled(event.plan.jobs.size, none))
+  claim follows_the_records(event, result, List.filled(event.plan.jobs.size, false))
 
   plan = event.plan
   var recorded = requirements.nothing_recorded(plan)
