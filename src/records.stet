@@ -19,6 +19,10 @@ pub type Records {
   pub readonly attempts: List<Attempt> = [],       // oldest first
 }
   claim every method { @keeps_times_of(old self) }
+  claim every method { @keeps_discards_of(old self) }
+  claim every method {
+    if (old self).shares_no_job() { @shares_no_job() }
+  }
 
 pub Records is store.Row
 pub Records is Equal
@@ -38,6 +42,52 @@ fn Attempt.keeps_times_of(self, was: Attempt) -> Bool {
     and @by == was.by
     and @started == was.started
     and (was.finished is none or @finished == was.finished)
+}
+
+// Whether each attempt that had been discarded `earlier` still is, and for the same reason.
+pub fn Records.keeps_discards_of(self, earlier: Records) -> Bool {
+  earlier.attempts.size <= @attempts.size and every i, was in earlier.attempts {
+    was.discarded is none or @attempts[i].discarded == was.discarded
+  }
+}
+
+// Whether no job has two attempts that count.
+pub spec fn Records.shares_no_job(self) -> Bool {
+  opaque
+  every later, attempt in @attempts {
+    every sooner in 0..later {
+      if attempt.discarded is none and @attempts[sooner].discarded is none {
+        @attempts[sooner].job != attempt.job
+      }
+    }
+  }
+}
+
+// This runs at every change, so it doesn't compare each pair.
+pub fn Records.has_shared_job(self) -> Bool {
+  claim result == not @shares_no_job()
+
+  var held = Set<Text>()
+  for done, attempt in @attempts {
+    invariant every job: Text {
+      held.has(job)
+        == any i in 0..done { @attempts[i].job == job and @attempts[i].discarded is none }
+    }
+
+    invariant every later in 0..done {
+      every sooner in 0..later {
+        if @attempts[later].discarded is none and @attempts[sooner].discarded is none {
+          @attempts[sooner].job != @attempts[later].job
+        }
+      }
+    }
+
+    if attempt.discarded is not none { continue }
+    if held.has(attempt.job) { return true }
+    held.add(attempt.job)
+  }
+
+  false
 }
 
 pub fn Records.size(self) -> Int { @confirmed.size + @attempts.size }

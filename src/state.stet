@@ -64,6 +64,20 @@ pub fn State.remove_member(edit self, edit tx: Tx, _member_id: Str) {
   for key in @crew.all_with_key(it => it.member, tx.user_id).keys() { @crew.remove(key) }
 }
 
+// Whether each event that a change saved passes the test, which is given its manager's id, the
+// event as it was, and the event as it is now. A new event counts as having been empty.
+inline fn all_saves(before: State, after: State, passes: fn(Str, Event, Event) -> Bool) -> Bool {
+  after.events.all_changes(before.events, (_, old_row, new_row) => {
+    row = new_row else return true
+    reader = private_rows.read_as(row.owner)
+    is_now = row.read(reader) else return false
+    match old_row {
+      some(earlier) => earlier.read(reader) is some(was) and passes(row.owner, was, is_now)
+      none => passes(row.owner, Event { title: is_now.title }, is_now)
+    }
+  })
+}
+
 pub State is saved_state.Stored {
   keeps_members = true
 
@@ -84,20 +98,23 @@ pub State is saved_state.Stored {
 
     tx.guard_rule("only its crew can change an event", only_by_crew)
 
-    never_move = events.all_changes(before.events, (_, old_row, new_row) => {
-      match (old_row, new_row) {
-        (some(was), some(is_now)) => {
-          reader = private_rows.read_as(was.owner)
-          was.read(reader) is some(earlier)
-            and is_now.read(reader) is some(later)
-            and later.records.keeps_times_of(earlier.records)
-        }
-        else => true
-      }
-    })
-
+    never_move =
+      all_saves(before, after, (_, was, is_now) => is_now.records.keeps_times_of(was.records))
     kept_never_move = tx.keeps_rule("recorded times never move", never_move)
     proved require kept_never_move
+
+    // A proof starts from any rows at all, so this says that no change makes the first shared job.
+    one_holder = all_saves(before, after, (_, was, is_now) => {
+      not is_now.records.has_shared_job() or was.records.has_shared_job()
+    })
+
+    kept_one_holder = tx.keeps_rule("two people never hold the same job", one_holder)
+    proved require kept_one_holder
+
+    stay_discarded =
+      all_saves(before, after, (_, was, is_now) => is_now.records.keeps_discards_of(was.records))
+    kept_stay_discarded = tx.keeps_rule("a discarded attempt never counts again", stay_discarded)
+    proved require kept_stay_discarded
 
     only_by_manager = crew.all_changes(before.crew, ((id, member), _, name) => {
       is_leaving = member == tx.user_id and name is none

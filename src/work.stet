@@ -58,11 +58,15 @@ pub fn take_job(edit event: Event, name: Str?, member_id: Str, now: Int) -> Size
   claim if succeeds { schedule.of(old event, now).queue.has(result) }
   claim if succeeds and name is none { result == schedule.of(old event, now).queue[0] }
   claim event.records.keeps_times_of((old event).records)
+  claim event.records.keeps_discards_of((old event).records)
+  claim if (old event).records.shares_no_job() { event.records.shares_no_job() }
 
   day = schedule.of(event, now)
   job = choose_job(event, day.queue, name)
   for spoiled in day.discarded_by_claiming(event.plan, job) {
     invariant event.records.keeps_times_of((old event).records)
+    invariant event.records.keeps_discards_of((old event).records)
+    invariant if (old event).records.shares_no_job() { event.records.shares_no_job() }
 
     event.records.discard_spoiled(event.plan.jobs[spoiled].name)
   }
