@@ -14,12 +14,17 @@ import ./access
 import ./accounts
 import ./events
 import ./planning
+import ./records
 import ./state { database }
 import ./timing
 import ./work
 
 // A saved event can only be opened by `access.event`, whose claims say for whom, and by the rules.
 claim never uses private_rows.read_as except [access.event, state.State.rules]
+
+// So no route can start a job that isn't on offer, or discard one that isn't spoiled.
+claim never uses records.Records.start except [work.take_job]
+claim never uses records.Records.discard_spoiled except [work.take_job]
 
 fn add_routes(edit router: http.Router<Text>) {
   accounts.add_routes(edit router)

@@ -144,6 +144,19 @@ pub spec fn Schedule.is_safe_to_start(self, plan: Plan, job: Size) -> Bool {
     and if plan.jobs[job].earliest is some(time) { time.minutes <= @now }
 }
 
+// Whether the job is spoiled, and is the one that's `claimed` or directly follows it.
+pub spec fn Schedule.is_given_up(self, plan: Plan, job: Int, claimed: Int) -> Bool {
+  @spoiled.get(job) is some(some(_))
+    and (job == claimed or any gap in plan.gaps {
+      is_part_of(plan, gap.from, claimed) and is_part_of(plan, gap.to, job)
+    })
+}
+
+spec fn is_part_of(plan: Plan, point: Int, job: Int) -> Bool {
+  start = 1 + plan.moments.size + 2 * job
+  point == start or point == start + 1
+}
+
 // One way to get through the day: the jobs to redo, the recorded times that still count then, and a
 // time for every point. Only claims use it.
 pub data Timetable { is_redone: List<Bool>, recorded: List<Int?>, times: List<Int> }

@@ -142,6 +142,8 @@ fn settled(
 // Returns the spoiled jobs that are given up for good when this one is claimed: itself, and those
 // that follow it. They were built on its old attempt, so its new one mustn't make them look done.
 pub fn Schedule.discarded_by_claiming(self, plan: Plan, job: Size) -> List<Size> {
+  claim every other: Size { result.has(other) == @is_given_up(plan, other, job) }
+
   var jobs: List<Size> = [job]
   for gap in plan.gaps {
     if plan.job_at(gap.from) == job and plan.job_at(gap.to) is some(next) { jobs.push_unique(next) }

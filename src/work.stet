@@ -4,9 +4,9 @@ import json { Json }
 import server/http { Request, Response, SignedIn }
 import server/verbs { Verbs }
 import ./access
-import ./records { Records }
+import ./records { Attempt, Records }
 import ./replies { JobReply }
-import ./schedule
+import ./schedule { Schedule }
 import ./state { database, Event }
 import ./times { Time }
 
@@ -57,16 +57,56 @@ fn claim_job(caller: SignedIn<Text>, request: Request, id: Str, name: Str?) -> R
 pub fn take_job(edit event: Event, name: Str?, member_id: Str, now: Int) -> Size {
   claim if succeeds { schedule.of(old event, now).queue.has(result) }
   claim if succeeds and name is none { result == schedule.of(old event, now).queue[0] }
+  claim if succeeds and name is some(wanted) { event.plan.jobs[result].name == wanted }
+  claim if fails { identical(event, old event) }
+
+  // A claim is only refused if there's no such job on offer.
+  claim if fails {
+    offered = schedule.of(old event, now).queue
+    match name {
+      some(wanted) => not (event.plan.find_job(wanted) is some(job) and offered.has(job))
+      none => offered.is_empty()
+    }
+  }
+
+  claim identical(event, Event { ..old event, records: event.records })
+  claim identical(event.records.confirmed, (old event).records.confirmed)
+  claim if succeeds {
+    event.records.attempts.size == (old event).records.attempts.size + 1
+      and event.records.attempts.last()
+        == Attempt { job: event.plan.jobs[result].name, by: member_id, started: now }
+  }
+
+  claim if succeeds and (old event).records.shares_no_job() {
+    discards_just(old event, event.records, schedule.of(old event, now), result)
+  }
+
+  claim if succeeds {
+    keeps_good_work(old event, event.records, schedule.of(old event, now))
+  }
+
   claim event.records.keeps_times_of((old event).records)
   claim event.records.keeps_discards_of((old event).records)
   claim if (old event).records.shares_no_job() { event.records.shares_no_job() }
 
   day = schedule.of(event, now)
   job = choose_job(event, day.queue, name)
-  for spoiled in day.discarded_by_claiming(event.plan, job) {
+  given_up = day.discarded_by_claiming(event.plan, job)
+  for done, spoiled in given_up {
     invariant event.records.keeps_times_of((old event).records)
     invariant event.records.keeps_discards_of((old event).records)
     invariant if (old event).records.shares_no_job() { event.records.shares_no_job() }
+    invariant identical(event.records.confirmed, (old event).records.confirmed)
+    invariant event.records.attempts.size == (old event).records.attempts.size
+    invariant every i, was in (old event).records.attempts {
+      is_listed = was.discarded is none
+        and any at in 0..done { event.plan.jobs[given_up[at]].name == was.job }
+      (event.records.attempts[i] == was
+          or (is_listed and event.records.attempts[i] == Attempt { ..was, discarded: :spoiled }))
+        and if is_listed and (old event).records.shares_no_job() {
+          event.records.attempts[i].discarded is not none
+        }
+    }
 
     event.records.discard_spoiled(event.plan.jobs[spoiled].name)
   }
@@ -74,6 +114,27 @@ pub fn take_job(edit event: Event, name: Str?, member_id: Str, now: Int) -> Size
   // allow(slow-guard): one more scan of the attempts is what makes sure that nobody else has it.
   event.records.start(event.plan.jobs[job].name, member_id, now)
   job
+}
+
+// Whether the attempts that claiming this job gives up are discarded, and the rest are as they
+// were.
+pub spec fn discards_just(before: Event, after: Records, day: Schedule, claimed: Size) -> Bool {
+  every i, was in before.records.attempts {
+    is_given_up = was.discarded is none and any index, job in before.plan.jobs {
+      job.name == was.job and day.is_given_up(before.plan, index, claimed)
+    }
+
+    after.attempts.get(i) == if is_given_up { Attempt { ..was, discarded: :spoiled } } else { was }
+  }
+}
+
+// Whether nobody has lost a job, or any work, that the schedule didn't already show as spoiled.
+pub spec fn keeps_good_work(before: Event, after: Records, day: Schedule) -> Bool {
+  every i, was in before.records.attempts {
+    after.attempts.get(i) == was or any index, job in before.plan.jobs {
+      job.name == was.job and job.can_redo and day.spoiled.get(index) is some(some(_))
+    }
+  }
 }
 
 fn choose_job(event: Event, offered: [Size], name: Str?) -> Size {
