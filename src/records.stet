@@ -122,6 +122,8 @@ pub fn Records.start(edit self, job: Str, by: Str, now: Int) {
 }
 
 pub fn Records.finish(edit self, job: Str, now: Int) {
+  claim identical(@confirmed, old @confirmed)
+
   index = @find_in_progress(job)
   if now < @attempts[index].started {
     fail error.conflict(
@@ -135,6 +137,8 @@ pub fn Records.finish(edit self, job: Str, now: Int) {
 
 // Puts a job that's in progress back, for someone else to start afresh.
 pub fn Records.release(edit self, job: Str) {
+  claim identical(@confirmed, old @confirmed)
+
   index = @find_in_progress(job)
   @attempts[index].discarded = :released
 }

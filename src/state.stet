@@ -19,6 +19,14 @@ pub data Event {
   records: Records = Records(),
 }
 
+pub fn Event.has_timing_of(self, other: Event) -> Bool {
+  claim if identical(self, Event { ..other, records: @records }) {
+    result == (@records.confirmed == other.records.confirmed)
+  }
+
+  @plan == other.plan and @delays == other.delays and @records.confirmed == other.records.confirmed
+}
+
 pub data EventIndexes { manager: store.Index<Text> }
 
 pub EventIndexes is store.Indexes<Text, Private<Event>> {
@@ -90,13 +98,22 @@ pub State is saved_state.Stored {
       if new_row is some(row) { row.owner == manager } else { manager == tx.user_id }
     })
 
-    tx.guard_rule("an event belongs to whoever created it", keeps_manager)
+    kept_manager = tx.keeps_rule("an event belongs to whoever created it", keeps_manager)
+    proved require kept_manager
 
     only_by_crew = events.all_changes(before.events, (id, old_row, _) => {
       old_row is none or before.crew.has((id, tx.user_id))
     })
 
     tx.guard_rule("only its crew can change an event", only_by_crew)
+
+    timed_by_manager = all_saves(before, after, (manager, was, is_now) => {
+      manager == tx.user_id or is_now.has_timing_of(was)
+    })
+
+    kept_timed_by_manager =
+      tx.keeps_rule("only its manager can change an event's timing", timed_by_manager)
+    proved require kept_timed_by_manager
 
     never_move =
       all_saves(before, after, (_, was, is_now) => is_now.records.keeps_times_of(was.records))
@@ -121,7 +138,9 @@ pub State is saved_state.Stored {
       is_leaving or (before.events.get(id) else events.get(id))?.owner == tx.user_id
     })
 
-    tx.guard_rule("only the manager chooses the crew, but anyone can leave it", only_by_manager)
+    kept_only_by_manager =
+      tx.keeps_rule("only the manager chooses the crew, but anyone can leave it", only_by_manager)
+    proved require kept_only_by_manager
 
     tx.guard_rule(
       "a crew has at most 200 people",

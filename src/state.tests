@@ -1,5 +1,6 @@
 // These tests break each rule in `State.rules` on purpose. The routes never do, so nothing else
 // would notice if a rule were weakened or removed.
+import ./plan { Occasion }
 
 // Returns whether the rules let `user_id` make this edit, starting from a State in which Ann
 // manages the event "0", Sam is on its staff, and its toast was at minute 5.
@@ -28,6 +29,14 @@ fn with_confirmed(moments: [(Text, Int)]) -> Private<Event> {
   Private("ann", event)
 }
 
+// Returns the event that `is_allowed` starts from, after this edit.
+fn edited(make_edit: fn(edit Event)) -> Private<Event> {
+  var event = Event { title: "A wedding" }
+  event.records.confirm("toast", 5, 5) catch _ { panic("nothing was confirmed yet") }
+  make_edit(edit event)
+  Private("ann", event)
+}
+
 test "an event belongs to whoever created it" {
   expect is_allowed("bo", state => add_event(edit state, "bo", "1"))
   expect is_allowed("ann", state => state.events.remove("0"))
@@ -38,8 +47,20 @@ test "an event belongs to whoever created it" {
 }
 
 test "only its crew can change an event" {
-  changed = with_confirmed([("toast", 5), ("cake", 6)])
+  changed = edited(event => event.records.start("pour", "sam", 6))
   expect is_allowed("sam", state => state.events.put("0", changed))
+  expect not is_allowed("bo", state => state.events.put("0", changed))
+}
+
+test "only its manager can change an event's timing" {
+  changed = each(
+    with_confirmed([("toast", 5), ("cake", 6)]),
+    edited(event => event.delays["cake"] = 6),
+    edited(event => event.plan = Plan { moments: [Occasion { name: "cake" }] }),
+  )
+
+  expect is_allowed("ann", state => state.events.put("0", changed))
+  expect not is_allowed("sam", state => state.events.put("0", changed))
   expect not is_allowed("bo", state => state.events.put("0", changed))
 }
 

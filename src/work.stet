@@ -70,7 +70,7 @@ pub fn take_job(edit event: Event, name: Str?, member_id: Str, now: Int) -> Size
   }
 
   claim identical(event, Event { ..old event, records: event.records })
-  claim identical(event.records.confirmed, (old event).records.confirmed)
+  claim event.has_timing_of(old event)
   claim if succeeds {
     event.records.attempts.size == (old event).records.attempts.size + 1
       and event.records.attempts.last()
