@@ -2,7 +2,7 @@
 // themselves.
 import error
 import server/http
-import server/private_rows
+import server/private_rows { Private }
 import server/saved_state { Tx }
 import ./records { Attempt }
 import ./state { Event, State }
@@ -37,11 +37,43 @@ pub fn role(state: State, event_id: Str, member_id: Str) -> Role? {
 pub fn event(state: State, viewer: Viewer, id: Str, needed: Role) -> Event {
   claim if succeeds { state.crew.has((id, viewer.id)) }
   claim if succeeds and needed is :manager { state.events.get(id)?.owner == viewer.id }
+  claim if state.crew.has((id, viewer.id)) and state.events.get(id) is some(row) {
+    if needed is :staff or row.owner == viewer.id { succeeds }
+  }
 
   held = error.found(role(state, id, viewer.id))
   if needed is :manager and held is not :manager { fail managers_only() }
   stored = error.found(state.events.get(id))
   error.found(stored.read(private_rows.read_as(stored.owner)))
+}
+
+type Outcome = opened(Event) | refused(error.Error)
+
+fn outcome(state: State, viewer: Viewer, id: Str, needed: Role) -> Outcome {
+  :opened(event(state, viewer, id, needed) catch failure { return :refused(failure) })
+}
+
+// Nothing calls this. It proves that creating, changing or deleting an event makes no difference to
+// what someone outside its crew is given or told, whichever event they ask for.
+pub fn hides_event(
+  edit state: State,
+  viewer: Viewer,
+  asked_id: Str,
+  needed: Role,
+  secret_id: Str,
+  take replacement: Private<Event>?,
+) -> ProofOnly<Bool> fails nothing {
+  claim result
+
+  if state.crew.has((secret_id, viewer.id)) { return proof_only(true) }
+  before = outcome(state, viewer, asked_id, needed)
+  match take replacement {
+    some(row) => state.events.put(secret_id, row)
+    none => state.events.remove(secret_id)
+  }
+
+  after = outcome(state, viewer, asked_id, needed)
+  proof_only(identical(before, after))
 }
 
 // Staff may leave, and the manager may dismiss any of them.

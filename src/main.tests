@@ -3,7 +3,10 @@ import server/access_test { Customer }
 import server/request_search
 import server/scenarios { anonymous, day, wait }
 import server/two_worlds
-import ./scenes { champagne_plan, create_event, hire, log_in, sign_up, with_server }
+import ./scenes {
+  Party, champagne_plan, create_event, hire, log_in, move_clock_to, party_with, sign_up,
+  with_server,
+}
 
 fn set_up_customer(name: Str) -> Customer {
   (manager, spare) = (sign_up(name), log_in(name))
@@ -54,6 +57,28 @@ test "nobody else can tell that Ann has an event" with scenarios {
       outsiders: [bo, anonymous()],
       () => ann.post("/events", `{"title":"An elopement"}`),
     )
+  })
+}
+
+// Sam knows the event's id and its jobs, so he can ask for more than a stranger could.
+test "someone who was dismissed can't tell how the day is going" with scenarios {
+  set_time_limit(5m)
+  secret = each("confirm", "claim", "delete")
+  two_worlds.run(with_server, worlds => {
+    party = party_with(champagne_plan)
+    Party { path, manager, sam, .. } = party
+    move_clock_to("09:15")
+    _ = party.confirm("speeches", "09:10")
+    expect manager.delete("{path}/staff/{hire(manager, path, "sam")}").status() == 204
+    _ = worlds.secretly(owner: manager, outsiders: [sam], () => match secret {
+      "confirm" => party.confirm("toast")
+      "claim" => party.work(party.tia, "claim", "pour")
+      else => manager.delete(path)
+    })
+
+    for action in ["finish", "release", "claim"] { _ = party.work(sam, action, "pour") }
+    _ = sam.post("{path}/moments/toast/confirm", `{}`)
+    _ = sam.post("{path}/moments/toast/delay", `{"minutes":5}`)
   })
 }
 
