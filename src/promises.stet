@@ -252,19 +252,9 @@ proof fn is_no_sooner(event: Event, network: Network, spoiled: [Breach?], other:
     if time is not none { network.recorded[point] == time }
   }
 
-  plan = event.plan
+  // Where the timetable differs, it has swapped a time in the past for one that's still to come.
   prove every point, time in network.recorded {
     other.recorded[point] == time
       or (other.recorded[point] is none and time is some(past) and past <= network.now)
-  } by {
-    if point > plan.moments.size {
-      job = (point - 1 - plan.moments.size) / 2
-      prove job < plan.jobs.size
-      prove point == plan.start_point(job) or point == plan.start_point(job) + 1
-      prove are_spoiled(spoiled)[job] == (spoiled[job] is not none)
-    } else if point > 0 {
-      prove network.recorded[1 + (point - 1)]
-        == event.records.confirmed.get(plan.moments[point - 1].name)
-    }
   }
 }

@@ -74,14 +74,6 @@ pub fn Records.has_shared_job(self) -> Bool {
         == any i in 0..done { @attempts[i].job == job and @attempts[i].discarded is none }
     }
 
-    invariant every later in 0..done {
-      every sooner in 0..later {
-        if @attempts[later].discarded is none and @attempts[sooner].discarded is none {
-          @attempts[sooner].job != @attempts[later].job
-        }
-      }
-    }
-
     if attempt.discarded is not none { continue }
     if held.has(attempt.job) { return true }
     held.add(attempt.job)

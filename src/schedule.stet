@@ -58,6 +58,8 @@ pub fn of(event: Event, now: Int) -> Schedule {
 
     network = requirements.network_of(plan, event.delays, copy recorded, now)
     earliest = network.earliest() catch _ { panic("a plan with an impossible circle isn't saved") }
+
+    // Whatever this round spoils, any fresh timetable has to redo.
     prove every other: Timetable {
       if is_all_past(event, now) and other.is_fresh(event, now) {
         every link in network.links {
