@@ -46,7 +46,15 @@ pub fn Plan.point_count(self) -> Size { @start_point(@jobs.size) }
 
 pub fn Plan.find_moment(self, name: Str) -> Size? { @moments.find_where(it => it.name == name) }
 
-pub fn Plan.find_job(self, name: Str) -> Size? { @jobs.find_where(it => it.name == name) }
+pub fn Plan.find_job(self, name: Str) -> Size? {
+  claim if result is some(index) {
+    @jobs[index].name == name
+  } else {
+    every job in @jobs { job.name != name }
+  }
+
+  @jobs.find_where(it => it.name == name)
+}
 
 // Returns the job that starts or finishes at this point, if one does.
 pub fn Plan.job_at(self, point: Size) -> Size? {

@@ -101,7 +101,15 @@ pub fn already_confirmed() -> error.Error {
 }
 
 // Returns the attempt at this job that counts, if there is one.
-pub fn Records.current(self, job: Str) -> Attempt? { @attempts[try @find_current(job)] }
+pub fn Records.current(self, job: Str) -> Attempt? {
+  claim (result is not none)
+    == any attempt in @attempts { attempt.job == job and attempt.discarded is none }
+  claim if result is some(attempt) {
+    @attempts.has(attempt) and attempt.job == job and attempt.discarded is none
+  }
+
+  @attempts[try @find_current(job)]
+}
 
 fn Records.find_current(self, job: Str) -> Size? {
   @attempts.find_where(attempt => attempt.job == job and attempt.discarded is none)
