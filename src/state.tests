@@ -1,5 +1,5 @@
 // These tests break each rule in `State.rules` on purpose. The routes never do, so nothing else
-// would notice if a rule were weakened or removed.
+// would notice if a rule were weakened or removed. records.tests breaks those about attempts.
 import ./plan { Occasion }
 
 // Returns whether the rules let `user_id` make this edit, starting from a State in which Ann
