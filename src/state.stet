@@ -20,10 +20,6 @@ pub data Event {
 }
 
 pub fn Event.has_timing_of(self, other: Event) -> Bool {
-  claim if identical(self, Event { ..other, records: @records }) {
-    result == (@records.confirmed == other.records.confirmed)
-  }
-
   @plan == other.plan and @delays == other.delays and @records.confirmed == other.records.confirmed
 }
 

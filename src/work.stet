@@ -154,20 +154,21 @@ fn choose_job(event: Event, offered: [Size], name: Str?) -> Size {
 }
 
 fn finish(caller: SignedIn<Text>, request: Request, id: Str, name: Str) -> Response {
-  handle_job(caller, request, id, name, (records, now) => records.finish(name, now))
+  handle_job(caller, request, id, name, :finish)
 }
 
 fn release(caller: SignedIn<Text>, request: Request, id: Str, name: Str) -> Response {
-  handle_job(caller, request, id, name, (records, _) => records.release(name))
+  handle_job(caller, request, id, name, :release)
 }
 
-// `change` is given the event's records, and the minute.
+type Ending = finish | release
+
 fn handle_job(
   caller: SignedIn<Text>,
   request: Request,
   id: Str,
   name: Str,
-  change: fn(edit Records, Int) fails error.Error,
+  ending: Ending,
 ) -> Response {
   database.write(request, caller, (state, tx) => {
     viewer = access.writer_for(tx)
@@ -178,9 +179,22 @@ fn handle_job(
     }
 
     now = times.minute_of(tx.now)
-    change(edit event.records, now)
+    end_job(edit event, name, ending, now)
     reply = replies.job(event, schedule.of(event, now), job)
     state.save_event(id, event)
     http.json_of(200, reply)
   })
+}
+
+// These claims are worded as `State.rules` are, which keeps the proofs of those short.
+fn end_job(edit event: Event, name: Str, ending: Ending, now: Int) {
+  claim event.has_timing_of(old event)
+  claim event.records.keeps_times_of((old event).records)
+  claim event.records.keeps_discards_of((old event).records)
+  claim if (old event).records.shares_no_job() { event.records.shares_no_job() }
+
+  match ending {
+    :finish => event.records.finish(name, now)
+    :release => event.records.release(name)
+  }
 }
