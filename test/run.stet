@@ -10,7 +10,7 @@ data Login is Json { name: Text, password: Text }
 data Joined is Json { token: Text }
 data Event is Json { id: Text }
 data Gap { from: Text, to: Text, max: Int? = none }
-data Named { name: Text }
+data Named is Json { name: Text }
 data Job { name: Text, minutes: Int = 1, note: Text, can_redo: Bool = true }
 data Plan is Json { moments: List<Named>, jobs: List<Job>, gaps: List<Gap> }
 data JobState is Json { status: Text, is_redo: Bool }
@@ -63,12 +63,37 @@ fn start() -> exec.Child {
   server
 }
 
-fn main() {
+fn sign_up(name: Str) -> web.Client {
   url = settings.url("URL") else panic("URL isn't set")
-  var api = web.Client { site: web.site(url) }, server = start()
-  login = Login { name: "ann", password: "a long password" }
+  var api = web.Client { site: web.site(url) }
+  login = Login { name, password: "a long password" }
   token = api.post_json<Joined>("/join", json.encode(login)).token
   api.auth = web.bearer_from_secret(copy token, url)
+  api
+}
+
+// Sam claims and releases a job until he's refused, which mustn't stop anyone else.
+fn outlast_a_flood(manager: web.Client) {
+  (sam, tia) = (sign_up("sam"), sign_up("tia"))
+  id = manager.post_json<Event>("/events", `{"title":"A flooded wedding"}`).id
+  plan = `{"moments": [{"name": "toast"}], "jobs": [{"name": "pour", "minutes": 5}]}`
+  _ = timed(manager, "PUT", "/events/{id}/plan", plan)
+  for name in ["sam", "tia"] {
+    _ = manager.post_json<Named>("/events/{id}/staff", json.encode(Named { name }))
+  }
+
+  loop {
+    _ = sam.post_json<JobState>("/events/{id}/claim", `{}`) catch _ { break }
+    _ = sam.post_json<JobState>("/events/{id}/jobs/pour/release", `{}`)
+  }
+
+  _ = timed(manager, "POST", "/events/{id}/moments/toast/confirm", `{}`)
+  _ = timed(tia, "POST", "/events/{id}/claim")
+}
+
+fn main() {
+  var server = start()
+  api = sign_up("ann")
   id = api.post_json<Event>("/events", `{"title":"A wedding"}`).id
   _ = timed(api, "PUT", "/events/{id}/plan", json.encode(largest_plan()))
   for i in 0..200 {
@@ -94,6 +119,8 @@ fn main() {
   // A claim has to work through the same cascade, inside a change.
   _ = timed(api, "PUT", "/events/{id}/plan", json.encode(with_loose_first_job(largest_plan())))
   _ = timed(api, "POST", "/events/{id}/claim")
+
+  outlast_a_flood(api)
 
   // On Windows, :term is a kill.
   stopped = exec.stop(server, :term, 10s)
