@@ -8,16 +8,19 @@ fn state_with(attempts: [Attempt]) -> State {
   var state = State {}
   event = Event { title: "A wedding", records: Records { attempts } }
   state.events.put("0", Private("ann", event))
-  state.crew.put(("0", "ann"), "Ann")
+  for member in ["ann", "sam", "tia"] { state.crew.put(("0", member), member) }
   state
 }
 
 // Returns the rule that's broken by changing an event's attempts. If they were none, it's new.
-fn rule_broken_by(earlier: List<Attempt>?, later: [Attempt]) -> Text? {
+fn rule_broken_by(earlier: List<Attempt>?, later: [Attempt], user_id: Str = "ann") -> Text? {
   before = if earlier is some(attempts) { state_with(attempts) } else { State {} }
-  var after = copy before, tx = saved_state.fake_tx("ann", Moment.epoch())
-  event = Event { title: "A wedding", records: Records { attempts: later } }
-  after.events.put("0", Private("ann", event))
+  rule_broken_by_saving(before, Records { attempts: later }, user_id)
+}
+
+fn rule_broken_by_saving(before: State, take records: Records, user_id: Str) -> Text? {
+  var after = copy before, tx = saved_state.fake_tx(user_id, Moment.epoch())
+  after.events.put("0", Private("ann", Event { title: "A wedding", records }))
   saved_state.run_rules(before, after, edit tx)
   tx.broken_rule.map(failure => "{failure.text()}")
 }
@@ -42,4 +45,35 @@ test "a discarded attempt never counts again" {
   expect rule_broken_by([spoiled], [by_sam]) == rule
   expect rule_broken_by([spoiled], [Attempt { ..by_sam, discarded: :released }]) == rule
   expect rule_broken_by([spoiled], [spoiled, by_tia]) is none
+}
+
+// How an attempt may stand. One that counts needs a job of its own.
+type Fate = in_progress | done | released | spoiled
+
+fn attempt_by(member: Str, number: Int, fate: Fate) -> Attempt {
+  attempt = Attempt { job: "pour", by: member, started: 5 }
+  match fate {
+    :in_progress => Attempt { ..attempt, job: "job-{number}" }
+    :done => Attempt { ..attempt, job: "job-{number}", finished: 6 }
+    :released => Attempt { ..attempt, discarded: :released }
+    :spoiled => Attempt { ..attempt, discarded: :spoiled }
+  }
+}
+
+// Sam adds as many attempts as the rules let him, of any mix. A whole day of the largest plan still
+// has to fit after them.
+test "whatever one member of staff records, the others have room for the day" (mix: [Fate; 3]) {
+  set_time_limit(120s)
+  var attempts = List<Attempt>(), batch = 8192
+  while batch > 0 {
+    more = attempts + List.filled_by(batch, i => attempt_by("sam", attempts.size + i, mix[i % 3]))
+    if rule_broken_by(attempts, more, "sam") is none { attempts = more } else { batch /= 2 }
+  }
+
+  worked = attempts + List.filled_by(200, i => attempt_by("tia", attempts.size + i, :done))
+  expect rule_broken_by(attempts, worked, "tia") is none
+
+  confirmed = Map.of_pairs(List.filled_by(100, i => ("moment-{i}", 6)))
+  expect rule_broken_by_saving(state_with(worked), Records { confirmed, attempts: worked }, "ann")
+    is none
 }
