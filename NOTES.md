@@ -23,6 +23,7 @@ SPEC.md is a brief, so these were decided here. The owner may want another answe
 5. A spoiled preparation is ordered redone, and one that's still good isn't.
 6. Two people never hold the same job.
 7. Only an event's manager and staff can see it, and only its manager can change its timing.
+8. No one member of staff can use up an event's room for records.
 
 ## Other rules
 - A manager can add any member to the staff by name, without asking them. They can leave at any time.

@@ -84,6 +84,10 @@ pub fn Records.has_shared_job(self) -> Bool {
 
 pub fn Records.size(self) -> Int { @confirmed.size + @attempts.size }
 
+pub fn Records.claims_by(self, member_id: Str) -> Int {
+  @attempts.count(attempt => attempt.by == member_id)
+}
+
 pub fn Records.confirm(edit self, moment: Str, minute: Int, now: Int) {
   claim succeeds == (minute <= now and not (old @confirmed).has(moment))
   claim if succeeds { @confirmed.get(moment) == minute }

@@ -77,3 +77,16 @@ test "whatever one member of staff records, the others have room for the day" (m
   expect rule_broken_by_saving(state_with(worked), Records { confirmed, attempts: worked }, "ann")
     is none
 }
+
+test "a member of staff makes at most 1,000 claims, and the manager as many as fit" {
+  (member, size) = (each("ann", "sam"), each(1000, 1001))
+  attempts = List.filled_by(size, i => attempt_by(member, i, :released))
+  is_allowed = rule_broken_by(copy attempts[1..], attempts, member) is none
+  expect is_allowed == (member == "ann" or size == 1000)
+}
+
+test "someone who made more claims before there was a limit can still finish a job" {
+  released = List.filled_by(1500, i => attempt_by("sam", i, :released))
+  finished = Attempt { ..by_sam, finished: 6 }
+  expect rule_broken_by(released + [by_sam], released + [finished], "sam") is none
+}

@@ -48,6 +48,7 @@ pub const database = saved_state.Database<State>.new()
 const max_events = 200
 const max_crew = 200
 const max_records = 5000
+const max_staff_claims = 1000  // enough for one person to do the largest plan five times over
 
 // Replaces an event that `access.event` has returned.
 pub fn State.save_event(edit self, id: Str, take event: Event) {
@@ -154,6 +155,19 @@ pub State is saved_state.Stored {
       "an event has at most 5,000 records",
       has_room,
       message: "This event has too many records.",
+    )
+
+    // Records are never removed, so one person could otherwise fill the event, and stop it for
+    // good. Someone who is already over their share can still finish what they have.
+    within_share = all_saves(before, after, (manager, was, is_now) => {
+      claims = is_now.records.claims_by(tx.user_id)
+      manager == tx.user_id or claims <= max(max_staff_claims, was.records.claims_by(tx.user_id))
+    })
+
+    tx.guard_rule(
+      "a member of staff makes at most 1,000 claims at an event",
+      within_share,
+      message: "You've claimed too many jobs at this event.",
     )
 
     tx.guard_rule(
