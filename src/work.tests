@@ -152,3 +152,17 @@ test "whatever fails, an acknowledged claim is kept and a retry doesn't take a s
     expect party.queue() == ["cloths"]
   })
 }
+
+test "a repeated request shows nothing to someone who has since lost the event" with scenarios {
+  with_server(() => {
+    party = party_with(table_plan)
+    action = each("claim", "finish", "release")
+    if action != "claim" { _ = party.work(party.sam, "claim", "chairs") }
+    sam = party.sam.with_header("idempotency-key", "k")
+    for _ in 0..2 { expect party.work(sam, action, "chairs").status() == 200 }
+
+    dismissal = "{party.path}/staff/{hire(party.manager, party.path, "sam")}"
+    expect party.manager.delete(each(dismissal, party.path)).status() == 204
+    expect party.work(sam, action, "chairs").status() == 404
+  })
+}
