@@ -1,11 +1,11 @@
 // Who may do what. Handlers look inside an event only through `event`, and don't test the caller
 // themselves.
 import error
-import server/http
+import server/http { Request, Response }
 import server/private_rows { Private }
 import server/saved_state { Tx }
 import ./records { Attempt }
-import ./state { Event, State }
+import ./state { database, Event, State }
 
 // Who is asking.
 pub check Viewer { pub readonly id: Text }
@@ -45,6 +45,23 @@ pub fn event(state: State, viewer: Viewer, id: Str, needed: Role) -> Event {
   if needed is :manager and held is not :manager { fail managers_only() }
   stored = error.found(state.events.get(id))
   error.found(stored.read(private_rows.read_as(stored.owner)))
+}
+
+// Makes a route's change to an event. A request that repeats an idempotency key skips `change` and
+// gets the first reply, so this checks beforehand that the caller is still on the crew. `change` has
+// to check them too, as they could be dismissed in between.
+pub inline fn write(
+  caller: http.SignedIn<Text>,
+  request: Request,
+  id: Str,
+  change: saved_state.Edit<State, Response>,
+) -> Response {
+  claim before saved_state.Database.write {
+    any event(_, viewer, asked_id) returned _ { viewer.id == caller.id and asked_id == id }
+  }
+
+  _ = event(database.state(), viewer_for(caller), id, :staff)
+  database.write(request, caller, change)
 }
 
 type Outcome = opened(Event) | refused(error.Error)

@@ -22,6 +22,16 @@ import ./work
 // A saved event can only be opened by `access.event`, whose claims say for whom, and by the rules.
 claim never uses private_rows.read_as except [access.event, state.State.rules]
 
+// So a repeated request can't show an event to someone who has left its crew. Of the exceptions,
+// `create` only tells its caller the id of the title that they sent, and the rest show no event.
+claim never uses saved_state.Database.write except [
+  access.write,
+  accounts.add_routes,
+  events.create,
+  events.delete,
+  events.remove_staff,
+]
+
 // So no route can start a job that isn't on offer, or discard one that isn't spoiled.
 claim never uses records.Records.start except [work.take_job]
 claim never uses records.Records.discard_spoiled except [work.take_job]
