@@ -48,8 +48,8 @@ pub fn event(state: State, viewer: Viewer, id: Str, needed: Role) -> Event {
 }
 
 // Makes a route's change to an event. A request that repeats an idempotency key skips `change` and
-// gets the first reply, so this checks beforehand that the caller is still on the crew. `change` has
-// to check them too, as they could be dismissed in between.
+// gets the first reply, so this checks beforehand that the caller is still on the crew. `change`
+// has to check them too, as they could be dismissed in between.
 pub inline fn write(
   caller: http.SignedIn<Text>,
   request: Request,

@@ -73,7 +73,7 @@ fn delete(caller: SignedIn<Text>, request: Request, id: Str) -> Response {
 data NewStaff is Json { name: Text }
 
 fn add_staff(caller: SignedIn<Text>, request: Request, id: Str, new: NewStaff) -> Response {
-  database.write(request, caller, (state, tx) => {
+  access.write(caller, request, id, (state, tx) => {
     _ = access.event(state, access.writer_for(tx), id, :manager)
     member = error.check_field("name", tx.members.by_name(new.name), "isn't anyone's name")
     state.crew.put((id, member.id), member.name)

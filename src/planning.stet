@@ -23,7 +23,7 @@ fn show_plan(caller: SignedIn<Text>, request: Request, id: Str) -> Draft {
 
 // A plan is replaced whole, so that a job is never on offer before its gaps have been entered.
 fn replace_plan(caller: SignedIn<Text>, request: Request, id: Str, draft: Draft) -> Response {
-  database.write(request, caller, (state, tx) => {
+  access.write(caller, request, id, (state, tx) => {
     var event = access.event(state, access.writer_for(tx), id, :manager)
     plan = draft.to_plan()
     if refusal(plan) is some(why) { return http.json(409, json.encode(why)) }

@@ -42,7 +42,7 @@ fn change_moment(
   name: Str,
   change: fn(edit Event, Size, Int) fails error.Error,
 ) -> Response {
-  database.write(request, caller, (state, tx) => {
+  access.write(caller, request, id, (state, tx) => {
     var event = access.event(state, access.writer_for(tx), id, :manager)
     now = times.minute_of(tx.now)
     moment = error.found(event.plan.find_moment(name))

@@ -43,7 +43,7 @@ fn claim_named(caller: SignedIn<Text>, request: Request, id: Str, name: Str) -> 
 
 // The queue is worked out in the change that takes from it, so two callers can't get the same job.
 fn claim_job(caller: SignedIn<Text>, request: Request, id: Str, name: Str?) -> Response {
-  database.write(request, caller, (state, tx) => {
+  access.write(caller, request, id, (state, tx) => {
     var event = access.event(state, access.writer_for(tx), id, :staff)
     now = times.minute_of(tx.now)
     job = take_job(edit event, name, tx.user_id, now)
@@ -170,7 +170,7 @@ fn handle_job(
   name: Str,
   ending: Ending,
 ) -> Response {
-  database.write(request, caller, (state, tx) => {
+  access.write(caller, request, id, (state, tx) => {
     viewer = access.writer_for(tx)
     var event = access.event(state, viewer, id, :staff)
     job = error.found(event.plan.find_job(name))
