@@ -127,6 +127,7 @@ pub fn Records.start(edit self, job: Str, by: Str, now: Int) {
 
 pub fn Records.finish(edit self, job: Str, now: Int) {
   claim identical(@confirmed, old @confirmed)
+  claim if succeeds { @ends_just(old self, job, now, none) }
 
   index = @find_in_progress(job)
   if now < @attempts[index].started {
@@ -142,9 +143,26 @@ pub fn Records.finish(edit self, job: Str, now: Int) {
 // Puts a job that's in progress back, for someone else to start afresh.
 pub fn Records.release(edit self, job: Str) {
   claim identical(@confirmed, old @confirmed)
+  claim if succeeds { @ends_just(old self, job, none, :released) }
 
   index = @find_in_progress(job)
   @attempts[index].discarded = :released
+}
+
+// Whether an attempt at the job that was in progress `earlier` has ended in this way, and the rest
+// are as they were.
+spec fn Records.ends_just(
+  self,
+  earlier: Records,
+  job: Str,
+  finished: Int?,
+  discarded: Discard?,
+) -> Bool {
+  @attempts.size == earlier.attempts.size and any ended, was in earlier.attempts {
+    was == Attempt { job, by: was.by, started: was.started }
+      and @attempts[ended] == Attempt { ..was, finished, discarded }
+      and every i, other in earlier.attempts { i == ended or @attempts[i] == other }
+  }
 }
 
 pub fn Records.discard_spoiled(edit self, job: Str) {
