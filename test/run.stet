@@ -19,7 +19,7 @@ data Schedule is Json { jobs: List<JobState> }
 fn job_name(i: Int) -> Text { "job-{i.zero_pad(36)}" }
 fn moment_name(i: Int) -> Text { "moment-{i.zero_pad(33)}" }
 
-// The largest plan, in the shape that's slowest to work out. It's one chain, in which each job only
+// The largest plan, in a shape that's slow to work out. It's one chain, in which each job only
 // keeps for a few minutes, so delaying the last moment spoils all 200, one after another.
 fn largest_plan() -> Plan {
   var gaps = List<Gap>()
