@@ -3,42 +3,32 @@
 ## Open questions about the spec
 SPEC.md is a brief, so these were decided here. The owner may want another answer.
 
-- **Does the queue stop when the timing is impossible?** No. The conflict is named, and the staff
-  carry on, with the overdue jobs first. One late job shouldn't halt a wedding.
-- **Which jobs can spoil?** Only those that the manager marks `can_redo`. A late main course
-  shouldn't order the starter served again, so any other job gets a conflict instead.
-- **What does confirming a moment mean?** That it has happened. It can be dated back, but not ahead,
-  and a mistyped time can't be corrected, since recorded times never move. A wrong date can make the
-  day look impossible until the moment is renamed in the plan. The manager could be allowed to
-  withdraw a confirmation, and leave it on record.
-- **What if two recorded times break a gap?** Nothing can mend that, so it's listed as `missed`, and
-  doesn't make the rest of the day impossible.
-- **Does an expected time count as a deadline?** No. A moment can slip as far as the `latest` times
-  and the maximum gaps allow, and latest starts come from those. To have the staff hurry for a
-  moment, give it a `latest`.
 - **Does a redo have to meet the gaps that its first attempt already met?** Yes. If champagne is due
   before the guests sit down, and spoils after they have, the day is reported as impossible. A
   released job is treated the same way. Such a gap could count as settled instead.
-- **Is one conflict enough?** Only the worst is shown, so one that can't be mended hides any smaller
-  one that still could be. They could all be listed.
-- **May strangers share the server?** Anyone who can reach it can sign up, and add any member to their
-  staff without asking. With a plan of the largest size, one small request can hold up everyone's
-  writes for about 0.6 s. One with an idempotency key can keep a 240 KB reply in memory for a day. A
-  public server would need invitations, or a limit on each member's rate.
-- **Are 1,000 claims enough for one member of staff?** The number was chosen here. Five people who
-  all reach it still fill the event's 5,000 records, and a full event can only be replaced.
 
 ## Rules that must always hold
 1. No job is offered before its earliest start, or before what it follows has happened.
 2. Of the jobs on offer, the one with the nearest latest start comes first.
 3. Recorded times never move.
-4. An impossible schedule is reported, with a chain of gaps that really does conflict, to the minute.
+4. An impossible schedule is reported, and every conflict listed is a chain of gaps that really does
+   conflict, to the minute.
 5. A spoiled preparation is ordered redone, and one that's still good isn't.
 6. Two people never hold the same job.
 7. Only an event's manager and staff can see it, and only its manager can change its timing.
 8. No one member of staff can use up an event's room for records.
+9. Every limit that can't be met is counted, and none is left off the list for a smaller one.
 
 ## Other rules
+- The queue carries on when the day is impossible, with the overdue jobs first.
+- Only a job that's marked `can_redo` can spoil. Any other gets a conflict instead.
+- Two recorded times that break a gap give `missed`, and don't make the rest of the day impossible.
+- Only `latest` times and gaps set deadlines. To have the staff hurry for a moment, give it a `latest`.
+- Confirming a moment says that it has happened. It can be dated back, but not ahead, and it's final.
+- Each member of staff has 1,000 claims at an event. Five who all use them fill its 5,000 records, and
+  a full event can only be replaced.
+- The server is for one firm's own people, so it has no invitations and no rate limit.
+- Each limit has a conflict of its own, even if one cause breaks several, or the plan repeats a gap.
 - When a manager deletes their account, their events are deleted too.
 - A job is planned to take exactly its `minutes`. Once it's started it may run long, and it can be
   finished at any time. Finishing it early can spoil it, if a maximum gap counts from its finish.
