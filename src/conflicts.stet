@@ -136,19 +136,19 @@ pub fn Network.breaches(self, times: [Int]) -> List<Breach> {
   breaches
 }
 
-// Returns the conflict that's short by the most minutes, among those that involve an open point.
-// A link between two recorded points is history, and isn't a conflict even if it was missed.
-pub fn Network.worst_conflict(self, earliest: Earliest) -> Conflict? {
-  require earliest.times.size == @recorded.size
-  claim if result is some(conflict) { @has_conflict(conflict) }
-  claim (result is none) == every link in @links {
-    if @is_open(link.from) { shortfall(link, earliest.times) <= 0 }
-  }
+// Returns the limits that an open point overshoots even at these times, the worst first. Ties keep
+// the order of the links. A link between two recorded points is history, and isn't one of these.
+pub fn Network.overshoots(self, times: [Int]) -> List<Breach> {
+  require times.size == @recorded.size
 
-  breaches = @breaches(earliest.times).filter(breach => @is_open(breach.link.from))
-  worst = try breaches.max_by(breach => breach.minutes)
+  @breaches(times).filter(breach => @is_open(breach.link.from)).sorted_by(breach => -breach.minutes)
+}
 
-  var chain: List<Link> = [worst.link], point = worst.link.from
+// Returns the chain that pushes a point past this limit, which is one of the `overshoots`.
+pub fn Network.conflict_at(self, limit: Breach, earliest: Earliest) -> Conflict {
+  claim @has_conflict(result)
+
+  var chain: List<Link> = [limit.link], point = limit.link.from
   while earliest.pushed_by[point] is some(link) {
     chain.push(link)
     point = link.from
@@ -156,8 +156,8 @@ pub fn Network.worst_conflict(self, earliest: Earliest) -> Conflict? {
 
   if point != origin { chain.push(@floor(point)) }
   chain.reverse()
-  if worst.link.to != origin {
-    chain.push(@ceiling(worst.link.to) else panic("only a recorded point can't be pushed"))
+  if limit.link.to != origin {
+    chain.push(@ceiling(limit.link.to) else panic("only a recorded point can't be pushed"))
   }
 
   @checked(chain)

@@ -252,9 +252,14 @@ fn Model.check_window(self, name: Str, window: WindowReply) {
 }
 
 fn Model.check_reports(self, reply: ScheduleReply) {
-  expect reply.conflict?.short_by == @unmet().map(rule => @short_by(rule)).max()
-  if reply.conflict is some(conflict) {
+  // These days are too small to have over 20 conflicts, so every one is listed.
+  limits = @unmet().sorted_by(rule => -@short_by(rule))
+  expect reply.conflict_count == limits.size
+  expect reply.conflicts.map(it => it.short_by) == limits.map(rule => @short_by(rule))
+  expect reply.conflict == reply.conflicts.first()
+  for place, conflict in reply.conflicts {
     chain = conflict.chain.map(said => rule_in(said))
+    expect chain.has(limits[place])
     expect chain.all(rule => @rules.has(rule))
     expect chain.sum(rule => rule.minutes) == conflict.short_by
     for i, rule in chain { expect rule.later == chain[(i + 1) % chain.size].sooner }

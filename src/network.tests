@@ -74,9 +74,9 @@ test "a chain through every point settles, whichever way its links are listed" {
   expect network.latest()[1] == 151
 }
 
-fn conflict_in(network: Network) -> Conflict? {
-  earliest = network.earliest() catch circle { return circle }
-  network.worst_conflict(earliest)
+fn conflicts_in(network: Network) -> List<Conflict> {
+  earliest = network.earliest() catch circle { return [circle] }
+  network.overshoots(earliest.times).map(limit => network.conflict_at(limit, earliest))
 }
 
 // Tries every timetable of two open points, which have to fall within these bounds if they can.
@@ -97,19 +97,19 @@ fn is_possible(network: Network) -> Bool {
 
 test "a conflict is found just when no timetable works" (sketch: Sketch, past: [SmallTime; 2]) {
   network = Sketch { ..sketch, recorded: [some(past[0]), some(past[1]), none, none] }.network()
-  expect (conflict_in(network) is none) == is_possible(network)
+  expect conflicts_in(network).is_empty() == is_possible(network)
 }
 
-test "any network's conflict passes its check" (sketch: Sketch) {
-  if conflict_in(sketch.network()) is some(conflict) { expect conflict.short_by > 0 }
+test "any network's conflicts pass their check" (sketch: Sketch) {
+  for conflict in conflicts_in(sketch.network()) { expect conflict.short_by > 0 }
 }
 
-test "the worst conflict is the one reported, from its earliest bound to its latest" {
+test "the worst conflict comes first, and runs from its earliest bound to its latest" {
   wait = Link { from: 1, to: 2, minutes: 30, reason: :min_gap }
   curfew = Link { from: 2, to: origin, minutes: -110, reason: :latest }
   links = [Link { from: 2, to: origin, minutes: -129, reason: :latest }, curfew, wait]
-  conflict = conflict_in(Network { now: 105, recorded: [some(0), some(100), none], links })
-  expect conflict?.short_by == 20
-  expect conflict?.chain
+  conflicts = conflicts_in(Network { now: 105, recorded: [some(0), some(100), none], links })
+  expect conflicts.map(conflict => conflict.short_by) == [20, 1]
+  expect conflicts[0].chain
     == [Link { from: origin, to: 1, minutes: 100, reason: :recorded }, wait, curfew]
 }

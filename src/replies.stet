@@ -33,6 +33,8 @@ pub JobReply is Json { writes_null = true }
 pub data ScheduleReply {
   now: Time,
   conflict: ConflictReply?,
+  conflicts: List<ConflictReply>,
+  conflict_count: Int,
   missed: List<BreachReply>,
   moments: List<MomentReply>,
   jobs: List<JobReply>,
@@ -42,9 +44,12 @@ pub ScheduleReply is Json { writes_null = true }
 
 pub fn whole(event: Event, day: Schedule) -> ScheduleReply {
   plan = event.plan
+  conflicts = day.conflicts.map(conflict => wording.conflict(plan, conflict))
   ScheduleReply {
     now: Time { minutes: day.now },
-    conflict: day.conflict.map(conflict => wording.conflict(plan, conflict)),
+    conflict: conflicts.first(),
+    conflicts,
+    conflict_count: day.conflict_count,
     missed: day.missed.map(breach => wording.breach(plan, breach)),
     moments: List.filled_by(plan.moments.size, index => moment(event, day, index)),
     jobs: List.filled_by(plan.jobs.size, index => job(event, day, index)),

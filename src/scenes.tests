@@ -101,7 +101,12 @@ pub fn window(reply: Reply, path: Str) -> Text {
   in_short("{reply.text_at("{path}.earliest")} to {reply.text_at("{path}.latest")}")
 }
 
-pub fn chain_of(reply: Reply) -> List<Text> {
-  size = reply.int_at("conflict.chain.size")
-  List.filled_by(size, i => in_short(reply.text_at("conflict.chain.{i}.text")))
+pub fn chain_of(reply: Reply, path: Str = "conflict") -> List<Text> {
+  size = reply.int_at("{path}.chain.size")
+  List.filled_by(size, i => in_short(reply.text_at("{path}.chain.{i}.text")))
+}
+
+// Returns the minutes that each listed conflict is short by.
+pub fn shortfalls(reply: Reply) -> List<Int> {
+  List.filled_by(reply.int_at("conflicts.size"), i => reply.int_at("conflicts.{i}.short_by"))
 }

@@ -13,12 +13,15 @@ pub data Window { recorded: Int?, earliest: Int, latest: Int? }
 
 pub data Schedule {
   now: Int,
-  windows: List<Window>,   // by point
-  queue: List<Size>,       // the jobs on offer
-  spoiled: List<Breach?>,  // by job, a gap that its attempt came too early for
-  conflict: Conflict?,
-  missed: List<Breach>,  // what recorded times have already broken
+  windows: List<Window>,      // by point
+  queue: List<Size>,          // the jobs on offer
+  spoiled: List<Breach?>,     // by job, a gap that its attempt came too early for
+  conflicts: List<Conflict>,  // the worst ones, worst first
+  conflict_count: Int,        // including those that aren't listed
+  missed: List<Breach>,       // what recorded times have already broken
 }
+
+const max_listed_conflicts = 20
 
 // A spoiled job is planned again as if it had never been done. That can only make other points
 // later, which may spoil more jobs, so this goes round until none does.
@@ -26,15 +29,15 @@ pub fn of(event: Event, now: Int) -> Schedule {
   claim result.now == now and result.windows.size == event.plan.point_count()
   claim result.opens_exactly(event)
   claim result.closes_exactly(event.plan)
-  claim if result.conflict is none {
+  claim if result.conflicts.is_empty() {
     is_workable(event, result.recorded(), now, result.earliest())
   }
 
-  claim if result.conflict is not none {
+  claim if not result.conflicts.is_empty() {
     every times: List<Int> { not is_workable(event, result.recorded(), now, times) }
   }
 
-  claim if result.conflict is some(conflict) { result.is_true_conflict(event, conflict) }
+  claim every conflict in result.conflicts { result.is_true_conflict(event, conflict) }
   claim every job in result.queue {
     job < event.plan.jobs.size
       and result.windows[event.plan.start_point(job)].earliest <= now
@@ -130,12 +133,15 @@ fn settled(
     }
   })
 
+  limits = network.overshoots(earliest.times)
   Schedule {
     now: network.now,
     windows,
     queue: queue.of(plan, windows, network.now),
     spoiled,
-    conflict: network.worst_conflict(earliest),
+    conflicts: limits.first_items(max_listed_conflicts)
+      .map(limit => network.conflict_at(limit, earliest)),
+    conflict_count: limits.size,
     missed: network.breaches(earliest.times)
       .filter(breach => not network.is_open(breach.link.from)),
   }

@@ -1,13 +1,15 @@
+import json
 import server/scenarios { power_loss, start }
 import ./scenes {
-  Party, chain_of, champagne_party, champagne_plan, move_clock_to, set_up_party, window,
-  with_server,
+  Party, chain_of, champagne_party, champagne_plan, in_full, move_clock_to, party_with,
+  set_up_party, shortfalls, window, with_server,
 }
 
 test "windows follow from the gaps" with scenarios {
   with_server(() => {
     day = champagne_party().schedule()
     expect day.json_at("conflict") == "null"
+    expect day.json_at("conflicts") == "[]" and day.int_at("conflict_count") == 0
     expect window(day, "moments.0.window") == "09:10 to 10:40"
     expect window(day, "moments.1.window") == "09:30 to 11:00"
     expect window(day, "jobs.0.start") == "09:15 to 10:55"
@@ -136,5 +138,89 @@ test "a gap between two recorded times is missed, and is no longer a conflict" w
     day = party.confirm("speeches", "08:43")
     expect day.json_at("conflict") == "null" and day.int_at("missed.0.short_by") == 3
     expect day.text_at("missed.0.requirement.text") == "toast is at least 20 minutes after speeches"
+  })
+}
+
+test "a conflict that can't be mended doesn't hide those that can" with scenarios {
+  with_server(() => {
+    party = party_with(`
+      {"moments": [{"name": "dinner"},
+                   {"name": "cake", "latest": "2027-03-01T19:30:00Z"},
+                   {"name": "dance", "latest": "2027-03-01T19:45:00Z"}],
+       "jobs": [{"name": "jugs", "minutes": 10}],
+       "gaps": [{"from": "jugs.finish", "to": "dinner"}, {"from": "cake", "to": "dance", "min": 15}]}
+      `)
+
+    move_clock_to("19:00")
+    expect shortfalls(party.confirm("dinner", "18:00")) == [70]
+
+    day = party.delay("cake", "19:40")
+    expect day.int_at("conflict_count") == 3 and shortfalls(day) == [70, 10, 10]
+    expect day.json_at("conflict") == day.json_at("conflicts.0")
+    expect chain_of(day, "conflicts.0").has("dinner is at least 0 minutes after jugs.finish")
+    expect chain_of(day, "conflicts.1")
+      == ["cake is delayed until 19:40", "cake can't be after 19:30"]
+    expect chain_of(day, "conflicts.2") == [
+      "cake is delayed until 19:40",
+      "dance is at least 15 minutes after cake",
+      "dance can't be after 19:45",
+    ]
+
+    expect party.schedule().body == day.body
+    expect shortfalls(party.manager.delete("{party.path}/moments/cake/delay")) == [70]
+  })
+}
+
+// Returns a plan of the moments m1, m2 and so on, which are overdue at 19:00 by these minutes.
+fn overdue_moments(minutes: [Int]) -> Text {
+  moments = List.filled_by(minutes.size, i => {
+    json.object().put("name", "m{i + 1}").put("latest", in_full("18:{60 - minutes[i]}")).finish()
+  })
+
+  `{"moments": [` + moments.join(",") + `]}`
+}
+
+test "the worst 20 conflicts are listed, and all of them are counted" with scenarios {
+  with_server(() => {
+    count = each(19, 20, 21, 25)
+    party = party_with(overdue_moments(List.filled_by(count, i => i + 1)))
+    move_clock_to("19:00")
+    day = party.schedule()
+    expect day.int_at("conflict_count") == count
+    expect shortfalls(day) == List.filled_by(min(count, 20), i => count - i)
+    for i, minutes in shortfalls(day) {
+      expect day.text_at("conflicts.{i}.chain.1.point") == "m{minutes}"
+    }
+  })
+}
+
+test "of conflicts that tie for the last places, the plan's first are listed" with scenarios {
+  with_server(() => {
+    party = party_with(overdue_moments(List.filled(40, 1) + [2]))
+    move_clock_to("19:00")
+    day = party.schedule()
+    expect List.filled_by(20, i => day.text_at("conflicts.{i}.chain.1.point"))
+      == ["m41"] + List.filled_by(19, i => "m{i + 1}")
+  })
+}
+
+test "conflicts that tie go by moments, then jobs, then gaps" with scenarios {
+  with_server(() => {
+    party = party_with(`
+      {"gaps": [{"from": "dinner", "to": "cake", "max": 5}, {"from": "jugs.start", "to": "dinner"}],
+       "jobs": [{"name": "jugs", "minutes": 1, "latest": "2027-03-01T19:00:00Z"}],
+       "moments": [{"name": "dinner"}, {"name": "cake", "latest": "2027-03-01T19:05:00Z"}]}
+      `)
+
+    move_clock_to("19:10")
+    _ = party.confirm("dinner", "19:00")
+    day = party.delay("cake", "19:15")
+    expect shortfalls(day) == [10, 10, 10, 10]
+    expect List.filled_by(4, i => chain_of(day, "conflicts.{i}")[1]) == [
+      "cake can't be after 19:05",
+      "jugs.start can't be after 19:00",
+      "cake is at most 5 minutes after dinner",
+      "dinner is at least 0 minutes after jugs.start",
+    ]
   })
 }

@@ -27,7 +27,7 @@ fn show_queue(caller: SignedIn<Text>, request: Request, id: Str) -> QueueReply {
     day = schedule.of(event, now)
     QueueReply {
       now: Time { minutes: now },
-      is_impossible: day.conflict is not none,
+      is_impossible: day.conflict_count > 0,
       jobs: day.queue.map(job => replies.job(event, day, job)),
     }
   })
