@@ -62,7 +62,8 @@ fn main() {
 
   http_config = http.Config {
     max_body: 65_536,
-    logged_params: ["id"],  // The log shows each write's :id, so it mustn't be a secret.
+    max_kept_response: 8 << 20,  // A schedule with 20 of the longest conflicts can be about 4 MB.
+    logged_params: ["id"],       // The log shows each write's :id, so it mustn't be a secret.
   }
 
   // Check the settings first, since opening the data may upgrade it, and that can't be undone.

@@ -9,12 +9,14 @@ import web
 data Login is Json { name: Text, password: Text }
 data Joined is Json { token: Text }
 data Event is Json { id: Text }
-data Gap { from: Text, to: Text, max: Int? = none }
+data Gap { from: Text, to: Text, min: Int = 0, max: Int? = none }
 data Named is Json { name: Text }
 data Job { name: Text, minutes: Int = 1, note: Text, can_redo: Bool = true }
 data Plan is Json { moments: List<Named>, jobs: List<Job>, gaps: List<Gap> }
 data JobState is Json { status: Text, is_redo: Bool }
-data Schedule is Json { jobs: List<JobState> }
+data Requirement { text: Text }
+data Conflict { chain: List<Requirement> }
+data Schedule is Json { jobs: List<JobState>, conflicts: List<Conflict>, conflict_count: Int }
 
 fn job_name(i: Int) -> Text { "job-{i.zero_pad(36)}" }
 fn moment_name(i: Int) -> Text { "moment-{i.zero_pad(33)}" }
@@ -91,6 +93,34 @@ fn outlast_a_flood(manager: web.Client) {
   _ = timed(tia, "POST", "/events/{id}/claim")
 }
 
+// The largest plan, as one chain that should all come before the last moment. That's confirmed
+// first, so the reply lists the longest conflicts that there can be, and a repeat still gets it.
+fn repeat_the_longest_reply(api: web.Client) {
+  var plan = largest_plan()
+  plan.gaps.truncate(299)
+  for edit gap in plan.gaps { gap = Gap { ..gap, min: 1, max: none } }
+  while plan.gaps.size < 1000 {
+    plan.gaps.push(Gap { from: moment_name(98), to: moment_name(99), min: 1 })
+  }
+
+  id = api.post_json<Event>("/events", `{"title":"A wedding in reverse"}`).id
+  _ = timed(api, "PUT", "/events/{id}/plan", json.encode(plan))
+  confirm = web.Request {
+    method: "POST",
+    headers: [("idempotency-key", "the-longest-reply")],
+    body: :bytes("application/json", `{}`),
+  }
+
+  path: Url = "/events/{id}/moments/{moment_name(99)}/confirm"
+  first = api.request(path, confirm).body
+  if api.request(path, confirm).body != first { panic("a repeat should get the first reply") }
+
+  day = json.decode<Schedule>(timed(api, "GET", "/events/{id}/schedule").body)
+  if day.conflict_count != 702 or day.conflicts.count(it => it.chain.size == 501) != 20 {
+    panic("each gap to the last moment should conflict with the whole chain")
+  }
+}
+
 fn main() {
   var server = start()
   api = sign_up("ann")
@@ -120,6 +150,7 @@ fn main() {
   _ = timed(api, "PUT", "/events/{id}/plan", json.encode(with_loose_first_job(largest_plan())))
   _ = timed(api, "POST", "/events/{id}/claim")
 
+  repeat_the_longest_reply(api)
   outlast_a_flood(api)
 
   // On Windows, :term is a kill.
