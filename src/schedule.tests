@@ -1,6 +1,9 @@
 // Spoiled preparations, as the manager and the staff see them.
-import server/scenarios
-import ./scenes { Party, chain_of, champagne_plan, move_clock_to, party_with, window, with_server }
+import server/scenarios { Reply, power_loss, start }
+import ./scenes {
+  Party, chain_of, champagne_plan, in_short, move_clock_to, party_with, shortfalls, window,
+  with_server,
+}
 
 fn Party.do_job(self, job: Str, from: Str, until: Str) {
   move_clock_to(from)
@@ -209,5 +212,148 @@ test "a spoiled job is shown as nobody's, until its order lapses" with scenarios
     sam = party.schedule().text_at("jobs.0.claimed_by")
     expect party.delay("toast", "10:30").json_at("jobs.0.claimed_by") == "null"
     expect party.delay("toast", "09:30").text_at("jobs.0.claimed_by") == sam
+  })
+}
+
+// The champagne is due before the guests sit down, and keeps for 15 minutes.
+const seating_plan: Str = `
+  {"moments": [{"name": "seated"}, {"name": "toast"}],
+   "jobs": [{"name": "pour", "minutes": 5, "can_redo": true}],
+   "gaps": [{"from": "pour.finish", "to": "seated"},
+            {"from": "pour.finish", "to": "toast"},
+            {"from": "pour.start", "to": "toast", "max": 15}]}
+  `
+
+// The champagne is poured at 19:00, and then spoiled by a delay to the toast.
+fn spoiled_after_seating(plan: Str, seated_at: Str = "19:00") -> Party {
+  party = party_with(plan)
+  party.do_job("pour", "19:00", "19:00")
+  expect party.confirm("seated", seated_at).status() == 200
+  expect party.delay("toast", "19:30").json_at("jobs.0.is_redo") == "true"
+  party
+}
+
+fn Party.expect_no_blame(self) {
+  day = @schedule()
+  expect day.json_at("conflict") == "null" and day.int_at("conflict_count") == 0
+  expect day.json_at("conflicts") == "[]" and day.json_at("missed") == "[]"
+  expect @sam.get("{@path}/queue").json_at("is_impossible") == "false"
+}
+
+// Returns each missed requirement, with the minutes that it was missed by.
+fn missed_in(day: Reply) -> List<(Text, Int)> {
+  List.filled_by(day.int_at("missed.size"), i => {
+    (day.text_at("missed.{i}.requirement.text"), day.int_at("missed.{i}.short_by"))
+  })
+}
+
+test "fresh champagne isn't blamed for a seating that the first pouring was in time for"
+    with scenarios {
+  with_server(() => {
+    party = spoiled_after_seating(seating_plan)
+    party.expect_no_blame()
+    day = party.schedule()
+    expect day.text_at("jobs.0.status") == "held" and day.json_at("jobs.0.start.latest") == "null"
+    expect in_short(day.text_at("jobs.0.start.earliest")) == "19:15"
+
+    for (time, action) in [("19:15", "claim"), ("19:20", "finish")] {
+      move_clock_to(time)
+      expect party.work(party.sam, action, "pour").status() == 200
+      party.expect_no_blame()
+    }
+
+    move_clock_to("19:30")
+    expect party.confirm("toast").status() == 200
+    party.expect_no_blame()
+
+    power_loss()
+    start([])
+    party.expect_no_blame()
+    records = party.tia.get("{party.path}/records")
+    times = ["0.started", "0.finished", "1.started", "1.finished"]
+    expect times.map(it => in_short(records.text_at("attempts.{it}")))
+      == ["19:00", "19:00", "19:15", "19:20"]
+  })
+}
+
+test "a redo that had started before the toast has to meet its gap to it" with scenarios {
+  with_server(() => {
+    party = spoiled_after_seating(seating_plan)
+    party.do_job("pour", "19:15", "19:20")
+    (at, short_by) = each(("19:18", 2), ("19:16", 4))
+    expect missed_in(party.confirm("toast", at))
+      == [("toast is at least 0 minutes after pour.finish", short_by)]
+  })
+}
+
+test "a redo that started in the minute of the toast doesn't" with scenarios {
+  with_server(() => {
+    party = spoiled_after_seating(seating_plan)
+    party.do_job("pour", "19:15", "19:20")
+    expect party.confirm("toast", "19:15").status() == 200
+    party.expect_no_blame()
+  })
+}
+
+test "a gap that the spoiled attempt didn't meet still binds the redo" with scenarios {
+  with_server(() => {
+    expect shortfalls(spoiled_after_seating(seating_plan, "18:58").schedule()) == [22]
+  })
+}
+
+test "an attempt settles a gap only if it met the maximum too" with scenarios {
+  with_server(() => {
+    party = party_with(
+      seating_plan.replace(
+        `"to": "seated"}`,
+        `
+          "to": "seated", "max": 3}, {"from": "pour.finish", "to": "seated", "max": 4}
+          `,
+      )
+    )
+
+    party.do_job("pour", "19:00", "19:00")
+    move_clock_to("19:04")
+    _ = party.confirm("seated")
+    expect shortfalls(party.delay("toast", "19:30")) == [16]
+  })
+}
+
+test "a redo still keeps to its job's latest start" with scenarios {
+  with_server(() => {
+    plan = seating_plan.replace("true", `true, "latest": "2027-03-01T19:10:00Z"`)
+    day = spoiled_after_seating(plan).schedule()
+    expect shortfalls(day) == [5] and chain_of(day).last() == "pour.start can't be after 19:10"
+    expect window(day, "jobs.0.start") == "19:15 to 19:10"
+  })
+}
+
+test "a released attempt settles nothing" with scenarios {
+  with_server(() => {
+    party = party_with(seating_plan.replace(`finish", "to": "seated`, `start", "to": "seated`))
+    move_clock_to("19:00")
+    _ = party.work(party.sam, "claim", "pour")
+    _ = party.confirm("seated")
+    _ = party.work(party.sam, "release", "pour")
+    expect shortfalls(party.delay("toast", "19:30")) == [15]
+  })
+}
+
+test "a job that followed the first pouring is settled, unless it can be redone too"
+    with scenarios {
+  with_server(() => {
+    can_redo = each(false, true)
+    plan = seating_plan
+      .replace("true}", `true}, {"name": "carry", "minutes": 2, "can_redo": CAN_REDO}`)
+      .replace("15}", `15}, {"from": "pour.finish", "to": "carry.start"}`)
+    party = party_with(plan.replace("CAN_REDO", "{can_redo}"))
+    for job in ["pour", "carry"] { party.do_job(job, "19:00", "19:00") }
+
+    day = party.delay("toast", "19:30")
+    party.expect_no_blame()
+    expect day.json_at("jobs.0.is_redo") == "true" and day.json_at("jobs.1.is_redo") == "{can_redo}"
+    expect day.text_at("jobs.1.status") == if can_redo { "held" } else { "done" }
+    expect in_short(day.text_at("jobs.1.start.earliest"))
+      == if can_redo { "19:20" } else { "19:00" }
   })
 }
