@@ -40,8 +40,14 @@ type Step =
 // The point `later` is at least `minutes` after `sooner`. The point "" is always at minute 0.
 data Rule { sooner: Text, later: Text, minutes: Int }
 
-// The day as it would stand if some jobs were to be redone.
-data Model { happened: Map<Text, Int>, open: List<Text>, rules: List<Rule> }
+// The day as it would stand if some jobs were to be redone. The rules of `settled` gaps only count
+// toward earliest times.
+data Model {
+  happened: Map<Text, Int>,
+  open: List<Text>,
+  rules: List<Rule>,
+  settled: List<Rule> = [],
+}
 
 // A job's attempts come one after another, so only its last can count.
 fn Day.find_attempt(self, job: Str) -> Size? {
@@ -72,11 +78,35 @@ fn Day.model(self, redone: [Text]) -> Model {
   }
 
   for gap in @draft.gaps {
-    model.add(gap.from, gap.to, gap.min)
-    if gap.max is some(most) { model.add(gap.to, gap.from, -most) }
+    edit rules = if @is_settled(gap, model.happened, redone) { model.settled } else { model.rules }
+    rules.push(Rule { sooner: gap.from, later: gap.to, minutes: gap.min })
+    if gap.max is some(most) {
+      rules.push(Rule { sooner: gap.to, later: gap.from, minutes: -most })
+    }
   }
 
   model
+}
+
+fn Day.is_settled(self, gap: DraftGap, happened: Map<Text, Int>, redone: [Text]) -> Bool {
+  (job, other) = (job_at(gap.from), job_at(gap.to))
+  time = happened.get(gap.to) else return false
+  if other == job or @draft.jobs.any(it => it.name == other and it.can_redo) { return false }
+  if @attempt(job, redone) is some(redo) and redo.started.minutes < time { return false }
+
+  for i, attempt in @attempts {
+    is_spoiled = attempt.discarded == :spoiled or (redone.has(job) and @find_attempt(job) == i)
+    if attempt.job != job or not is_spoiled { continue }
+    from = if gap.from.ends_with(".start") {
+      attempt.started
+    } else {
+      attempt.finished else continue
+    }
+
+    if gap.min <= time - from.minutes <= (gap.max else Int.max_value()) { return true }
+  }
+
+  false
 }
 
 fn Model.add(edit self, sooner: Str, later: Str, minutes: Int) {
@@ -103,7 +133,7 @@ fn Model.earliest(self, name: Str, visited: [Text] = []) -> Int? {
   if @happened.get(name) is some(time) { return time }
   if visited.has(name) { return none }
   onward = visited + [Text(name)]
-  into = @rules.filter(rule => rule.later == name)
+  into = (@rules + @settled).filter(rule => rule.later == name)
   into.filter_map(rule => (try @earliest(rule.sooner, onward)) + rule.minutes).max()
 }
 
@@ -423,10 +453,38 @@ fn look_at(event: Event, now: Int) -> Seen {
   }
 }
 
+// A plan in which redos are common, since the pouring goes stale before the toast. It also has gaps
+// to the speeches and the serving, which can happen in between.
+fn random_draft_with_redos(edit rng: random.Rng) -> Draft {
+  var draft = random_draft(edit rng)
+  draft.jobs[1].can_redo = true
+  draft.gaps = [DraftGap { from: "pour.start", to: "toast", max: 4 + rng.below(4) }]
+  ends = ["speeches", "speeches", "toast", "serve.start", "serve.finish"]
+  for _ in 0..2 + rng.below(3) {
+    from = ["pour.start", "pour.finish"][rng.below(2)]
+    least = rng.below(2) * rng.below(4)
+    most = if rng.below(2) == 0 { some(least + rng.below(12)) } else { none }
+    draft.gaps.push(DraftGap { from, to: ends[rng.below(5)], min: least, max: most })
+  }
+
+  draft
+}
+
 test "through a random day, each schedule agrees with the model" (seed: u64) {
   set_time_limit(120s)
   var rng = random.new(seed)
   first = random_draft(edit rng)
+  play_in_memory(edit rng, first)
+}
+
+test "through a day of redos, just the settled gaps are let off" (seed: u64) {
+  set_time_limit(120s)
+  var rng = random.new(seed)
+  first = random_draft_with_redos(edit rng)
+  play_in_memory(edit rng, first)
+}
+
+fn play_in_memory(edit rng: random.Rng, first: Draft) {
   var day = Day { now: dawn + 3 }, event = Event { title: "A wedding" }
   for turn in 0..40 {
     step: Step = if turn == 0 {
