@@ -3,9 +3,10 @@
 ## Open questions about the spec
 SPEC.md is a brief, so these were decided here. The owner may want another answer.
 
-- **Does a redo have to meet the gaps that its first attempt already met?** Yes. If champagne is due
-  before the guests sit down, and spoils after they have, the day is reported as impossible. A
-  released job is treated the same way. Such a gap could count as settled instead.
+- **If the clock is set back, may a chain have a settled gap?** Yes, in one case. Earliest times count
+  every gap, so with the clock set back to before a spoiled attempt, a settled gap's `max` can hold
+  the redo back. If that takes it past a limit, rule 4 wins: the conflict is reported, with that `max`
+  in its chain. The settled gap is never the limit. It could be left out of earliest times instead.
 
 ## Rules that must always hold
 1. No job is offered before its earliest start, or before what it follows has happened.
@@ -18,11 +19,15 @@ SPEC.md is a brief, so these were decided here. The owner may want another answe
 7. Only an event's manager and staff can see it, and only its manager can change its timing.
 8. No one member of staff can use up an event's room for records.
 9. Every limit that can't be met is counted, and none is left off the list for a smaller one.
+10. A redo is never blamed for a settled gap, and every other requirement still binds it.
 
 ## Other rules
 - The queue carries on when the day is impossible, with the overdue jobs first.
 - Only a job that's marked `can_redo` can spoil. Any other gets a conflict instead.
-- Two recorded times that break a gap give `missed`, and don't make the rest of the day impossible.
+- Two recorded times that break a gap give `missed`, unless it's settled. They don't make the rest of
+  the day impossible.
+- Settling goes by the plan as it stands, so a spoiled attempt can settle a gap that was added later.
+  If the redo is released or spoils in its turn, it counts as not having started.
 - Only `latest` times and gaps set deadlines. To have the staff hurry for a moment, give it a `latest`.
 - Confirming a moment says that it has happened. It can be dated back, but not ahead, and it's final.
 - Each member of staff has 1,000 claims at an event. Five who all use them fill its 5,000 records, and

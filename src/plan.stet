@@ -34,6 +34,10 @@ pub data Job {
 // The point `to` follows the point `from`, by `min` to `max` minutes.
 pub data Gap { from: Size, to: Size, min: Minutes, max: Minutes? }
 
+pub fn Gap.is_met_by(self, minutes: Int) -> Bool {
+  minutes >= @min and if @max is some(most) { minutes <= most } else { true }
+}
+
 pub data Plan { moments: List<Occasion> = [], jobs: List<Job> = [], gaps: List<Gap> = [] }
   where every gap in gaps {
     1 <= gap.from <= moments.size + 2 * jobs.size and 1 <= gap.to <= moments.size + 2 * jobs.size

@@ -88,10 +88,11 @@ pub spec fn Schedule.closes_exactly(self, plan: Plan) -> Bool {
     }
 }
 
-// Whether these times meet every requirement that involves something still to come.
-pub spec fn is_workable(event: Event, recorded: [Int?], now: Int, times: [Int]) -> Bool {
-  plan = event.plan
-  if not is_late_enough(event, recorded, now, times) { return false }
+// Whether these times meet every requirement that involves something still to come, apart from the
+// deadlines of settled gaps.
+pub spec fn Schedule.is_workable(self, event: Event, times: [Int]) -> Bool {
+  (plan, recorded) = (event.plan, @recorded())
+  if not is_late_enough(event, recorded, @now, times) { return false }
 
   keeps_moments = every i, moment in plan.moments {
     if recorded[1 + i] is none and moment.latest is some(time) { times[1 + i] <= time.minutes }
@@ -103,7 +104,8 @@ pub spec fn is_workable(event: Event, recorded: [Int?], now: Int, times: [Int]) 
   }
 
   keeps_gaps = every gap in plan.gaps {
-    if recorded[gap.from] is none or recorded[gap.to] is none {
+    if (recorded[gap.from] is none or recorded[gap.to] is none)
+        and not settling.is_settled(event, recorded, gap) {
       minutes = times[gap.to] - times[gap.from]
       minutes >= gap.min and if gap.max is some(most) { minutes <= most }
     }

@@ -6,6 +6,7 @@ import ./network { Breach, Conflict, Earliest, Network, is_fact, is_in_time, ori
 import ./plan { Plan }
 import ./queue
 import ./requirements
+import ./settling
 import ./state { Event }
 
 // `latest` is none if nothing limits the point, and is before `earliest` if it's already too late.
@@ -28,13 +29,11 @@ const max_listed_conflicts = 20
 pub fn of(event: Event, now: Int) -> Schedule {
   claim result.now == now and result.windows.size == event.plan.point_count()
   claim result.opens_exactly(event)
-  claim result.closes_exactly(event.plan)
-  claim if result.conflicts.is_empty() {
-    is_workable(event, result.recorded(), now, result.earliest())
-  }
+  claim result.closes_exactly(settling.binding_plan(event, result.recorded()))
+  claim if result.conflicts.is_empty() { result.is_workable(event, result.earliest()) }
 
   claim if not result.conflicts.is_empty() {
-    every times: List<Int> { not is_workable(event, result.recorded(), now, times) }
+    every times: List<Int> { not result.is_workable(event, times) }
   }
 
   claim every conflict in result.conflicts { result.is_true_conflict(event, conflict) }
@@ -77,11 +76,11 @@ pub fn of(event: Event, now: Int) -> Schedule {
       is_no_sooner(event, network, spoiled, other)
     }
 
-    var is_settled = true
+    var is_stable = true
     breaches = network.breaches(earliest.times)
     for done, breach in breaches {
-      invariant if is_settled { recorded == network.recorded }
-      invariant if is_settled {
+      invariant if is_stable { recorded == network.recorded }
+      invariant if is_stable {
         every i in 0..done { job_spoiled_by(plan, network, breaches[i]) is none }
       }
 
@@ -92,10 +91,10 @@ pub fn of(event: Event, now: Int) -> Schedule {
       spoiled[job] = breach
       recorded[plan.start_point(job)] = none
       recorded[plan.finish_point(job)] = none
-      is_settled = false
+      is_stable = false
     }
 
-    if not is_settled { continue }
+    if not is_stable { continue }
 
     prove every link in network.links {
       if plan.job_at(link.to) is some(job)
@@ -105,7 +104,7 @@ pub fn of(event: Event, now: Int) -> Schedule {
       }
     }
 
-    day = settled(plan, network, earliest, spoiled)
+    day = completed(event, network, earliest, spoiled)
     prove day.recorded() == network.recorded
     return day
   }
@@ -118,13 +117,17 @@ fn job_spoiled_by(plan: Plan, network: Network, breach: Breach) -> Size? {
   if plan.jobs[job].can_redo and network.is_open(breach.link.from) { job } else { none }
 }
 
-fn settled(
-  plan: Plan,
+// Works out the rest of the schedule from its earliest times. Those come from every gap, but a
+// settled gap sets no deadline, so it can't be overshot or missed.
+fn completed(
+  event: Event,
   network: Network,
   earliest: Earliest,
   take spoiled: List<Breach?>,
 ) -> Schedule {
-  latest = network.latest()
+  plan = settling.binding_plan(event, network.recorded)
+  binding = requirements.network_of(plan, event.delays, network.recorded, network.now)
+  latest = binding.latest()
   windows = List.filled_by(latest.size, point => {
     Window {
       recorded: network.recorded[point],
@@ -133,16 +136,16 @@ fn settled(
     }
   })
 
-  limits = network.overshoots(earliest.times)
+  limits = binding.overshoots(earliest.times)
   Schedule {
     now: network.now,
     windows,
-    queue: queue.of(plan, windows, network.now),
+    queue: queue.of(event.plan, windows, network.now),
     spoiled,
     conflicts: limits.first_items(max_listed_conflicts)
       .map(limit => network.conflict_at(limit, earliest)),
     conflict_count: limits.size,
-    missed: network.breaches(earliest.times)
+    missed: binding.breaches(earliest.times)
       .filter(breach => not network.is_open(breach.link.from)),
   }
 }

@@ -357,3 +357,69 @@ test "a job that followed the first pouring is settled, unless it can be redone 
       == if can_redo { "19:20" } else { "19:00" }
   })
 }
+
+test "a settled gap stays so through a released redo, and one that spoils in its turn"
+    with scenarios {
+  with_server(() => {
+    party = spoiled_after_seating(seating_plan)
+    move_clock_to("19:15")
+    for action in ["claim", "release", "claim", "finish"] {
+      expect party.work(party.sam, action, "pour").status() == 200
+      party.expect_no_blame()
+    }
+
+    expect party.delay("toast", "20:00").text_at("jobs.0.status") == "held"
+    party.expect_no_blame()
+  })
+}
+
+test "once the order to redo lapses, the first attempt counts for every gap" with scenarios {
+  with_server(() => {
+    party = spoiled_after_seating(seating_plan, "18:58")
+    day = party.manager.delete("{party.path}/moments/toast/delay")
+    expect day.text_at("jobs.0.status") == "done" and shortfalls(day) == []
+    expect missed_in(day) == [("seated is at least 0 minutes after pour.finish", 2)]
+  })
+}
+
+test "an attempt that spoils in progress settles no gap from its finish, until it has one"
+    with scenarios {
+  with_server(() => {
+    party = party_with(seating_plan)
+    move_clock_to("19:00")
+    _ = party.work(party.sam, "claim", "pour")
+    _ = party.confirm("seated")
+    expect shortfalls(party.delay("toast", "19:30")) == [20]
+    expect party.work(party.sam, "finish", "pour").status() == 200
+    party.expect_no_blame()
+  })
+}
+
+// The earliest times are never let off a gap, so this is the one way that a chain can have one.
+test "with the clock set back, a settled maximum holds the redo back, and the chain says so"
+    with scenarios {
+  with_server(() => {
+    party = party_with(`
+      {"moments": [{"name": "seated"}, {"name": "toast"}],
+       "jobs": [{"name": "pour", "minutes": 5, "can_redo": true, "latest": "2027-03-01T18:45:00Z"}],
+       "gaps": [{"from": "pour.start", "to": "seated", "max": 10},
+                {"from": "pour.start", "to": "toast", "max": 60}]}
+      `)
+
+    party.do_job("pour", "19:00", "19:00")
+    _ = party.confirm("seated")
+    _ = party.delay("toast", "20:30")
+    move_clock_to("19:30")
+    for action in ["claim", "release"] { _ = party.work(party.sam, action, "pour") }
+    _ = party.manager.delete("{party.path}/moments/toast/delay")
+
+    move_clock_to("18:40")
+    day = party.schedule()
+    expect window(day, "jobs.0.start") == "18:50 to 18:45" and shortfalls(day) == [5]
+    expect chain_of(day) == [
+      "seated happened at 19:00",
+      "seated is at most 10 minutes after pour.start",
+      "pour.start can't be after 18:45",
+    ]
+  })
+}
