@@ -78,18 +78,14 @@ pub proof fn no_timetable_meets_a_conflict(network: Network, conflict: Conflict,
 
 // Every conflict is made here, so a slip in finding its chain can't be reported as a fact.
 fn Network.checked(self, take chain: List<Link>) -> Conflict {
-  claim @has_conflict(result)
+  proved require every link in chain { @requires(link) }
+  claim @has_conflict(result) and result.chain == old chain
 
   short_by = chain.sum(link => link.minutes)
   if short_by <= 0 { panic("the chain doesn't conflict") }
   if chain[chain.size - 1].to != chain[0].from { panic("the chain isn't closed") }
   for i in 1..chain.size {
     if chain[i - 1].to != chain[i].from { panic("the chain is broken") }
-  }
-
-  for link in chain {
-    is_required = link == @floor(link.to) or some(link) == @ceiling(link.from) or @links.has(link)
-    if not is_required { panic("the chain has a link that nobody asked for") }
   }
 
   prove every times: List<Int> { chain.sum(link => shortfall(link, times)) == short_by } by {
@@ -127,6 +123,9 @@ pub fn Network.breaches(self, times: [Int]) -> List<Breach> {
     }
   }
 
+  claim result.count(breach => @is_open(breach.link.from))
+    == @links.count(link => @is_open(link.from) and shortfall(link, times) > 0)
+
   var breaches = List<Breach>()
   for link in @links {
     minutes = times[link.from] + link.minutes - times[link.to]
@@ -136,20 +135,57 @@ pub fn Network.breaches(self, times: [Int]) -> List<Breach> {
   breaches
 }
 
+pub spec fn is_worst_first(breaches: [Breach]) -> Bool {
+  every later in 0..breaches.size {
+    every sooner in 0..later { breaches[sooner].minutes >= breaches[later].minutes }
+  }
+}
+
 // Returns the limits that an open point overshoots even at these times, the worst first. Ties keep
 // the order of the links. A link between two recorded points is history, and isn't one of these.
 pub fn Network.overshoots(self, times: [Int]) -> List<Breach> {
   require times.size == @recorded.size
+  claim every breach in result {
+    @links.has(breach.link)
+      and @is_open(breach.link.from)
+      and breach.minutes == shortfall(breach.link, times)
+      and breach.minutes > 0
+  }
+
+  claim every link in @links {
+    if @is_open(link.from) and shortfall(link, times) > 0 {
+      any breach in result { breach.link == link }
+    }
+  }
+
+  claim result.size == @links.count(link => @is_open(link.from) and shortfall(link, times) > 0)
+  claim is_worst_first(result)
 
   @breaches(times).filter(breach => @is_open(breach.link.from)).sorted_by(breach => -breach.minutes)
 }
 
+// Whether it's one of the links, and keeps an open point from happening now.
+pub spec fn Network.holds_back(self, link: Link, times: [Int]) -> Bool {
+  @links.has(link) and @is_open(link.to) and (times.get(link.from) else 0) + link.minutes > @now
+}
+
 // Returns the chain that pushes a point past this limit, which is one of the `overshoots`.
 pub fn Network.conflict_at(self, limit: Breach, earliest: Earliest) -> Conflict {
+  require @links.has(limit.link)
+  proved require @explains(earliest) and limit.minutes == shortfall(limit.link, earliest.times)
   claim @has_conflict(result)
+  claim result.chain.has(limit.link) and result.short_by == limit.minutes
+  claim every link in result.chain {
+    link == limit.link or is_fact(link, @recorded, @now) or @holds_back(link, earliest.times)
+  }
 
   var chain: List<Link> = [limit.link], point = limit.link.from
   while earliest.pushed_by[point] is some(link) {
+    invariant point < @recorded.size and chain.has(limit.link)
+    invariant every it in chain { it == limit.link or @holds_back(it, earliest.times) }
+    invariant earliest.times[point] + chain.sum(it => it.minutes)
+      == earliest.times[limit.link.to] + limit.minutes
+
     chain.push(link)
     point = link.from
   }
@@ -165,6 +201,8 @@ pub fn Network.conflict_at(self, limit: Breach, earliest: Earliest) -> Conflict 
 
 // Returns the circle of links that keeps pushing this point.
 fn circle_behind(pushed: Size, pushed_by: [Link?]) -> List<Link> {
+  claim every link in result { pushed_by.has(some(link)) }
+
   // Going back once for each point is sure to end on the circle.
   var point = pushed
   for _ in pushed_by {

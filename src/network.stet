@@ -60,13 +60,30 @@ pub spec fn Network.is_soon_enough(self, times: [Int?]) -> Bool {
 // Each point's earliest time, and the link that last pushed it there.
 pub data Earliest { times: List<Int>, pushed_by: List<Link?> }
 
+// Whether each time is where its point began, or else just where one of the links has pushed it.
+pub spec fn Network.explains(self, earliest: Earliest) -> Bool {
+  earliest.times.size == @recorded.size
+    and earliest.pushed_by.size == @recorded.size
+    and every point, time in earliest.times {
+      if earliest.pushed_by[point] is some(link) {
+        @links.has(link)
+          and link.to == point
+          and @is_open(point)
+          and time > @now
+          and shortfall(link, earliest.times) == 0
+      } else {
+        time == (@recorded[point] else @now)
+      }
+    }
+}
+
 // This is the Bellman-Ford algorithm. A link to a recorded point can't push it, so a deadline that
 // can't be met still leaves each point an earliest time. But if links go round in a circle that
 // gains time, they would push their points on forever, so it fails with that circle as a Conflict.
 pub fn Network.earliest(self) -> Earliest {
   claim if fails Conflict(circle) { @has_conflict(circle) }
   claim if succeeds {
-    @fits_the_record(result.times) and @is_late_enough(result.times)
+    @fits_the_record(result.times) and @is_late_enough(result.times) and @explains(result)
   }
 
   claim if succeeds {
@@ -81,8 +98,34 @@ pub fn Network.earliest(self) -> Earliest {
   var pushed_by = List<Link?>.filled(times.size, none)
   var last_pushed: Size = origin
   for _ in 0..times.size {
+    invariant times.size == @recorded.size and pushed_by.size == times.size
+    invariant every point, time in times {
+      if pushed_by[point] is some(pusher) {
+        @links.has(pusher)
+          and pusher.to == point
+          and @is_open(point)
+          and time > @now
+          and shortfall(pusher, times) >= 0
+      } else {
+        time == (@recorded[point] else @now)
+      }
+    }
+
     var is_settled = true
     for link in @links {
+      invariant times.size == @recorded.size and pushed_by.size == times.size
+      invariant every point, so_far in times {
+        if pushed_by[point] is some(pusher) {
+          @links.has(pusher)
+            and pusher.to == point
+            and @is_open(point)
+            and so_far > @now
+            and shortfall(pusher, times) >= 0
+        } else {
+          so_far == (@recorded[point] else @now)
+        }
+      }
+
       time = times[link.from] + link.minutes
       if @is_open(link.to) and time > times[link.to] {
         times[link.to] = time

@@ -44,9 +44,10 @@ pub spec fn Schedule.opens_exactly(self, event: Event) -> Bool {
   }
 }
 
-// Whether these times would be soon enough for each latest time and gap, however early they are. A
-// point whose time is none could be put off forever.
-pub spec fn is_soon_enough(plan: Plan, recorded: [Int?], times: [Int?]) -> Bool {
+// Whether these times would be soon enough for each latest time and unsettled gap, however early
+// they are. A point whose time is none could be put off forever.
+pub spec fn is_soon_enough(event: Event, recorded: [Int?], times: [Int?]) -> Bool {
+  plan = event.plan
   if recorded.size != plan.point_count() or times.size != recorded.size { return false }
 
   keeps_record = every point, time in recorded {
@@ -69,7 +70,9 @@ pub spec fn is_soon_enough(plan: Plan, recorded: [Int?], times: [Int?]) -> Bool 
   }
 
   keeps_gaps = every gap in plan.gaps {
-    (if recorded[gap.from] is none { is_in_time(times[gap.from], gap.min, times[gap.to]) })
+    (if recorded[gap.from] is none and not settling.is_settled(event, recorded, gap) {
+      is_in_time(times[gap.from], gap.min, times[gap.to])
+    })
       and if recorded[gap.to] is none and gap.max is some(most) {
         is_in_time(times[gap.to], -most, times[gap.from])
       }
@@ -79,10 +82,10 @@ pub spec fn is_soon_enough(plan: Plan, recorded: [Int?], times: [Int?]) -> Bool 
 }
 
 // Whether each window closes at the very last minute that the plan allows.
-pub spec fn Schedule.closes_exactly(self, plan: Plan) -> Bool {
-  is_soon_enough(plan, @recorded(), @windows.map(window => window.latest))
+pub spec fn Schedule.closes_exactly(self, event: Event) -> Bool {
+  is_soon_enough(event, @recorded(), @windows.map(window => window.latest))
     and every other: List<Int?> {
-      if is_soon_enough(plan, @recorded(), other) {
+      if is_soon_enough(event, @recorded(), other) {
         every point, window in @windows { is_in_time(other[point], 0, window.latest) }
       }
     }
@@ -121,6 +124,79 @@ pub spec fn Schedule.is_true_conflict(self, event: Event, conflict: Conflict) ->
     requirements.is_asked_for(link, event.plan, event.delays, @recorded())
       or is_fact(link, @recorded(), @now)
   }
+}
+
+// Whether each limit is among the `overshoots`, if a point still to come would overshoot it even at
+// its earliest time.
+pub spec fn Schedule.has_every_overshoot(self, event: Event) -> Bool {
+  plan = event.plan
+  has_moments = every i, moment in plan.moments {
+    if moment.latest is some(time) { @counts(1 + i, origin, -time.minutes) }
+  }
+
+  has_jobs = every i, job in plan.jobs {
+    if job.latest is some(time) { @counts(plan.start_point(i), origin, -time.minutes) }
+  }
+
+  has_moments and has_jobs and every gap in plan.gaps {
+    if not settling.is_settled(event, @recorded(), gap) {
+      @counts(gap.from, gap.to, gap.min)
+        and if gap.max is some(most) { @counts(gap.to, gap.from, -most) }
+    }
+  }
+}
+
+// `later` should come at least `minutes` after `sooner`.
+spec fn Schedule.counts(self, sooner: Int, later: Int, minutes: Int) -> Bool {
+  over = (@earliest().get(sooner) else 0) + minutes - (@earliest().get(later) else 0)
+  if @is_open(sooner) and over > 0 {
+    any limit in @overshoots {
+      limit.link.from == sooner and limit.link.to == later and limit.minutes == over
+    }
+  }
+}
+
+// Whether each of the `overshoots` is such a limit, and has the minutes that it's overshot by.
+pub spec fn Schedule.has_only_overshoots(self, event: Event) -> Bool {
+  every limit in @overshoots {
+    @is_binding(event, limit.link)
+      and @is_open(limit.link.from)
+      and not @is_open(limit.link.to)
+      and limit.minutes == shortfall(limit.link, @earliest())
+      and limit.minutes > 0
+  }
+}
+
+// Whether the 20 largest overshoots have a conflict each, which is short by just those minutes.
+pub spec fn Schedule.lists_the_worst(self) -> Bool {
+  is_worst_first(@overshoots)
+    and @conflicts.size == min(@overshoots.size, 20)
+    and every i, conflict in @conflicts {
+      conflict.chain.has(@overshoots[i].link) and conflict.short_by == @overshoots[i].minutes
+    }
+}
+
+// Whether no settled gap is missed, or is in a chain. If the clock has been set back, a settled
+// maximum can hold a redo back, and then a chain that leaves it out wouldn't add up.
+pub spec fn Schedule.blames_nothing_settled(self, event: Event) -> Bool {
+  (every breach in @missed { @is_binding(event, breach.link) })
+    and if is_all_past(event, @now) {
+      every conflict in @conflicts {
+        every link in conflict.chain {
+          @is_binding(event, link) or is_fact(link, @recorded(), @now)
+        }
+      }
+    }
+}
+
+// Whether a delay or the plan asks for the link, without counting its settled gaps.
+spec fn Schedule.is_binding(self, event: Event, link: Link) -> Bool {
+  requirements.is_asked_for(link, event.plan, event.delays, @recorded())
+    and if link.reason is (:min_gap | :max_gap) {
+      any gap in event.plan.gaps {
+        requirements.is_gap(link, gap) and not settling.is_settled(event, @recorded(), gap)
+      }
+    }
 }
 
 // Whether the job could be started now without harm: it's not in anyone's hands, all that it

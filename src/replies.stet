@@ -49,7 +49,7 @@ pub fn whole(event: Event, day: Schedule) -> ScheduleReply {
     now: Time { minutes: day.now },
     conflict: conflicts.first(),
     conflicts,
-    conflict_count: day.conflict_count,
+    conflict_count: day.overshoots.size,
     missed: day.missed.map(breach => wording.breach(plan, breach)),
     moments: List.filled_by(plan.moments.size, index => moment(event, day, index)),
     jobs: List.filled_by(plan.jobs.size, index => job(event, day, index)),

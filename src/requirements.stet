@@ -97,7 +97,7 @@ spec fn is_duration(link: Link, start: Int, minutes: Int, recorded: [Int?]) -> B
   link.reason is :duration and (is_forward or is_back) and recorded.get(link.to) is some(none)
 }
 
-spec fn is_gap(link: Link, gap: Gap) -> Bool {
+pub spec fn is_gap(link: Link, gap: Gap) -> Bool {
   match link.reason {
     :min_gap => link.from == gap.from and link.to == gap.to and link.minutes == gap.min
     :max_gap => link.from == gap.to

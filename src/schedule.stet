@@ -2,7 +2,9 @@
 // hasn't been confirmed slips with the clock, and everything that's tied to it follows.
 part promises
 
-import ./network { Breach, Conflict, Earliest, Network, is_fact, is_in_time, origin, shortfall }
+import ./network {
+  Breach, Conflict, Earliest, Link, Network, is_fact, is_in_time, is_worst_first, origin, shortfall,
+}
 import ./plan { Plan }
 import ./queue
 import ./requirements
@@ -17,8 +19,8 @@ pub data Schedule {
   windows: List<Window>,      // by point
   queue: List<Size>,          // the jobs on offer
   spoiled: List<Breach?>,     // by job, a gap that its attempt came too early for
-  conflicts: List<Conflict>,  // the worst ones, worst first
-  conflict_count: Int,        // including those that aren't listed
+  overshoots: List<Breach>,   // each limit that can't be met, worst first
+  conflicts: List<Conflict>,  // the chains behind the first of those
   missed: List<Breach>,       // what recorded times have already broken
 }
 
@@ -29,7 +31,7 @@ const max_listed_conflicts = 20
 pub fn of(event: Event, now: Int) -> Schedule {
   claim result.now == now and result.windows.size == event.plan.point_count()
   claim result.opens_exactly(event)
-  claim result.closes_exactly(settling.binding_plan(event, result.recorded()))
+  claim result.closes_exactly(event)
   claim if result.conflicts.is_empty() { result.is_workable(event, result.earliest()) }
 
   claim if not result.conflicts.is_empty() {
@@ -37,6 +39,10 @@ pub fn of(event: Event, now: Int) -> Schedule {
   }
 
   claim every conflict in result.conflicts { result.is_true_conflict(event, conflict) }
+  claim result.has_every_overshoot(event)
+  claim result.has_only_overshoots(event)
+  claim result.lists_the_worst()
+  claim result.blames_nothing_settled(event)
   claim every job in result.queue {
     job < event.plan.jobs.size
       and result.windows[event.plan.start_point(job)].earliest <= now
@@ -125,6 +131,23 @@ fn completed(
   earliest: Earliest,
   take spoiled: List<Breach?>,
 ) -> Schedule {
+  proved require network.explains(earliest)
+  proved require is_late_enough(event, network.recorded, network.now, earliest.times)
+  proved require follows_the_records(event, network.recorded, are_spoiled(spoiled))
+  proved require every link in network.links {
+    requirements.is_asked_for(link, event.plan, event.delays, network.recorded)
+  }
+
+  claim result.now == network.now and result.spoiled == old spoiled
+  claim result.recorded() == network.recorded
+  claim result.earliest() == earliest.times
+  claim result.closes_exactly(event)
+  claim every conflict in result.conflicts { result.is_true_conflict(event, conflict) }
+  claim result.has_every_overshoot(event)
+  claim result.has_only_overshoots(event)
+  claim result.lists_the_worst()
+  claim result.blames_nothing_settled(event)
+
   plan = settling.binding_plan(event, network.recorded)
   binding = requirements.network_of(plan, event.delays, network.recorded, network.now)
   latest = binding.latest()
@@ -136,18 +159,78 @@ fn completed(
     }
   })
 
-  limits = binding.overshoots(earliest.times)
-  Schedule {
+  overshoots = binding.overshoots(earliest.times)
+  prove every link in binding.links {
+    if binding.is_open(link.to) { shortfall(link, earliest.times) <= 0 }
+  }
+
+  conflicts = List.filled_by(
+    min(overshoots.size, max_listed_conflicts),
+    i => network.conflict_at(overshoots[i], earliest),
+  )
+  prove every i, conflict in conflicts {
+    network.has_conflict(conflict)
+      and conflict.chain.has(overshoots[i].link)
+      and conflict.short_by == overshoots[i].minutes
+  }
+
+  day = Schedule {
     now: network.now,
     windows,
     queue: queue.of(event.plan, windows, network.now),
     spoiled,
-    conflicts: limits.first_items(max_listed_conflicts)
-      .map(limit => network.conflict_at(limit, earliest)),
-    conflict_count: limits.size,
+    overshoots,
+    conflicts,
     missed: binding.breaches(earliest.times)
       .filter(breach => not network.is_open(breach.link.from)),
   }
+
+  prove every point, window in day.windows {
+    window.recorded == network.recorded[point]
+      and window.earliest == earliest.times[point]
+      and window.latest == latest[point]
+  }
+
+  prove day.recorded() == network.recorded
+  prove day.earliest() == earliest.times
+  prove day.windows.map(window => window.latest) == latest
+  prove every link in binding.links { day.is_binding(event, link) }
+  prove every link in binding.links { day.counts(link.from, link.to, link.minutes) }
+  prove every i, moment in event.plan.moments {
+    if moment.latest is some(time) { day.counts(1 + i, origin, -time.minutes) }
+  }
+
+  prove every i, job in event.plan.jobs {
+    if job.latest is some(time) { day.counts(event.plan.start_point(i), origin, -time.minutes) }
+  }
+
+  prove every gap in plan.gaps {
+    day.counts(gap.from, gap.to, gap.min)
+      and if gap.max is some(most) { day.counts(gap.to, gap.from, -most) }
+  }
+
+  prove is_worst_first(day.overshoots)
+  prove day.conflicts.size == min(day.overshoots.size, 20)
+  prove every i, conflict in day.conflicts {
+    conflict.chain.has(day.overshoots[i].link) and conflict.short_by == day.overshoots[i].minutes
+  }
+
+  prove every breach in day.missed { day.is_binding(event, breach.link) }
+  prove every link in network.links {
+    if is_all_past(event, network.now) and network.holds_back(link, earliest.times) {
+      day.is_binding(event, link)
+    }
+  }
+
+  prove every i, conflict in day.conflicts {
+    every link in conflict.chain {
+      link == day.overshoots[i].link
+        or is_fact(link, network.recorded, network.now)
+        or network.holds_back(link, earliest.times)
+    }
+  }
+
+  day
 }
 
 // Returns the spoiled jobs that are given up for good when this one is claimed: itself, and those

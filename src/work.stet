@@ -27,7 +27,7 @@ fn show_queue(caller: SignedIn<Text>, request: Request, id: Str) -> QueueReply {
     day = schedule.of(event, now)
     QueueReply {
       now: Time { minutes: now },
-      is_impossible: day.conflict_count > 0,
+      is_impossible: not day.conflicts.is_empty(),
       jobs: day.queue.map(job => replies.job(event, day, job)),
     }
   })
