@@ -37,6 +37,7 @@ pub spec fn is_late_enough(event: Event, recorded: [Int?], now: Int, times: [Int
 
 // Whether each window opens at the very first minute that the plan, the delays and the clock allow.
 pub spec fn Schedule.opens_exactly(self, event: Event) -> Bool {
+  opaque
   is_late_enough(event, @recorded(), @now, @earliest()) and every other: List<Int> {
     if is_late_enough(event, @recorded(), @now, other) {
       every point, window in @windows { window.earliest <= other[point] }
@@ -83,6 +84,7 @@ pub spec fn is_soon_enough(event: Event, recorded: [Int?], times: [Int?]) -> Boo
 
 // Whether each window closes at the very last minute that the plan allows.
 pub spec fn Schedule.closes_exactly(self, event: Event) -> Bool {
+  opaque
   is_soon_enough(event, @recorded(), @windows.map(window => window.latest))
     and every other: List<Int?> {
       if is_soon_enough(event, @recorded(), other) {
@@ -94,6 +96,7 @@ pub spec fn Schedule.closes_exactly(self, event: Event) -> Bool {
 // Whether these times meet every requirement that involves something still to come, apart from the
 // deadlines of settled gaps.
 pub spec fn Schedule.is_workable(self, event: Event, times: [Int]) -> Bool {
+  opaque
   (plan, recorded) = (event.plan, @recorded())
   if not is_late_enough(event, recorded, @now, times) { return false }
 
@@ -120,6 +123,7 @@ pub spec fn Schedule.is_workable(self, event: Event, times: [Int]) -> Bool {
 // Whether the chain is closed, lacks exactly the minutes that it says, and has nothing in it but
 // the plan's own requirements, its delays, its recorded times and the clock.
 pub spec fn Schedule.is_true_conflict(self, event: Event, conflict: Conflict) -> Bool {
+  opaque
   conflict.adds_up() and every link in conflict.chain {
     requirements.is_asked_for(link, event.plan, event.delays, @recorded())
       or is_fact(link, @recorded(), @now)
@@ -129,6 +133,7 @@ pub spec fn Schedule.is_true_conflict(self, event: Event, conflict: Conflict) ->
 // Whether each limit is among the `overshoots`, if a point still to come would overshoot it even at
 // its earliest time.
 pub spec fn Schedule.has_every_overshoot(self, event: Event) -> Bool {
+  opaque
   plan = event.plan
   has_moments = every i, moment in plan.moments {
     if moment.latest is some(time) { @counts(1 + i, origin, -time.minutes) }
@@ -158,6 +163,7 @@ spec fn Schedule.counts(self, sooner: Int, later: Int, minutes: Int) -> Bool {
 
 // Whether each of the `overshoots` is such a limit, and has the minutes that it's overshot by.
 pub spec fn Schedule.has_only_overshoots(self, event: Event) -> Bool {
+  opaque
   every limit in @overshoots {
     @is_binding(event, limit.link)
       and @is_open(limit.link.from)
@@ -169,6 +175,7 @@ pub spec fn Schedule.has_only_overshoots(self, event: Event) -> Bool {
 
 // Whether the 20 largest overshoots have a conflict each, which is short by just those minutes.
 pub spec fn Schedule.lists_the_worst(self) -> Bool {
+  opaque
   is_worst_first(@overshoots)
     and @conflicts.size == min(@overshoots.size, 20)
     and every i, conflict in @conflicts {
@@ -179,6 +186,7 @@ pub spec fn Schedule.lists_the_worst(self) -> Bool {
 // Whether no settled gap is missed, or is in a chain. If the clock has been set back, a settled
 // maximum can hold a redo back, and then a chain that leaves it out wouldn't add up.
 pub spec fn Schedule.blames_nothing_settled(self, event: Event) -> Bool {
+  opaque
   (every breach in @missed { @is_binding(event, breach.link) })
     and if is_all_past(event, @now) {
       every conflict in @conflicts {
@@ -241,6 +249,7 @@ pub data Timetable { is_redone: List<Bool>, recorded: List<Int?>, times: List<In
 
 // Whether no job that could be redone comes too early for something that's still to happen.
 pub spec fn leaves_nothing_stale(plan: Plan, recorded: [Int?], times: [Int]) -> Bool {
+  opaque
   recorded.size == plan.point_count() and times.size == recorded.size and every gap in plan.gaps {
     minutes = times[gap.to] - times[gap.from]
     (if can_redo_at(plan, gap.to) and recorded[gap.from] is none { minutes >= gap.min })
@@ -264,6 +273,7 @@ pub spec fn Timetable.is_fresh(self, event: Event, now: Int) -> Bool {
 // Whether there's no way to keep any of the `spoiled` jobs. If the clock has been set back, a redo
 // could come before the attempt that it replaces, and then this promises nothing.
 pub spec fn wastes_nothing(event: Event, now: Int, spoiled: [Breach?]) -> Bool {
+  opaque
   every other: Timetable {
     if is_all_past(event, now) and other.is_fresh(event, now) { other.redoes(spoiled) }
   }
