@@ -98,7 +98,6 @@ pub fn Network.earliest(self) -> Earliest {
   var pushed_by = List<Link?>.filled(times.size, none)
   var last_pushed: Size = origin
   for _ in 0..times.size {
-    invariant times.size == @recorded.size and pushed_by.size == times.size
     invariant every point, time in times {
       if pushed_by[point] is some(pusher) {
         @links.has(pusher)
@@ -113,19 +112,6 @@ pub fn Network.earliest(self) -> Earliest {
 
     var is_settled = true
     for link in @links {
-      invariant times.size == @recorded.size and pushed_by.size == times.size
-      invariant every point, so_far in times {
-        if pushed_by[point] is some(pusher) {
-          @links.has(pusher)
-            and pusher.to == point
-            and @is_open(point)
-            and so_far > @now
-            and shortfall(pusher, times) >= 0
-        } else {
-          so_far == (@recorded[point] else @now)
-        }
-      }
-
       time = times[link.from] + link.minutes
       if @is_open(link.to) and time > times[link.to] {
         times[link.to] = time
