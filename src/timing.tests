@@ -110,6 +110,24 @@ test "a confirmed moment stays where it was, whatever comes after" with scenario
   })
 }
 
+test "a mistyped confirmation is mended by renaming its moment, and stays on record"
+    with scenarios {
+  with_server(() => {
+    party = party_with(champagne_plan)
+    move_clock_to("09:40")
+    _ = party.confirm("speeches", "09:10")
+    expect party.confirm("toast", "08:35").int_at("conflict_count") == 2
+
+    renamed = champagne_plan.replace("toast", "toast-2")
+    expect party.manager.put("{party.path}/plan", renamed).status() == 204
+    day = party.schedule()
+    expect day.int_at("conflict_count") == 0 and day.int_at("missed.size") == 0
+
+    expect window(party.confirm("toast-2", "09:35"), "jobs.1.start") == "09:40 to 10:05"
+    expect party.sam.get("{party.path}/records").contains("08:35")
+  })
+}
+
 test "a moment may come before it was expected" with scenarios {
   with_server(() => {
     party = champagne_party()
