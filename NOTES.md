@@ -1,7 +1,7 @@
 # Notes
 
 ## Open questions about the spec
-SPEC.md is a brief, so these were decided here. The owner may want another answer.
+SPEC.md is a brief, so this was decided here. The owner may want another answer.
 
 - **If the clock is set back, may a chain have a settled gap?** Yes, in one case. Earliest times count
   every gap, so with the clock set back to before a spoiled attempt, a settled gap's `max` can hold
