@@ -3,14 +3,20 @@
 ## Open questions about the spec
 SPEC.md is a brief, so this was decided here. The owner may want another answer.
 
-- **If the clock is set back, may a chain have a settled gap?** Yes, in one case. Earliest times count
-  every gap, so with the clock set back to before a spoiled attempt, a settled gap's `max` can hold
-  the redo back. If that takes it past a limit, rule 4 wins: the conflict is reported, with that `max`
-  in its chain. The settled gap is never the limit. It could be left out of earliest times instead.
+- **May starting a job lift the deadline that a moment was held to?** Yes. Say a job's own `latest` and
+  a `max` from its finish give a moment a deadline before its planned time. Once the job starts it may
+  run long, so that deadline goes, and the moment goes back to its planned time, with whatever follows
+  it. That happens whenever the job starts, even at its latest start, so it's an exception to rule 12.
+  The moment could be kept at its old deadline instead, but it would then be expected before both its
+  planned time and its `deadline`.
+- **Does a moment hinge on a job whose extra minute would only reach it by spoiling another job?** No.
+  `hinges_on` follows gaps and the jobs' minutes, and doesn't foresee a redo. Such a job is already at
+  its `deadline`.
 
 ## Rules that must always hold
-1. No job is offered before its earliest start, or before what it follows has happened.
-2. Of the jobs on offer, the one with the nearest latest start comes first.
+1. No job is offered before its earliest start, with planned times counted, or before what it follows
+   has happened.
+2. Of the jobs on offer, the one with the nearest latest start comes first, with planned times counted.
 3. Recorded times never move.
 4. An impossible schedule is reported, and every conflict listed is a chain of gaps that really does
    conflict, to the minute.
@@ -20,6 +26,9 @@ SPEC.md is a brief, so this was decided here. The owner may want another answer.
 8. No one member of staff can use up an event's room for records.
 9. Every limit that can't be met is counted, and none is left off the list for a smaller one.
 10. A redo is never blamed for a settled gap, and every other requirement still binds it.
+11. A planned time never spoils a job, makes a day impossible, or changes a conflict.
+12. Starting a job at its latest start puts off no planned moment. A minute later would put one off,
+    or pass its deadline.
 
 ## Other rules
 - The queue carries on when the day is impossible, with the overdue jobs first.
@@ -28,7 +37,15 @@ SPEC.md is a brief, so this was decided here. The owner may want another answer.
   the day impossible.
 - Settling goes by the plan as it stands, so a spoiled attempt can settle a gap that was added later.
   If the redo is released or spoils in its turn, it counts as not having started.
-- Only `latest` times and gaps set deadlines. To have the staff hurry for a moment, give it a `latest`.
+- Earliest times count every gap, so with the clock set back to before a spoiled attempt, a settled
+  gap's `max` can hold the redo back. If that takes it past a limit, rule 4 wins over rule 10: the
+  conflict is reported, with that `max` in its chain. The settled gap is never the limit.
+- Only the plan's `latest` times and gaps set deadlines. To have the staff hurry for a moment without
+  one, give it a `planned` time.
+- A delay takes the place of a moment's hold until it's withdrawn, even once its time has passed, or a
+  new plan gives the moment another planned time.
+- A moment that's held to a deadline, to keep a job fresh, goes back to its planned time if the job
+  spoils anyway.
 - Confirming a moment says that it has happened. It can be dated back, but not ahead, and it's final.
 - Each member of staff has 1,000 claims at an event. Five who all use them fill its 5,000 records, and
   a full event can only be replaced.
