@@ -13,10 +13,9 @@ fn set_up_customer(name: Str) -> Customer {
   (waiter, temp) = (sign_up("{name}-waiter"), sign_up("{name}-temp"))
   path = create_event(manager, "The wedding of {name}")
   _ = hire(manager, path, "{name}-waiter")
-  plan = champagne_plan.replace(
-    `"jobs": [`,
-    `"jobs": [{"name": "wipe", "minutes": 1, "note": "flutes"},`,
-  )
+  plan = champagne_plan
+    .replace(`"jobs": [`, `"jobs": [{"name": "wipe", "minutes": 1, "note": "flutes"},`)
+    .replace(`"name": "toast"`, `"name": "toast", "planned": "2027-03-01T09:30:00Z"`)
   _ = manager.put("{path}/plan", plan.replace("flutes", "flutes for {name}"))
   _ = manager.post("{path}/moments/speeches/delay", `{"minutes":1}`)
   _ = manager.post("{path}/moments/speeches/confirm", `{"at":"2027-03-01T08:40:00Z"}`)

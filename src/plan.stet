@@ -18,8 +18,14 @@ const minutes_in_a_year = 525_600
 pub type Minutes = Int where 0 <= it <= minutes_in_a_year
 pub type SomeMinutes = Int where 1 <= it <= minutes_in_a_year
 
-// A moment in the celebration, such as the toast.
-pub data Occasion { name: Name, earliest: Time? = none, latest: Time? = none }
+// A moment in the celebration, such as the toast. `planned` is its time on the run sheet, which the
+// staff work to, but which isn't a requirement.
+pub data Occasion {
+  name: Name,
+  earliest: Time? = none,
+  latest: Time? = none,
+  planned: Time? = none,
+}
 
 // `earliest` and `latest` limit its start.
 pub data Job {

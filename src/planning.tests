@@ -24,6 +24,7 @@ test "a bad plan is refused with the field that's wrong, and the old one stays" 
       (`{"moments":[{"name":"a"}],"jobs":[{"name":"a","minutes":1}]}`, "jobs[0].name"),
       (`{"moments":[{"name":"a.start"}]}`, "moments[0].name"),
       (`{"moments":[{"name":"a","latest":"2027-03-01T10:00:30Z"}]}`, "moments[0].latest"),
+      (`{"moments":[{"name":"a","planned":"19:20"}]}`, "moments[0].planned"),
       (`{"jobs":[{"name":"a","minutes":0}]}`, "jobs[0].minutes"),
       (`{"jobs":[{"name":"a","minutes":1}],"gaps":[{"from":"a.start","to":"a"}]}`, "gaps[0].to"),
       (`{"gaps":[{"from":"a","to":"b","min":-1}]}`, "gaps[0].min"),
@@ -35,6 +36,24 @@ test "a bad plan is refused with the field that's wrong, and the old one stays" 
     }
 
     expect manager.get("{path}/plan").text_at("jobs.0.name") == "pour"
+  })
+}
+
+test "any valid planned time is taken, and is given back with the plan" with scenarios {
+  with_server(() => {
+    Party { path, manager, sam, .. } = set_up_party()
+    (sent, kept) = each(
+      ("2027-03-01T21:00:00+01:00", "2027-03-01T20:00:00Z"),
+      ("1970-01-01T00:00:00Z", "1970-01-01T00:00:00Z"),
+      ("2999-12-31T23:59:00Z", "2999-12-31T23:59:00Z"),
+    )
+
+    plan = `{"moments": [{"name": "toast", "planned": "SENT", "latest": "2027-03-01T19:30:00Z"}]}`
+    expect manager.put("{path}/plan", plan.replace("SENT", sent)).status() == 204
+    saved = sam.get("{path}/plan")
+    expect saved.text_at("moments.0.planned") == kept
+    expect saved.text_at("moments.0.latest") == "2027-03-01T19:30:00Z"
+    expect sam.get("{path}/schedule").int_at("conflict_count") == 0
   })
 }
 
