@@ -172,15 +172,29 @@ fn Day.fewest_redone(self) -> List<Text> {
   enough else panic("redoing every job leaves none to redo")
 }
 
+// The day as the staff are shown it. What's spoiled, in conflict or missed goes by `plain`.
+fn Day.with_run_sheet(self, plain: Model) -> Model {
+  var shown = plain
+  for moment in @draft.moments {
+    planned = moment.planned else continue
+    if @confirmed.has(moment.name) or @delays.has(moment.name) { continue }
+    deadline = plain.latest(moment.name) else Int.max_value()
+    shown.add("", moment.name, if deadline < planned.minutes { deadline } else { planned.minutes })
+  }
+
+  shown
+}
+
 fn Day.awaited(self, model: Model, job: Str) -> Set<Text> {
   gaps = @draft.gaps.filter(gap => gap.to == "{job}.start" and model.open.has(gap.from))
   Set.of(gaps.map(gap => gap.from))
 }
 
 fn Day.queue(self, model: Model) -> List<Text> {
+  shown = @with_run_sheet(model)
   ready = @draft.jobs.map(job => Text(job.name)).filter(job => {
     model.open.has("{job}.start")
-      and model.earliest("{job}.start") == @now
+      and shown.earliest("{job}.start") == @now
       and @awaited(model, job).is_empty()
   })
 
@@ -275,10 +289,11 @@ fn rule_in(said: Requirement) -> Rule {
   }
 }
 
-fn Model.check_window(self, name: Str, window: WindowReply) {
+fn Model.check_window(self, shown: Model, name: Str, window: WindowReply) {
   expect window.recorded?.minutes == @happened.get(name)
-  expect some(window.earliest.minutes) == @earliest(name)
-  expect window.latest?.minutes == @latest(name)
+  expect some(window.earliest.minutes) == shown.earliest(name)
+  expect window.latest?.minutes == shown.latest(name)
+  expect window.deadline?.minutes == @latest(name)
 }
 
 fn Model.check_reports(self, reply: ScheduleReply) {
@@ -300,9 +315,9 @@ fn Model.check_reports(self, reply: ScheduleReply) {
     == missed.map(rule => (rule, @short_by(rule)))
 }
 
-fn Day.check_job(self, model: Model, redone: [Text], job: JobReply) {
-  model.check_window("{job.name}.start", job.start)
-  model.check_window("{job.name}.finish", job.finish)
+fn Day.check_job(self, model: Model, shown: Model, redone: [Text], job: JobReply) {
+  model.check_window(shown, "{job.name}.start", job.start)
+  model.check_window(shown, "{job.name}.finish", job.finish)
 
   attempt = @attempt(job.name, redone)
   status: Status = match attempt {
@@ -334,17 +349,18 @@ fn Day.check(self, seen: Seen) {
 
   redone = @fewest_redone()
   model = @model(redone)
+  shown = @with_run_sheet(model)
   model.check_reports(seen.schedule)
   expect seen.queue == @queue(model)
 
   expect seen.schedule.moments.map(it => it.name) == @draft.moments.map(it => Text(it.name))
   for moment in seen.schedule.moments {
-    model.check_window(moment.name, moment.window)
+    model.check_window(shown, moment.name, moment.window)
     expect moment.delayed_until == @delays.get(moment.name)
   }
 
   expect seen.schedule.jobs.map(it => it.name) == @draft.jobs.map(it => Text(it.name))
-  for job in seen.schedule.jobs { @check_job(model, redone, job) }
+  for job in seen.schedule.jobs { @check_job(model, shown, redone, job) }
 }
 
 fn sometimes(edit rng: random.Rng, from: Int, to: Int) -> Time? {
@@ -363,6 +379,7 @@ fn random_draft(edit rng: random.Rng) -> Draft {
       name,
       earliest: sometimes(edit rng, 0, 20),
       latest: sometimes(edit rng, 10, 50),
+      planned: if rng.below(2) == 0 { Time { minutes: dawn + rng.below(40) } } else { none },
     })
   }
 
@@ -484,6 +501,17 @@ test "through a day of redos, just the settled gaps are let off" (seed: u64) {
   play_in_memory(edit rng, first)
 }
 
+// Rubbing out the planned times leaves the same redos, conflicts and deadlines.
+fn check_planned_times_do_no_harm(event: Event, now: Int) {
+  var unplanned = event
+  for edit moment in unplanned.plan.moments { moment.planned = none }
+  (day, plain) = (schedule.of(event, now), schedule.of(unplanned, now))
+  expect day.spoiled == plain.spoiled and day.missed == plain.missed
+  expect day.overshoots == plain.overshoots
+  expect replies.whole(event, day).conflicts == replies.whole(unplanned, plain).conflicts
+  expect day.windows.map(it => it.deadline) == plain.windows.map(it => it.latest)
+}
+
 fn play_in_memory(edit rng: random.Rng, first: Draft) {
   var day = Day { now: dawn + 3 }, event = Event { title: "A wedding" }
   for turn in 0..40 {
@@ -496,6 +524,7 @@ fn play_in_memory(edit rng: random.Rng, first: Draft) {
     expect apply_to(edit event, step, day.now) == day.apply(step)
     day.now += rng.below(3)
     day.check(look_at(event, day.now))
+    check_planned_times_do_no_harm(event, day.now)
     for job in jobs {
       expect event.records.attempts.count(it => it.job == job and it.discarded is none) <= 1
     }

@@ -128,6 +128,25 @@ pub fn Network.earliest(self) -> Earliest {
   fail @checked(circle_behind(last_pushed, pushed_by))
 }
 
+// Puts the open points off from these times, by just enough to meet the links. Call this only once
+// `earliest` has succeeded.
+pub fn Network.put_off(self, take times: List<Int>) -> List<Int> {
+  for _ in 0..times.size {
+    var is_settled = true
+    for link in @links {
+      time = times[link.from] + link.minutes
+      if @is_open(link.to) and time > times[link.to] {
+        times[link.to] = time
+        is_settled = false
+      }
+    }
+
+    if is_settled { return times }
+  }
+
+  panic("the links are circular, which `earliest` would have reported")
+}
+
 // Returns each point's latest time, or none if nothing limits it. It's before the earliest if the
 // point is already too late. Call this only once `earliest` has succeeded.
 pub fn Network.latest(self) -> List<Int?> {

@@ -8,7 +8,7 @@ import ./state { Event }
 import ./times { Time }
 import ./wording { BreachReply, ConflictReply }
 
-pub data WindowReply { recorded: Time?, earliest: Time, latest: Time? }
+pub data WindowReply { recorded: Time?, earliest: Time, latest: Time?, deadline: Time? }
 pub WindowReply is Json { writes_null = true }
 
 pub data MomentReply { name: Text, delayed_until: Time?, window: WindowReply }
@@ -93,6 +93,7 @@ fn window(day: Schedule, point: Size) -> WindowReply {
     recorded: time_of(found.recorded),
     earliest: Time { minutes: found.earliest },
     latest: time_of(found.latest),
+    deadline: time_of(found.deadline),
   }
 }
 

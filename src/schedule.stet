@@ -8,11 +8,13 @@ import ./network {
 import ./plan { Plan }
 import ./queue
 import ./requirements
+import ./run_sheet
 import ./settling
 import ./state { Event }
 
 // `latest` is none if nothing limits the point, and is before `earliest` if it's already too late.
-pub data Window { recorded: Int?, earliest: Int, latest: Int? }
+// So is `deadline`, which alone takes no notice of planned times.
+pub data Window { recorded: Int?, earliest: Int, latest: Int?, deadline: Int? }
 
 pub data Schedule {
   now: Int,
@@ -123,8 +125,8 @@ fn job_spoiled_by(plan: Plan, network: Network, breach: Breach) -> Size? {
   if plan.jobs[job].can_redo and network.is_open(breach.link.from) { job } else { none }
 }
 
-// Works out the rest of the schedule from its earliest times. Those come from every gap, but a
-// settled gap sets no deadline, so it can't be overshot or missed.
+// Works out the rest of the schedule from its earliest times, which don't count planned times yet.
+// They come from every gap, but a settled gap sets no deadline, so it can't be overshot or missed.
 fn completed(
   event: Event,
   network: Network,
@@ -150,12 +152,14 @@ fn completed(
 
   plan = settling.binding_plan(event, network.recorded)
   binding = requirements.network_of(plan, event.delays, network.recorded, network.now)
-  latest = binding.latest()
-  windows = List.filled_by(latest.size, point => {
+  deadlines = binding.latest()
+  held = run_sheet.held(event, network, earliest.times, deadlines)
+  windows = List.filled_by(deadlines.size, point => {
     Window {
       recorded: network.recorded[point],
-      earliest: earliest.times[point],
-      latest: latest[point],
+      earliest: held[point],
+      latest: deadlines[point],
+      deadline: deadlines[point],
     }
   })
 
@@ -182,7 +186,7 @@ fn completed(
   }
 
   prove day.recorded() == network.recorded
-  prove day.windows.map(window => window.latest) == latest
+  prove day.windows.map(window => window.deadline) == deadlines
   prove every link in binding.links { day.is_binding(event, link) }
   prove every link in binding.links { day.counts(link.from, link.to, link.minutes) }
   prove day.conflicts.size == min(day.overshoots.size, 20)

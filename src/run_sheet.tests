@@ -1,0 +1,145 @@
+// Planned times, as the manager and the staff see them.
+import server/scenarios { Reply, power_loss, start }
+import ./scenes { Party, chain_of, in_short, move_clock_to, party_with, shortfalls, with_server }
+
+const dinner_plan: Str = `
+  {"moments": [{"name": "dinner", "planned": "2027-03-01T19:20:00Z"},
+               {"name": "toast", "planned": "2027-03-01T20:00:00Z"},
+               {"name": "close", "latest": "2027-03-01T23:00:00Z"}],
+   "jobs": [{"name": "van", "minutes": 5, "latest": "2027-03-01T20:00:00Z"},
+            {"name": "jugs", "minutes": 10},
+            {"name": "starters", "minutes": 12, "can_redo": true},
+            {"name": "pour", "minutes": 5, "can_redo": true}],
+   "gaps": [{"from": "dinner", "to": "toast", "min": 30},
+            {"from": "toast", "to": "close", "min": 60},
+            {"from": "jugs.finish", "to": "dinner"},
+            {"from": "starters.finish", "to": "dinner"},
+            {"from": "starters.start", "to": "dinner", "max": 20},
+            {"from": "pour.finish", "to": "toast"},
+            {"from": "pour.start", "to": "toast", "max": 15}]}
+  `
+
+fn at_seven(plan: Str) -> Party {
+  party = party_with(plan)
+  move_clock_to("19:00")
+  party
+}
+
+// Returns the path of the moment or the job with this name.
+fn path_of(day: Reply, name: Str) -> Text {
+  for list in ["moments", "jobs"] {
+    for i in 0..day.int_at("{list}.size") {
+      if day.text_at("{list}.{i}.name") == name { return "{list}.{i}" }
+    }
+  }
+
+  panic("the schedule has no {name}")
+}
+
+// Returns a time from a moment's window, or from that of a job's start, as "19:20" or "null".
+fn time_of(day: Reply, name: Str, field: Str) -> Text {
+  path = path_of(day, name)
+  window = if path.starts_with("jobs") { "start" } else { "window" }
+  in_short(day.json_at("{path}.{window}.{field}").replace(`"`, ""))
+}
+
+fn earliest(day: Reply, name: Str) -> Text { time_of(day, name, "earliest") }
+fn deadline(day: Reply, name: Str) -> Text { time_of(day, name, "deadline") }
+fn status(day: Reply, job: Str) -> Text { day.text_at("{path_of(day, job)}.status") }
+
+test "the day is worked to its run sheet" with scenarios {
+  with_server(() => {
+    party = at_seven(dinner_plan)
+    day = party.schedule()
+    expect ["starters", "jugs", "van", "pour", "dinner"].map(it => deadline(day, it))
+      == ["21:18", "21:20", "20:00", "21:55", "21:30"]
+    expect ["dinner", "pour", "close"].map(it => earliest(day, it)) == ["19:20", "19:45", "21:00"]
+    expect status(day, "pour") == "held" and party.work(party.sam, "claim", "pour").status() == 409
+  })
+}
+
+test "a delay takes the place of a hold, until it's withdrawn" with scenarios {
+  with_server(() => {
+    party = at_seven(dinner_plan)
+    (before, path) = (party.schedule(), "{party.path}/moments/dinner/delay")
+    day = party.manager.post(path, `{"minutes":20}`)
+    expect ["dinner", "toast", "starters", "pour"].map(it => earliest(day, it))
+      == ["19:40", "20:10", "19:20", "19:55"]
+    expect status(day, "starters") == "held" and shortfalls(day) == []
+
+    power_loss()
+    start([])
+    move_clock_to("19:00")
+    expect party.schedule().body == day.body
+    expect party.manager.delete(path).body == before.body
+  })
+}
+
+test "a delay can bring a planned moment forward, or take it past its deadline" with scenarios {
+  with_server(() => {
+    party = at_seven(dinner_plan)
+    sooner = party.delay("toast", "19:30")
+    expect earliest(sooner, "toast") == "19:50" and earliest(sooner, "pour") == "19:35"
+
+    later = party.delay("toast", "22:10")
+    expect earliest(later, "toast") == "22:10" and shortfalls(later) == [10]
+    expect chain_of(later) == [
+      "toast is delayed until 22:10",
+      "close is at least 60 minutes after toast",
+      "close can't be after 23:00",
+    ]
+  })
+}
+
+test "a later planned time spoils nothing, but a delay to the same time does" with scenarios {
+  with_server(() => {
+    party = at_seven(dinner_plan)
+    for job in ["starters", "jugs"] {
+      for action in ["claim", "finish"] {
+        expect party.work(party.sam, action, job).status() == 200
+      }
+    }
+
+    later_plan = dinner_plan.replace("19:20", "19:45")
+    expect party.manager.put("{party.path}/plan", later_plan).status() == 204
+    kept = party.schedule()
+    expect status(kept, "starters") == "done"
+    expect earliest(kept, "dinner") == "19:20" and deadline(kept, "dinner") == "19:20"
+
+    delayed = party.delay("dinner", "19:45")
+    expect delayed.json_at("jobs.2.is_redo") == "true" and status(delayed, "starters") == "held"
+    expect earliest(delayed, "starters") == "19:25"
+  })
+}
+
+test "a planned moment gives way to a maximum gap, and may be confirmed early" with scenarios {
+  with_server(() => {
+    party = at_seven(`
+      {"moments": [{"name": "speeches"}, {"name": "toast", "planned": "2027-03-01T20:00:00Z"}],
+       "gaps": [{"from": "speeches", "to": "toast", "max": 40}]}
+      `)
+
+    day = party.schedule()
+    expect earliest(day, "speeches") == "19:20" and deadline(day, "speeches") == "null"
+
+    begun = party.confirm("speeches")
+    expect earliest(begun, "toast") == "19:40" and shortfalls(begun) == []
+
+    move_clock_to("19:10")
+    drunk = party.confirm("toast", "19:10")
+    expect drunk.json_at("missed") == "[]"
+    expect earliest(drunk, "toast") == "19:10" and deadline(drunk, "toast") == "19:10"
+  })
+}
+
+test "a moment that's planned for after its latest time is expected at its latest" with scenarios {
+  with_server(() => {
+    party = at_seven(`
+      {"moments": [
+        {"name": "cake", "planned": "2027-03-01T20:00:00Z", "latest": "2027-03-01T19:30:00Z"}]}
+      `)
+
+    day = party.schedule()
+    expect earliest(day, "cake") == "19:30" and shortfalls(day) == []
+  })
+}
