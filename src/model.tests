@@ -182,6 +182,11 @@ fn Day.with_run_sheet(self, plain: Model) -> Model {
     shown.add("", moment.name, if deadline < planned.minutes { deadline } else { planned.minutes })
   }
 
+  for moment in @draft.moments {
+    if moment.planned is none or @confirmed.has(moment.name) { continue }
+    shown.add(moment.name, "", -(shown.earliest(moment.name) else panic("it's after now")))
+  }
+
   shown
 }
 
@@ -198,7 +203,7 @@ fn Day.queue(self, model: Model) -> List<Text> {
       and @awaited(model, job).is_empty()
   })
 
-  ready.sorted_by(job => model.latest("{job}.start") else Int.max_value())
+  ready.sorted_by(job => [shown, model].map(it => it.latest("{job}.start") else Int.max_value()))
 }
 
 fn has_moment(draft: Draft, name: Str) -> Bool { draft.moments.any(it => it.name == name) }
@@ -512,6 +517,28 @@ fn check_planned_times_do_no_harm(event: Event, now: Int) {
   expect day.windows.map(it => it.deadline) == plain.windows.map(it => it.latest)
 }
 
+// Whether a planned moment would be put off, if the plan kept this job from starting until then.
+fn puts_off_a_moment(event: Event, now: Int, job: Size, start: Int) -> Bool {
+  var slower = event
+  slower.plan.jobs[job].earliest = Time { minutes: start }
+  (before, after) = (schedule.of(event, now).windows, schedule.of(slower, now).windows)
+  any i, moment in event.plan.moments {
+    moment.planned is not none and after[1 + i].earliest > before[1 + i].earliest
+  }
+}
+
+fn check_latest_starts(event: Event, now: Int) {
+  day = schedule.of(event, now)
+  for job in 0..event.plan.jobs.size {
+    start = day.windows[event.plan.start_point(job)]
+    if start.recorded is not none { continue }
+
+    latest = start.latest else now + 1000
+    expect not puts_off_a_moment(event, now, job, latest)
+    if start.latest != start.deadline { expect puts_off_a_moment(event, now, job, latest + 1) }
+  }
+}
+
 fn play_in_memory(edit rng: random.Rng, first: Draft) {
   var day = Day { now: dawn + 3 }, event = Event { title: "A wedding" }
   for turn in 0..40 {
@@ -525,6 +552,7 @@ fn play_in_memory(edit rng: random.Rng, first: Draft) {
     day.now += rng.below(3)
     day.check(look_at(event, day.now))
     check_planned_times_do_no_harm(event, day.now)
+    check_latest_starts(event, day.now)
     for job in jobs {
       expect event.records.attempts.count(it => it.job == job and it.discarded is none) <= 1
     }

@@ -157,7 +157,11 @@ pub fn Network.latest(self) -> List<Int?> {
     }
   }
 
-  var times = copy @recorded
+  @bring_forward(copy @recorded)
+}
+
+// Brings the open points forward from these limits, by just enough to meet the links.
+pub fn Network.bring_forward(self, take times: List<Int?>) -> List<Int?> {
   for _ in 0..times.size {
     var is_settled = true
     for link in reverse @links {

@@ -40,7 +40,8 @@ pub spec fn is_by_urgency(plan: Plan, windows: [Window], queue: [Size]) -> Bool 
   }
 }
 
-// Returns the jobs on offer. Those that are equally urgent stay in the plan's order.
+// Returns the jobs on offer. Of those that are equally urgent, the nearer deadline comes first, and
+// then they stay in the plan's order.
 pub fn of(plan: Plan, windows: [Window], now: Int) -> List<Size> {
   require windows.size == plan.point_count()
   claim every job in result {
@@ -59,7 +60,7 @@ pub fn of(plan: Plan, windows: [Window], now: Int) -> List<Size> {
   }
 
   ready.sorted_by(job => {
-    latest = windows[plan.start_point(job)].latest
-    (latest is none, latest else 0)
+    start = windows[plan.start_point(job)]
+    (start.latest is none, start.latest else 0, start.deadline is none, start.deadline else 0)
   })
 }

@@ -17,3 +17,17 @@ pub fn held(event: Event, network: Network, earliest: [Int], deadlines: [Int?]) 
 
   network.put_off(times)
 }
+
+// Returns the latest times that meet the deadlines, and put off no planned moment beyond its
+// `earliest`. A delayed moment is hurried for too.
+pub fn hurried(event: Event, network: Network, earliest: [Int], deadlines: [Int?]) -> List<Int?> {
+  var times = copy deadlines
+  for i, moment in event.plan.moments {
+    point = event.plan.moment_point(i)
+    if network.is_open(point) and moment.planned is not none {
+      times[point] = min(earliest[point], deadlines[point] else earliest[point])
+    }
+  }
+
+  network.bring_forward(times)
+}

@@ -44,6 +44,7 @@ fn time_of(day: Reply, name: Str, field: Str) -> Text {
 }
 
 fn earliest(day: Reply, name: Str) -> Text { time_of(day, name, "earliest") }
+fn latest(day: Reply, name: Str) -> Text { time_of(day, name, "latest") }
 fn deadline(day: Reply, name: Str) -> Text { time_of(day, name, "deadline") }
 fn status(day: Reply, job: Str) -> Text { day.text_at("{path_of(day, job)}.status") }
 
@@ -55,6 +56,31 @@ test "the day is worked to its run sheet" with scenarios {
       == ["21:18", "21:20", "20:00", "21:55", "21:30"]
     expect ["dinner", "pour", "close"].map(it => earliest(day, it)) == ["19:20", "19:45", "21:00"]
     expect status(day, "pour") == "held" and party.work(party.sam, "claim", "pour").status() == 409
+    expect ["starters", "jugs", "van", "pour", "dinner"].map(it => latest(day, it))
+      == ["19:08", "19:10", "20:00", "19:55", "19:20"]
+    expect party.queue() == ["starters", "jugs", "van"]
+    expect party.sam.post("{party.path}/claim", "").text_at("name") == "starters"
+  })
+}
+
+test "an earliest time hurries nobody" with scenarios {
+  with_server(() => {
+    party = at_seven(dinner_plan.replace("planned", "earliest"))
+    day = party.schedule()
+    expect party.queue() == ["van", "starters", "jugs"]
+    for name in ["dinner", "toast", "close", "van", "jugs", "starters", "pour"] {
+      expect latest(day, name) == deadline(day, name)
+    }
+  })
+}
+
+test "planned moments slip without complaint, and latest starts move with them" with scenarios {
+  with_server(() => {
+    party = at_seven(dinner_plan)
+    move_clock_to("19:15")
+    day = party.schedule()
+    expect earliest(day, "dinner") == "19:27" and shortfalls(day) == []
+    expect latest(day, "starters") == "19:15" and latest(day, "jugs") == "19:17"
   })
 }
 
@@ -66,12 +92,15 @@ test "a delay takes the place of a hold, until it's withdrawn" with scenarios {
     expect ["dinner", "toast", "starters", "pour"].map(it => earliest(day, it))
       == ["19:40", "20:10", "19:20", "19:55"]
     expect status(day, "starters") == "held" and shortfalls(day) == []
+    expect ["starters", "pour", "jugs"].map(it => latest(day, it)) == ["19:28", "20:05", "19:30"]
+    expect party.queue() == ["jugs", "van"]
 
     power_loss()
     start([])
     move_clock_to("19:00")
-    expect party.schedule().body == day.body
+    expect party.schedule().body == day.body and party.queue() == ["jugs", "van"]
     expect party.manager.delete(path).body == before.body
+    expect party.queue() == ["starters", "jugs", "van"]
   })
 }
 
@@ -80,9 +109,11 @@ test "a delay can bring a planned moment forward, or take it past its deadline" 
     party = at_seven(dinner_plan)
     sooner = party.delay("toast", "19:30")
     expect earliest(sooner, "toast") == "19:50" and earliest(sooner, "pour") == "19:35"
+    expect latest(sooner, "pour") == "19:45"
 
     later = party.delay("toast", "22:10")
-    expect earliest(later, "toast") == "22:10" and shortfalls(later) == [10]
+    expect earliest(later, "toast") == "22:10" and latest(later, "toast") == "22:00"
+    expect shortfalls(later) == [10]
     expect chain_of(later) == [
       "toast is delayed until 22:10",
       "close is at least 60 minutes after toast",
@@ -108,7 +139,7 @@ test "a later planned time spoils nothing, but a delay to the same time does" wi
 
     delayed = party.delay("dinner", "19:45")
     expect delayed.json_at("jobs.2.is_redo") == "true" and status(delayed, "starters") == "held"
-    expect earliest(delayed, "starters") == "19:25"
+    expect earliest(delayed, "starters") == "19:25" and latest(delayed, "starters") == "19:33"
   })
 }
 
@@ -120,7 +151,8 @@ test "a planned moment gives way to a maximum gap, and may be confirmed early" w
       `)
 
     day = party.schedule()
-    expect earliest(day, "speeches") == "19:20" and deadline(day, "speeches") == "null"
+    expect earliest(day, "speeches") == "19:20" and latest(day, "speeches") == "20:00"
+    expect deadline(day, "speeches") == "null"
 
     begun = party.confirm("speeches")
     expect earliest(begun, "toast") == "19:40" and shortfalls(begun) == []
@@ -128,7 +160,7 @@ test "a planned moment gives way to a maximum gap, and may be confirmed early" w
     move_clock_to("19:10")
     drunk = party.confirm("toast", "19:10")
     expect drunk.json_at("missed") == "[]"
-    expect earliest(drunk, "toast") == "19:10" and deadline(drunk, "toast") == "19:10"
+    expect ["earliest", "latest", "deadline"].all(it => time_of(drunk, "toast", it) == "19:10")
   })
 }
 
@@ -141,5 +173,47 @@ test "a moment that's planned for after its latest time is expected at its lates
 
     day = party.schedule()
     expect earliest(day, "cake") == "19:30" and shortfalls(day) == []
+  })
+}
+
+const bread_plan: Str = `
+  {"moments": [{"name": "dinner", "planned": "2027-03-01T19:20:00Z"}],
+   "jobs": [{"name": "bread", "minutes": 10},
+            {"name": "wine", "minutes": 10, "latest": "2027-03-01T19:15:00Z"},
+            {"name": "gifts", "minutes": 30}],
+   "gaps": [{"from": "bread.finish", "to": "dinner"}, {"from": "wine.finish", "to": "dinner"}]}
+  `
+
+test "of two jobs with one latest start, the nearer deadline comes first" with scenarios {
+  with_server(() => {
+    party = at_seven(bread_plan)
+    day = party.schedule()
+    expect party.queue() == ["wine", "bread", "gifts"]
+    expect ["wine", "bread", "gifts"].map(it => latest(day, it)) == ["19:10", "19:10", "null"]
+
+    for (limit, first) in [("19:14", "bread"), ("19:15", "bread"), ("19:16", "wine")] {
+      plan = bread_plan.replace(`10},`, `10, "latest": "2027-03-01T` + limit + `:00Z"},`)
+      expect party.manager.put("{party.path}/plan", plan).status() == 204
+      expect party.queue()[0] == first
+    }
+  })
+}
+
+// This is the first open question in NOTES.md.
+test "a job that has started may run long, which can lift the deadline of a hold" with scenarios {
+  with_server(() => {
+    party = at_seven(`
+      {"moments": [{"name": "toast", "planned": "2027-03-01T20:00:00Z"}],
+       "jobs": [{"name": "pour", "minutes": 10, "latest": "2027-03-01T19:00:00Z"}],
+       "gaps": [{"from": "pour.finish", "to": "toast", "max": 5}]}
+      `)
+
+    expect earliest(party.schedule(), "toast") == "19:15"
+    expect party.work(party.sam, "claim", "pour").status() == 200
+    expect earliest(party.schedule(), "toast") == "20:00"
+
+    move_clock_to("19:10")
+    expect party.work(party.sam, "finish", "pour").status() == 200
+    expect earliest(party.schedule(), "toast") == "19:15"
   })
 }

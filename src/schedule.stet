@@ -154,11 +154,12 @@ fn completed(
   binding = requirements.network_of(plan, event.delays, network.recorded, network.now)
   deadlines = binding.latest()
   held = run_sheet.held(event, network, earliest.times, deadlines)
+  latest = run_sheet.hurried(event, binding, held, deadlines)
   windows = List.filled_by(deadlines.size, point => {
     Window {
       recorded: network.recorded[point],
       earliest: held[point],
-      latest: deadlines[point],
+      latest: latest[point],
       deadline: deadlines[point],
     }
   })
