@@ -206,6 +206,20 @@ fn Day.queue(self, model: Model) -> List<Text> {
   ready.sorted_by(job => [shown, model].map(it => it.latest("{job}.start") else Int.max_value()))
 }
 
+// Tries each job that's ready or in progress one minute later.
+fn Day.hinges_on(self, shown: Model, offered: [Text], moment: Occasion) -> List<Text> {
+  if moment.planned is none or @confirmed.has(moment.name) { return [] }
+  @draft.jobs.map(job => Text(job.name)).filter(job => {
+    is_in_progress = shown.happened.has("{job}.start") and shown.open.has("{job}.finish")
+    if not is_in_progress and not offered.has(job) { return false }
+
+    point = if is_in_progress { "{job}.finish" } else { "{job}.start" }
+    var slower = shown
+    slower.add("", point, 1 + (shown.earliest(point) else panic("it's after now")))
+    slower.earliest(moment.name) != shown.earliest(moment.name)
+  })
+}
+
 fn has_moment(draft: Draft, name: Str) -> Bool { draft.moments.any(it => it.name == name) }
 
 // Whether some chain of these rules leads from `point` back to `goal`, and has gained time by then.
@@ -359,9 +373,14 @@ fn Day.check(self, seen: Seen) {
   expect seen.queue == @queue(model)
 
   expect seen.schedule.moments.map(it => it.name) == @draft.moments.map(it => Text(it.name))
-  for moment in seen.schedule.moments {
+  for i, moment in seen.schedule.moments {
     model.check_window(shown, moment.name, moment.window)
     expect moment.delayed_until == @delays.get(moment.name)
+
+    time = @confirmed.get(moment.name) else moment.window.earliest.minutes
+    expect moment.planned == @draft.moments[i].planned
+    expect moment.late_by == moment.planned.map(planned => time - planned.minutes)
+    expect moment.hinges_on == @hinges_on(shown, seen.queue, @draft.moments[i])
   }
 
   expect seen.schedule.jobs.map(it => it.name) == @draft.jobs.map(it => Text(it.name))

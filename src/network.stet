@@ -2,6 +2,8 @@
 // nothing of jobs or staff. Times are whole minutes since 1970.
 part conflicts
 
+import graph { Graph }
+
 // This point is always at time 0, so a link from it is an earliest time, and one to it a latest.
 pub const origin = 0
 
@@ -176,4 +178,16 @@ pub fn Network.bring_forward(self, take times: List<Int?>) -> List<Int?> {
   }
 
   panic("the links are circular, which `earliest` would have reported")
+}
+
+// Returns a graph that leads from each open point to those that have no minute to spare for it.
+pub fn Network.tight_links(self, times: [Int]) -> Graph {
+  var edges = List<(Int, Int)>()
+  for link in @links {
+    if @is_open(link.to) and times[link.from] + link.minutes == times[link.to] {
+      edges.push((link.to, link.from))
+    }
+  }
+
+  Graph.from_edges(times.size, edges) else panic("each link is between two of the points")
 }

@@ -1,6 +1,6 @@
 // How a schedule and its records are shown to callers.
 import json { Json }
-import ./plan { Plan }
+import ./plan { Occasion, Plan }
 import ./queue
 import ./records { Discard, Records }
 import ./schedule { Schedule }
@@ -11,7 +11,15 @@ import ./wording { BreachReply, ConflictReply }
 pub data WindowReply { recorded: Time?, earliest: Time, latest: Time?, deadline: Time? }
 pub WindowReply is Json { writes_null = true }
 
-pub data MomentReply { name: Text, delayed_until: Time?, window: WindowReply }
+pub data MomentReply {
+  name: Text,
+  planned: Time?,
+  late_by: Int?,
+  hinges_on: List<Text>,
+  delayed_until: Time?,
+  window: WindowReply,
+}
+
 pub MomentReply is Json { writes_null = true }
 
 pub type Status = held | ready | in_progress | done
@@ -57,11 +65,15 @@ pub fn whole(event: Event, day: Schedule) -> ScheduleReply {
 }
 
 fn moment(event: Event, day: Schedule, index: Size) -> MomentReply {
-  name = event.plan.moments[index].name
+  Occasion { name, planned, .. } = event.plan.moments[index]
+  shown = window(day, event.plan.moment_point(index))
   MomentReply {
     name,
+    planned,
+    late_by: planned.map(time => (shown.recorded else shown.earliest).minutes - time.minutes),
+    hinges_on: day.hinges[index].map(job => Text(event.plan.jobs[job].name)),
     delayed_until: time_of(event.delays.get(name)),
-    window: window(day, event.plan.moment_point(index)),
+    window: shown,
   }
 }
 

@@ -47,6 +47,8 @@ fn earliest(day: Reply, name: Str) -> Text { time_of(day, name, "earliest") }
 fn latest(day: Reply, name: Str) -> Text { time_of(day, name, "latest") }
 fn deadline(day: Reply, name: Str) -> Text { time_of(day, name, "deadline") }
 fn status(day: Reply, job: Str) -> Text { day.text_at("{path_of(day, job)}.status") }
+fn late_by(day: Reply, moment: Str) -> Int { day.int_at("{path_of(day, moment)}.late_by") }
+fn hinges_on(day: Reply, moment: Str) -> Text { day.json_at("{path_of(day, moment)}.hinges_on") }
 
 test "the day is worked to its run sheet" with scenarios {
   with_server(() => {
@@ -60,6 +62,10 @@ test "the day is worked to its run sheet" with scenarios {
       == ["19:08", "19:10", "20:00", "19:55", "19:20"]
     expect party.queue() == ["starters", "jugs", "van"]
     expect party.sam.post("{party.path}/claim", "").text_at("name") == "starters"
+
+    expect day.text_at("moments.0.planned") == "2027-03-01T19:20:00Z"
+    expect late_by(day, "dinner") == 0 and hinges_on(day, "dinner") == "[]"
+    expect day.json_at("moments.2.planned") == "null" and day.json_at("moments.2.late_by") == "null"
   })
 }
 
@@ -81,6 +87,14 @@ test "planned moments slip without complaint, and latest starts move with them" 
     day = party.schedule()
     expect earliest(day, "dinner") == "19:27" and shortfalls(day) == []
     expect latest(day, "starters") == "19:15" and latest(day, "jugs") == "19:17"
+    expect late_by(day, "dinner") == 7 and hinges_on(day, "dinner") == `["starters"]`
+    expect late_by(day, "toast") == 0 and hinges_on(day, "toast") == "[]"
+
+    move_clock_to("19:18")
+    later = party.schedule()
+    expect late_by(later, "dinner") == 10 and shortfalls(later) == []
+    expect late_by(later, "toast") == 0 and hinges_on(later, "toast") == `["starters"]`
+    expect hinges_on(later, "close") == "[]"
   })
 }
 
@@ -94,6 +108,7 @@ test "a delay takes the place of a hold, until it's withdrawn" with scenarios {
     expect status(day, "starters") == "held" and shortfalls(day) == []
     expect ["starters", "pour", "jugs"].map(it => latest(day, it)) == ["19:28", "20:05", "19:30"]
     expect party.queue() == ["jugs", "van"]
+    expect late_by(day, "dinner") == 20 and late_by(day, "toast") == 10
 
     power_loss()
     start([])
@@ -109,11 +124,11 @@ test "a delay can bring a planned moment forward, or take it past its deadline" 
     party = at_seven(dinner_plan)
     sooner = party.delay("toast", "19:30")
     expect earliest(sooner, "toast") == "19:50" and earliest(sooner, "pour") == "19:35"
-    expect latest(sooner, "pour") == "19:45"
+    expect latest(sooner, "pour") == "19:45" and late_by(sooner, "toast") == -10
 
     later = party.delay("toast", "22:10")
     expect earliest(later, "toast") == "22:10" and latest(later, "toast") == "22:00"
-    expect shortfalls(later) == [10]
+    expect shortfalls(later) == [10] and late_by(later, "toast") == 130
     expect chain_of(later) == [
       "toast is delayed until 22:10",
       "close is at least 60 minutes after toast",
@@ -134,12 +149,13 @@ test "a later planned time spoils nothing, but a delay to the same time does" wi
     later_plan = dinner_plan.replace("19:20", "19:45")
     expect party.manager.put("{party.path}/plan", later_plan).status() == 204
     kept = party.schedule()
-    expect status(kept, "starters") == "done"
+    expect status(kept, "starters") == "done" and late_by(kept, "dinner") == -25
     expect earliest(kept, "dinner") == "19:20" and deadline(kept, "dinner") == "19:20"
 
     delayed = party.delay("dinner", "19:45")
     expect delayed.json_at("jobs.2.is_redo") == "true" and status(delayed, "starters") == "held"
     expect earliest(delayed, "starters") == "19:25" and latest(delayed, "starters") == "19:33"
+    expect late_by(delayed, "dinner") == 0 and late_by(delayed, "toast") == 15
   })
 }
 
@@ -156,10 +172,11 @@ test "a planned moment gives way to a maximum gap, and may be confirmed early" w
 
     begun = party.confirm("speeches")
     expect earliest(begun, "toast") == "19:40" and shortfalls(begun) == []
+    expect late_by(begun, "toast") == -20
 
     move_clock_to("19:10")
     drunk = party.confirm("toast", "19:10")
-    expect drunk.json_at("missed") == "[]"
+    expect drunk.json_at("missed") == "[]" and late_by(drunk, "toast") == -50
     expect ["earliest", "latest", "deadline"].all(it => time_of(drunk, "toast", it) == "19:10")
   })
 }
@@ -172,7 +189,9 @@ test "a moment that's planned for after its latest time is expected at its lates
       `)
 
     day = party.schedule()
-    expect earliest(day, "cake") == "19:30" and shortfalls(day) == []
+    expect earliest(day, "cake") == "19:30"
+      and late_by(day, "cake") == -30
+      and shortfalls(day) == []
   })
 }
 
@@ -196,6 +215,36 @@ test "of two jobs with one latest start, the nearer deadline comes first" with s
       expect party.manager.put("{party.path}/plan", plan).status() == 204
       expect party.queue()[0] == first
     }
+  })
+}
+
+test "a late moment hinges on the jobs that are still out, until it's confirmed" with scenarios {
+  with_server(() => {
+    party = at_seven(bread_plan)
+    for job in ["bread", "wine"] { expect party.work(party.sam, "claim", job).status() == 200 }
+    move_clock_to("19:10")
+    expect party.work(party.sam, "finish", "wine").status() == 200
+
+    move_clock_to("19:25")
+    day = party.schedule()
+    expect late_by(day, "dinner") == 5 and hinges_on(day, "dinner") == `["bread"]`
+    expect hinges_on(party.confirm("dinner"), "dinner") == "[]"
+  })
+}
+
+test "a moment hinges on jobs through the held ones, and names them in the plan's order"
+    with scenarios {
+  with_server(() => {
+    party = at_seven(`
+      {"moments": [{"name": "dinner", "planned": "2027-03-01T19:15:00Z"}],
+       "jobs": [{"name": "carve", "minutes": 5}, {"name": "roast", "minutes": 10},
+                {"name": "salad", "minutes": 14}, {"name": "bread", "minutes": 15}],
+       "gaps": [{"from": "bread.finish", "to": "dinner"}, {"from": "salad.finish", "to": "dinner"},
+                {"from": "roast.finish", "to": "carve.start"},
+                {"from": "carve.finish", "to": "dinner"}]}
+      `)
+
+    expect hinges_on(party.schedule(), "dinner") == `["roast","bread"]`
   })
 }
 

@@ -20,6 +20,7 @@ pub data Schedule {
   now: Int,
   windows: List<Window>,      // by point
   queue: List<Size>,          // the jobs on offer
+  hinges: List<List<Size>>,   // by moment, the jobs that have no minute to spare for it
   spoiled: List<Breach?>,     // by job, a gap that its attempt came too early for
   overshoots: List<Breach>,   // each limit that can't be met, worst first
   conflicts: List<Conflict>,  // the chains behind the first of those
@@ -175,10 +176,12 @@ fn completed(
       and conflict.short_by == overshoots[i].minutes
   }
 
+  offered = queue.of(event.plan, windows, network.now)
   day = Schedule {
     now: network.now,
     windows,
-    queue: queue.of(event.plan, windows, network.now),
+    queue: offered,
+    hinges: run_sheet.hinges(event.plan, network, held, offered),
     spoiled,
     overshoots,
     conflicts,
