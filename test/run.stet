@@ -11,12 +11,20 @@ data Joined is Json { token: Text }
 data Event is Json { id: Text }
 data Gap { from: Text, to: Text, min: Int = 0, max: Int? = none }
 data Named is Json { name: Text }
+data Occasion { name: Text, planned: Text? = none }
 data Job { name: Text, minutes: Int = 1, note: Text, can_redo: Bool = true }
-data Plan is Json { moments: List<Named>, jobs: List<Job>, gaps: List<Gap> }
+data Plan is Json { moments: List<Occasion>, jobs: List<Job>, gaps: List<Gap> }
 data JobState is Json { status: Text, is_redo: Bool }
 data Requirement { text: Text }
 data Conflict { chain: List<Requirement> }
-data Schedule is Json { jobs: List<JobState>, conflicts: List<Conflict>, conflict_count: Int }
+data MomentState { late_by: Int?, hinges_on: List<Text> }
+
+data Schedule is Json {
+  moments: List<MomentState>,
+  jobs: List<JobState>,
+  conflicts: List<Conflict>,
+  conflict_count: Int,
+}
 
 fn job_name(i: Int) -> Text { "job-{i.zero_pad(36)}" }
 fn moment_name(i: Int) -> Text { "moment-{i.zero_pad(33)}" }
@@ -35,7 +43,7 @@ fn largest_plan() -> Plan {
   }
 
   Plan {
-    moments: List.filled_by(100, i => Named { name: moment_name(i) }),
+    moments: List.filled_by(100, i => Occasion { name: moment_name(i) }),
     jobs: List.filled_by(200, i => Job { name: job_name(i), note: "🥂".repeat(200) }),
     gaps,
   }
@@ -45,6 +53,11 @@ fn largest_plan() -> Plan {
 fn with_loose_first_job(take plan: Plan) -> Plan {
   plan.jobs[0].name = "napkins"
   plan.gaps.remove(0)
+  plan
+}
+
+fn all_planned(take plan: Plan, time: Str) -> Plan {
+  for edit moment in plan.moments { moment.planned = time }
   plan
 }
 
@@ -121,6 +134,29 @@ fn repeat_the_longest_reply(api: web.Client) {
   }
 }
 
+// The largest plan with every moment planned. Far ahead, that holds back the whole chain. Then the
+// moments are overdue and each job leads straight to the first, so they all hinge on every job.
+fn keep_the_largest_run_sheet(api: web.Client) {
+  id = api.post_json<Event>("/events", `{"title":"A wedding to the minute"}`).id
+  var plan = all_planned(largest_plan(), "2999-12-31T23:59:00Z")
+  _ = timed(api, "PUT", "/events/{id}/plan", json.encode(plan))
+  held = json.decode<Schedule>(timed(api, "GET", "/events/{id}/schedule").body)
+  if held.moments.count(it => it.late_by == 0) != 100 or held.jobs.any(it => it.status != "held") {
+    panic("every moment should be on time, and every job held for it")
+  }
+
+  for edit gap in plan.gaps[..200] { gap.to = moment_name(0) }
+  _ = timed(api, "PUT", "/events/{id}/plan", json.encode(all_planned(plan, "1970-01-01T00:00:00Z")))
+  late = json.decode<Schedule>(timed(api, "GET", "/events/{id}/schedule").body)
+  if late.moments.count(it => it.hinges_on.size == 200) != 100 or late.conflict_count != 0 {
+    panic("every moment should hinge on every job, with no conflict")
+  }
+
+  _ = timed(api, "GET", "/events/{id}/queue")
+  _ = timed(api, "POST", "/events/{id}/claim")
+  _ = timed(api, "POST", "/events/{id}/moments/{moment_name(0)}/delay", `{"minutes":1}`)
+}
+
 fn main() {
   var server = start()
   api = sign_up("ann")
@@ -150,6 +186,12 @@ fn main() {
   _ = timed(api, "PUT", "/events/{id}/plan", json.encode(with_loose_first_job(largest_plan())))
   _ = timed(api, "POST", "/events/{id}/claim")
 
+  // So does a delay, with every moment planned.
+  run_sheet = all_planned(largest_plan(), "2100-01-01T00:00:00Z")
+  _ = timed(api, "PUT", "/events/{id}/plan", json.encode(run_sheet))
+  _ = timed(api, "POST", "/events/{id}/moments/{moment_name(99)}/delay", `{"minutes":1}`)
+
+  keep_the_largest_run_sheet(api)
   repeat_the_longest_reply(api)
   outlast_a_flood(api)
 
