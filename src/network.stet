@@ -47,6 +47,15 @@ pub spec fn is_in_time(time: Int?, minutes: Int, limit: Int?) -> Bool {
   if limit is some(later) { time is some(sooner) and sooner + minutes <= later }
 }
 
+// Whether each point's time is at or before its limit.
+pub spec fn is_within(times: [Int?], limits: [Int?]) -> Bool {
+  times.size == limits.size and every point, limit in limits { is_in_time(times[point], 0, limit) }
+}
+
+pub spec fn is_no_later(times: [Int], limits: [Int]) -> Bool {
+  times.size == limits.size and every point, time in times { time <= limits[point] }
+}
+
 // Whether no open point comes too late. The clock isn't counted, so that such times exist even when
 // the day is impossible.
 pub spec fn Network.is_soon_enough(self, times: [Int?]) -> Bool {
@@ -133,6 +142,12 @@ pub fn Network.earliest(self) -> Earliest {
 // Puts the open points off from these times, by just enough to meet the links. Call this only once
 // `earliest` has succeeded.
 pub fn Network.put_off(self, take times: List<Int>) -> List<Int> {
+  proved require @fits_the_record(times)
+  claim @fits_the_record(result) and @is_late_enough(result) and is_no_later(old times, result)
+  claim every other: List<Int> {
+    if @is_late_enough(other) and is_no_later(old times, other) { is_no_later(result, other) }
+  }
+
   for _ in 0..times.size {
     var is_settled = true
     for link in @links {
@@ -164,6 +179,15 @@ pub fn Network.latest(self) -> List<Int?> {
 
 // Brings the open points forward from these limits, by just enough to meet the links.
 pub fn Network.bring_forward(self, take times: List<Int?>) -> List<Int?> {
+  proved require times.size == @recorded.size and every point, recorded in @recorded {
+    if recorded is not none { times[point] == recorded }
+  }
+
+  claim @is_soon_enough(result) and is_within(result, old times)
+  claim every other: List<Int?> {
+    if @is_soon_enough(other) and is_within(other, old times) { is_within(other, result) }
+  }
+
   for _ in 0..times.size {
     var is_settled = true
     for link in reverse @links {

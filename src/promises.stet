@@ -35,12 +35,28 @@ pub spec fn is_late_enough(event: Event, recorded: [Int?], now: Int, times: [Int
   keeps_clock and keeps_moments and keeps_jobs and keeps_gaps
 }
 
-// Whether each window opens at the very first minute that the plan, the delays and the clock allow.
+// Whether these times put nothing sooner than the plan, the delays, the holds and the clock allow.
+pub spec fn Schedule.allows(self, event: Event, times: [Int]) -> Bool {
+  is_late_enough(event, @recorded(), @now, times)
+    and run_sheet.keeps_holds(event, @recorded(), @deadlines(), times)
+}
+
+// Whether each window opens at the very first minute that's allowed.
 pub spec fn Schedule.opens_exactly(self, event: Event) -> Bool {
   opaque
-  is_late_enough(event, @recorded(), @now, @earliest()) and every other: List<Int> {
+  @allows(event, @earliest()) and every other: List<Int> {
+    if @allows(event, other) { is_no_later(@earliest(), other) }
+  }
+}
+
+// Whether a window that opens past its deadline would open just as late with no planned times.
+pub spec fn Schedule.holds_nothing_too_long(self, event: Event) -> Bool {
+  opaque
+  every other: List<Int> {
     if is_late_enough(event, @recorded(), @now, other) {
-      every point, window in @windows { window.earliest <= other[point] }
+      every point, window in @windows {
+        window.earliest <= other[point] or is_in_time(window.earliest, 0, window.deadline)
+      }
     }
   }
 }
@@ -82,15 +98,26 @@ pub spec fn is_soon_enough(event: Event, recorded: [Int?], times: [Int?]) -> Boo
   keeps_record and keeps_moments and keeps_jobs and keeps_gaps
 }
 
-// Whether each window closes at the very last minute that the plan allows.
+// Whether each deadline is the very last minute that the plan allows.
+pub spec fn Schedule.has_exact_deadlines(self, event: Event) -> Bool {
+  opaque
+  is_soon_enough(event, @recorded(), @deadlines()) and every other: List<Int?> {
+    if is_soon_enough(event, @recorded(), other) { is_within(other, @deadlines()) }
+  }
+}
+
+// Whether these times would be soon enough for the plan, and would put off no planned moment.
+spec fn Schedule.is_punctual(self, event: Event, times: [Int?]) -> Bool {
+  is_soon_enough(event, @recorded(), times)
+    and run_sheet.puts_nothing_off(event.plan, @recorded(), @earliest(), times)
+}
+
+// Whether each window closes at the very last minute that's punctual.
 pub spec fn Schedule.closes_exactly(self, event: Event) -> Bool {
   opaque
-  is_soon_enough(event, @recorded(), @windows.map(window => window.latest))
-    and every other: List<Int?> {
-      if is_soon_enough(event, @recorded(), other) {
-        every point, window in @windows { is_in_time(other[point], 0, window.latest) }
-      }
-    }
+  @is_punctual(event, @latest()) and every other: List<Int?> {
+    if @is_punctual(event, other) { is_within(other, @latest()) }
+  }
 }
 
 // Whether these times meet every requirement that involves something still to come, apart from the
@@ -315,6 +342,8 @@ pub spec fn are_spoiled(spoiled: [Breach?]) -> [Bool] { spoiled.map(it => it is 
 
 pub spec fn Schedule.recorded(self) -> [Int?] { @windows.map(window => window.recorded) }
 pub spec fn Schedule.earliest(self) -> [Int] { @windows.map(window => window.earliest) }
+pub spec fn Schedule.latest(self) -> [Int?] { @windows.map(window => window.latest) }
+pub spec fn Schedule.deadlines(self) -> [Int?] { @windows.map(window => window.deadline) }
 
 spec fn Schedule.is_open(self, point: Int) -> Bool {
   @windows.get(point) is some(window) and window.recorded is none
@@ -344,5 +373,24 @@ proof fn is_no_sooner(event: Event, network: Network, spoiled: [Breach?], other:
   prove every point, time in network.recorded {
     other.recorded[point] == time
       or (other.recorded[point] is none and time is some(past) and past <= network.now)
+  }
+}
+
+// A day has a conflict just when no timetable works, whatever its holds have done to its windows.
+proof fn conflicts_are_just(day: Schedule, event: Event) {
+  require day.opens_exactly(event), day.holds_nothing_too_long(event)
+  require day.has_exact_deadlines(event), day.recorded().first() == some(some(0))
+  require day.has_every_overshoot(event), day.has_only_overshoots(event), day.lists_the_worst()
+  claim if day.conflicts.is_empty() { day.is_workable(event, day.earliest()) }
+  claim if not day.conflicts.is_empty() {
+    every times: List<Int> { not day.is_workable(event, times) }
+  }
+
+  if day.overshoots.first() is some(worst) {
+    limit = worst.link
+    prove not is_in_time(day.windows[limit.from].earliest, 0, day.windows[limit.from].deadline)
+    prove every times: List<Int> {
+      if is_late_enough(event, day.recorded(), day.now, times) { shortfall(limit, times) > 0 }
+    }
   }
 }

@@ -40,6 +40,21 @@ pub spec fn is_by_urgency(plan: Plan, windows: [Window], queue: [Size]) -> Bool 
   }
 }
 
+// Whether jobs with the same latest start have the nearest deadline first, and those with none
+// last.
+pub spec fn breaks_ties_by_deadline(plan: Plan, windows: [Window], queue: [Size]) -> Bool {
+  opaque
+  every later in 0..queue.size {
+    every sooner in 0..later {
+      first = windows.get(plan.start_point(queue[sooner]))
+      second = windows.get(plan.start_point(queue[later]))
+      if first?.latest == second?.latest and second?.deadline is some(limit) {
+        first?.deadline is some(nearer) and nearer <= limit
+      }
+    }
+  }
+}
+
 // Returns the jobs on offer. Of those that are equally urgent, the nearer deadline comes first, and
 // then they stay in the plan's order.
 pub fn of(plan: Plan, windows: [Window], now: Int) -> List<Size> {
@@ -53,6 +68,7 @@ pub fn of(plan: Plan, windows: [Window], now: Int) -> List<Size> {
   }
 
   claim is_by_urgency(plan, windows, result)
+  claim breaks_ties_by_deadline(plan, windows, result)
 
   var ready = List<Size>()
   for job in 0..plan.jobs.size {

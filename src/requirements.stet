@@ -108,6 +108,14 @@ pub spec fn is_gap(link: Link, gap: Gap) -> Bool {
   }
 }
 
+// Whether the network has every link that the plan and the delays ask for.
+pub spec fn has_all(network: Network, plan: Plan, delays: Map<Text, Int>) -> Bool {
+  (links, recorded) = (network.links, network.recorded)
+  (every i, moment in plan.moments { has_moment(links, moment, 1 + i, delays, recorded) })
+    and (every i, job in plan.jobs { has_job(links, job, plan.start_point(i), recorded) })
+    and every gap in plan.gaps { has_gap(links, gap) }
+}
+
 pub spec fn has_moment(
   links: [Link],
   moment: Occasion,

@@ -3,7 +3,8 @@
 part promises
 
 import ./network {
-  Breach, Conflict, Earliest, Link, Network, is_fact, is_in_time, is_worst_first, origin, shortfall,
+  Breach, Conflict, Earliest, Link, Network, is_fact, is_in_time, is_no_later, is_within,
+  is_worst_first, origin, shortfall,
 }
 import ./plan { Plan }
 import ./queue
@@ -34,6 +35,8 @@ const max_listed_conflicts = 20
 pub fn of(event: Event, now: Int) -> Schedule {
   claim result.now == now and result.windows.size == event.plan.point_count()
   claim result.opens_exactly(event)
+  claim result.holds_nothing_too_long(event)
+  claim result.has_exact_deadlines(event)
   claim result.closes_exactly(event)
   claim if result.conflicts.is_empty() { result.is_workable(event, result.earliest()) }
 
@@ -57,6 +60,7 @@ pub fn of(event: Event, now: Int) -> Schedule {
   }
 
   claim queue.is_by_urgency(event.plan, result.windows, result.queue)
+  claim queue.breaks_ties_by_deadline(event.plan, result.windows, result.queue)
   claim leaves_nothing_stale(event.plan, result.recorded(), result.earliest())
   claim wastes_nothing(event, now, result.spoiled)
   claim follows_the_records(event, result.recorded(), are_spoiled(result.spoiled))
@@ -115,6 +119,7 @@ pub fn of(event: Event, now: Int) -> Schedule {
 
     day = completed(event, network, earliest, spoiled)
     prove day.recorded() == network.recorded
+    proof conflicts_are_just(day, event)
     return day
   }
 }
@@ -135,6 +140,13 @@ fn completed(
   take spoiled: List<Breach?>,
 ) -> Schedule {
   proved require network.explains(earliest)
+  proved require network.fits_the_record(earliest.times) and network.is_late_enough(earliest.times)
+  proved require every other: List<Int> {
+    if network.is_late_enough(other) { is_no_later(earliest.times, other) }
+  }
+
+  proved require leaves_nothing_stale(event.plan, network.recorded, earliest.times)
+  proved require requirements.has_all(network, event.plan, event.delays)
   proved require is_late_enough(event, network.recorded, network.now, earliest.times)
   proved require follows_the_records(event, network.recorded, are_spoiled(spoiled))
   proved require every link in network.links {
@@ -143,7 +155,10 @@ fn completed(
 
   claim result.now == network.now and result.spoiled == old spoiled
   claim result.recorded() == network.recorded
-  claim result.earliest() == earliest.times
+  claim leaves_nothing_stale(event.plan, result.recorded(), result.earliest())
+  claim result.opens_exactly(event)
+  claim result.holds_nothing_too_long(event)
+  claim result.has_exact_deadlines(event)
   claim result.closes_exactly(event)
   claim every conflict in result.conflicts { result.is_true_conflict(event, conflict) }
   claim result.has_every_overshoot(event)
@@ -154,6 +169,7 @@ fn completed(
   plan = settling.binding_plan(event, network.recorded)
   binding = requirements.network_of(plan, event.delays, network.recorded, network.now)
   deadlines = binding.latest()
+  prove is_soon_enough(event, network.recorded, deadlines)
   held = run_sheet.held(event, network, earliest.times, deadlines)
   latest = run_sheet.hurried(event, binding, held, deadlines)
   windows = List.filled_by(deadlines.size, point => {
@@ -190,7 +206,19 @@ fn completed(
   }
 
   prove day.recorded() == network.recorded
-  prove day.windows.map(window => window.deadline) == deadlines
+  prove day.earliest() == held
+  prove day.latest() == latest
+  prove day.deadlines() == deadlines
+  prove is_late_enough(event, network.recorded, network.now, held)
+
+  // A hold stops at the deadline, so each limit is overshot by just what it would be without one.
+  prove every link in binding.links {
+    if network.is_open(link.from)
+        and (shortfall(link, held) > 0 or shortfall(link, earliest.times) > 0) {
+      not network.is_open(link.to) and shortfall(link, held) == shortfall(link, earliest.times)
+    }
+  }
+
   prove every link in binding.links { day.is_binding(event, link) }
   prove every link in binding.links { day.counts(link.from, link.to, link.minutes) }
   prove day.conflicts.size == min(day.overshoots.size, 20)
