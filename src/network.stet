@@ -2,8 +2,6 @@
 // nothing of jobs or staff. Times are whole minutes since 1970.
 part conflicts
 
-import graph { Graph }
-
 // This point is always at time 0, so a link from it is an earliest time, and one to it a latest.
 pub const origin = 0
 
@@ -204,14 +202,116 @@ pub fn Network.bring_forward(self, take times: List<Int?>) -> List<Int?> {
   panic("the links are circular, which `earliest` would have reported")
 }
 
-// Returns a graph that leads from each open point to those that have no minute to spare for it.
-pub fn Network.tight_links(self, times: [Int]) -> Graph {
-  var edges = List<(Int, Int)>()
+// Whether the link has no minute to spare, so that its `to` would move with its `from`.
+pub spec fn Network.is_tight(self, link: Link, times: [Int]) -> Bool {
+  @is_open(link.to) and shortfall(link, times) == 0
+}
+
+// Whether the day could go as `other` has it, with no point sooner than at these times.
+pub spec fn Network.is_a_slip(self, times: [Int], other: [Int]) -> Bool {
+  @fits_the_record(other) and @is_late_enough(other) and is_no_later(times, other)
+}
+
+// Whether `goal` can't keep to its time, if `point` is later than its own.
+pub spec fn Network.drags(self, times: [Int], point: Int, goal: Int) -> Bool {
+  every other: Times {
+    if @is_a_slip(times, other.at) and other.is_after(times, point) { other.is_after(times, goal) }
+  }
+}
+
+// A time for each point, however large. Only claims use it.
+pub spec data Times { at: List<Int> }
+
+pub spec fn Times.is_after(self, times: [Int], point: Int) -> Bool {
+  (@at.get(point) else 0) > (times.get(point) else 0)
+}
+
+// Returns, by point, where its tight links come from.
+pub fn Network.tight_sources(self, times: [Int]) -> List<List<Size>> {
+  require times.size == @recorded.size
+  claim @are_tight_sources(result, times)
+
+  var sources = List.filled(times.size, List<Size>())
   for link in @links {
     if @is_open(link.to) and times[link.from] + link.minutes == times[link.to] {
-      edges.push((link.to, link.from))
+      sources[link.to].push(link.from)
     }
   }
 
-  Graph.from_edges(times.size, edges) else panic("each link is between two of the points")
+  sources
+}
+
+pub spec fn Network.are_tight_sources(self, sources: [List<Size>], times: [Int]) -> Bool {
+  sources.size == @recorded.size
+    and (every link in @links {
+      if @is_tight(link, times) { sources[link.to].has(link.from) }
+    })
+    and every to, points in sources {
+      every from in points {
+        any link in @links {
+          link.from == from and link.to == to and @is_tight(link, times)
+        }
+      }
+    }
+}
+
+// Returns, by point, whether a chain of tight links leads from it to `goal`.
+pub fn Network.dragging(self, goal: Size, times: [Int], sources: [List<Size>]) -> List<Bool> {
+  proved require goal < @recorded.size and @fits_the_record(times) and @is_late_enough(times)
+  proved require @are_tight_sources(sources, times)
+  claim result.size == times.size and every point, is_found in result {
+    if @is_open(point) { is_found == @drags(times, point, goal) }
+  }
+
+  var is_found = List.filled(times.size, false), to_visit: List<Size> = [goal]
+  is_found[goal] = true
+  while to_visit.pop() is some(point) {
+    invariant is_found.size == times.size and is_found[goal]
+    invariant every it in to_visit { it < times.size and is_found[it] }
+    invariant every it, found in is_found {
+      if found {
+        @drags(times, it, goal)
+          and (to_visit.has(it) or every from in sources[it] { is_found[from] })
+      }
+    }
+
+    prove @drags(times, point, goal)
+    for done, from in sources[point] {
+      invariant is_found.size == times.size and is_found[goal]
+      invariant every it in to_visit { it < times.size and is_found[it] }
+      invariant every it, found in is_found {
+        if found { @drags(times, it, goal) }
+      }
+
+      invariant every at in 0..done { is_found[sources[point][at]] }
+      invariant every it, found in is_found {
+        if found and it != point and not to_visit.has(it) {
+          every other in sources[it] { is_found[other] }
+        }
+      }
+
+      prove @drags(times, from, point)
+      if not is_found[from] {
+        is_found[from] = true
+        to_visit.push(from)
+      }
+    }
+  }
+
+  // All the other open points could slip by a minute together, and leave the goal where it is.
+  spec slipped = Times {
+    at: range_list(0, times.size)
+      .map(it => times[it] + if is_found[it] or not @is_open(it) { 0 } else { 1 }),
+  }
+
+  prove every link in @links {
+    if @is_tight(link, times) and is_found[link.to] { is_found[link.from] }
+  }
+
+  prove @is_a_slip(times, slipped.at) and not slipped.is_after(times, goal)
+  prove every it, found in is_found {
+    if @is_open(it) and not found { slipped.is_after(times, it) }
+  }
+
+  is_found
 }

@@ -120,6 +120,39 @@ pub spec fn Schedule.closes_exactly(self, event: Event) -> Bool {
   }
 }
 
+// Whether each unconfirmed planned moment hinges on just those jobs on offer that would put it off
+// by starting late, and those in progress that would by finishing late. No other moment hinges on
+// any.
+pub spec fn Schedule.hinges_exactly(self, event: Event) -> Bool {
+  opaque
+  plan = event.plan
+  @hinges.size == plan.moments.size and every i, moment in plan.moments {
+    every job: Size {
+      start = 1 + plan.moments.size + 2 * job
+      is_in_progress = not @is_open(start) and @is_open(start + 1)
+      @hinges[i].has(job)
+        == (moment.planned is not none
+          and @is_open(1 + i)
+          and ((@queue.has(job) and @would_put_off(event, start, 1 + i))
+            or (is_in_progress and @would_put_off(event, start + 1, 1 + i))))
+    }
+  }
+}
+
+// Whether `moment` can't be at its earliest time, if `point` is after its own.
+spec fn Schedule.would_put_off(self, event: Event, point: Int, moment: Int) -> Bool {
+  every times: Times {
+    if @could_slip_to(event, times.at) and times.is_after(@earliest(), point) {
+      times.is_after(@earliest(), moment)
+    }
+  }
+}
+
+// Whether these times are late enough for the plan, and none is before its window opens.
+spec fn Schedule.could_slip_to(self, event: Event, times: [Int]) -> Bool {
+  is_late_enough(event, @recorded(), @now, times) and is_no_later(@earliest(), times)
+}
+
 // Whether these times meet every requirement that involves something still to come, apart from the
 // deadlines of settled gaps.
 pub spec fn Schedule.is_workable(self, event: Event, times: [Int]) -> Bool {

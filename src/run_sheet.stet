@@ -105,20 +105,41 @@ pub fn hurried(event: Event, network: Network, earliest: [Int], deadlines: [Int?
 
 // Returns, by moment, the jobs on offer or in progress that have no minute to spare for it.
 pub fn hinges(plan: Plan, network: Network, earliest: [Int], offered: [Size]) -> List<List<Size>> {
+  proved require network.recorded.size == plan.point_count()
+  proved require network.fits_the_record(earliest) and network.is_late_enough(earliest)
+  proved require every job in offered {
+    job < plan.jobs.size and network.is_open(plan.start_point(job))
+  }
+
+  claim result.size == plan.moments.size
+  claim every i, jobs in result {
+    every job: Size {
+      jobs.has(job)
+        == (plan.moments[i].planned is not none
+          and network.is_open(1 + i)
+          and job < plan.jobs.size
+          and next_step(plan, network, offered, job) is some(step)
+          and network.drags(earliest, step, 1 + i))
+    }
+  }
+
   steps = List.filled_by(plan.jobs.size, job => next_step(plan, network, offered, job))
-  tight = network.tight_links(earliest)
-  List.filled_by(plan.moments.size, i => {
+  sources = network.tight_sources(earliest)
+  var by_moment = List<List<Size>>()
+  for i, moment in plan.moments {
     point = plan.moment_point(i)
     var jobs = List<Size>()
-    if plan.moments[i].planned is none or not network.is_open(point) { return jobs }
-
-    is_tight = tight.reached([point])
-    for job, step in steps {
-      if step is some(next) and is_tight[next] { jobs.push(job) }
+    if moment.planned is not none and network.is_open(point) {
+      is_dragging = network.dragging(point, earliest, sources)
+      for job, step in steps {
+        if step is some(next) and is_dragging[next] { jobs.push(job) }
+      }
     }
 
-    jobs
-  })
+    by_moment.push(jobs)
+  }
+
+  by_moment
 }
 
 // Returns the point that the staff could be chased for: a start that's on offer, or the finish of a

@@ -3,7 +3,7 @@
 part promises
 
 import ./network {
-  Breach, Conflict, Earliest, Link, Network, is_fact, is_in_time, is_no_later, is_within,
+  Breach, Conflict, Earliest, Link, Network, Times, is_fact, is_in_time, is_no_later, is_within,
   is_worst_first, origin, shortfall,
 }
 import ./plan { Plan }
@@ -38,6 +38,7 @@ pub fn of(event: Event, now: Int) -> Schedule {
   claim result.holds_nothing_too_long(event)
   claim result.has_exact_deadlines(event)
   claim result.closes_exactly(event)
+  claim result.hinges_exactly(event)
   claim if result.conflicts.is_empty() { result.is_workable(event, result.earliest()) }
 
   claim if not result.conflicts.is_empty() {
@@ -160,6 +161,7 @@ fn completed(
   claim result.holds_nothing_too_long(event)
   claim result.has_exact_deadlines(event)
   claim result.closes_exactly(event)
+  claim result.hinges_exactly(event)
   claim every conflict in result.conflicts { result.is_true_conflict(event, conflict) }
   claim result.has_every_overshoot(event)
   claim result.has_only_overshoots(event)
@@ -210,6 +212,16 @@ fn completed(
   prove day.latest() == latest
   prove day.deadlines() == deadlines
   prove is_late_enough(event, network.recorded, network.now, held)
+
+  prove every times: Times {
+    day.could_slip_to(event, times.at) == network.is_a_slip(held, times.at)
+  }
+
+  prove every point in 0..held.size {
+    every goal in 0..held.size {
+      day.would_put_off(event, point, goal) == network.drags(held, point, goal)
+    }
+  }
 
   // A hold stops at the deadline, so each limit is overshot by just what it would be without one.
   prove every link in binding.links {
