@@ -120,6 +120,52 @@ pub spec fn Schedule.closes_exactly(self, event: Event) -> Bool {
   }
 }
 
+// Whether each planned moment comes no later than the schedule expects it.
+spec fn Schedule.keeps_to_time(self, event: Event, times: Times) -> Bool {
+  every i, moment in event.plan.moments {
+    if moment.planned is not none { not times.is_after(@earliest(), 1 + i) }
+  }
+}
+
+// What a latest time is for: at any minute of its window, a point need put off no planned moment.
+pub proof fn the_window_puts_nothing_off(day: Schedule, event: Event, point: Size, minute: Int) {
+  require day.opens_exactly(event), day.closes_exactly(event), day.is_open(point)
+  require day.windows[point].earliest <= minute, is_in_time(minute, 0, day.windows[point].latest)
+  claim any times: Times {
+    day.could_slip_to(event, times.at)
+      and times.at.get(point) == minute
+      and day.keeps_to_time(event, times)
+  }
+
+  // Everything slips by as much as the point does, or until its window closes.
+  slip = minute - day.windows[point].earliest
+  times = Times {
+    at: day.windows.map(window => {
+      later = window.earliest + slip
+      max(window.earliest, min(later, window.latest else later))
+    }),
+  }
+
+  prove day.could_slip_to(event, times.at)
+  prove times.at.get(point) == minute and day.keeps_to_time(event, times)
+}
+
+// And it's no sooner than it has to be: any later would put one off, or pass the point's deadline.
+pub proof fn any_later_does_harm(day: Schedule, event: Event, point: Size, times: List<Int>) {
+  require day.has_exact_deadlines(event), day.closes_exactly(event), day.could_slip_to(event, times)
+  require point < times.size, not is_in_time(times[point], 0, day.windows[point].latest)
+  claim not day.keeps_to_time(event, Times { at: times })
+    or not is_in_time(times[point], 0, day.windows[point].deadline)
+
+  cut = range_list(0, times.size)
+    .map(it => some(min(times[it], day.windows[it].deadline else times[it])))
+  prove is_soon_enough(event, day.recorded(), cut)
+  if day.keeps_to_time(event, Times { at: times }) {
+    prove day.is_punctual(event, cut)
+    prove is_within(cut, day.latest())
+  }
+}
+
 // Whether each unconfirmed planned moment hinges on just those jobs on offer that would put it off
 // by starting late, and those in progress that would by finishing late. No other moment hinges on
 // any.
