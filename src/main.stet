@@ -62,7 +62,7 @@ fn main() {
 
   http_config = http.Config {
     max_body: 65_536,
-    max_kept_response: 8 << 20,  // A schedule with 20 of the longest conflicts can be about 4 MB.
+    max_kept_response: 8 << 20,  // The longest conflicts and `hinges_on` come to about 5 MB.
     logged_params: ["id"],       // The log shows each write's :id, so it mustn't be a secret.
   }
 
