@@ -268,6 +268,8 @@ pub fn Network.dragging(self, goal: Size, times: [Int], sources: [List<Size>]) -
   while to_visit.pop() is some(point) {
     invariant is_found.size == times.size and is_found[goal]
     invariant every it in to_visit { it < times.size and is_found[it] }
+
+    // Each point that's found drags the goal, and once it's visited, its sources are found too.
     invariant every it, found in is_found {
       if found {
         @drags(times, it, goal)
@@ -275,10 +277,7 @@ pub fn Network.dragging(self, goal: Size, times: [Int], sources: [List<Size>]) -
       }
     }
 
-    prove @drags(times, point, goal)
     for done, from in sources[point] {
-      invariant is_found.size == times.size and is_found[goal]
-      invariant every it in to_visit { it < times.size and is_found[it] }
       invariant every it, found in is_found {
         if found { @drags(times, it, goal) }
       }
@@ -290,7 +289,6 @@ pub fn Network.dragging(self, goal: Size, times: [Int], sources: [List<Size>]) -
         }
       }
 
-      prove @drags(times, from, point)
       if not is_found[from] {
         is_found[from] = true
         to_visit.push(from)

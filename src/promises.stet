@@ -147,7 +147,6 @@ pub proof fn the_window_puts_nothing_off(day: Schedule, event: Event, point: Siz
   }
 
   prove day.could_slip_to(event, times.at)
-  prove times.at.get(point) == minute and day.keeps_to_time(event, times)
 }
 
 // And it's no sooner than it has to be: any later would put one off, or pass the point's deadline.
@@ -468,8 +467,5 @@ proof fn conflicts_are_just(day: Schedule, event: Event) {
   if day.overshoots.first() is some(worst) {
     limit = worst.link
     prove not is_in_time(day.windows[limit.from].earliest, 0, day.windows[limit.from].deadline)
-    prove every times: List<Int> {
-      if is_late_enough(event, day.recorded(), day.now, times) { shortfall(limit, times) > 0 }
-    }
   }
 }

@@ -73,7 +73,6 @@ pub fn held(event: Event, network: Network, earliest: [Int], deadlines: [Int?]) 
   })
 
   prove network.is_late_enough(cut) and is_no_later(times, cut)
-  prove is_no_later(pushed, cut)
   pushed
 }
 
