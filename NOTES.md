@@ -11,7 +11,7 @@ SPEC.md is a brief, so this was decided here. The owner may want another answer.
   planned time and its `deadline`.
 - **Does a moment hinge on a job whose extra minute would only reach it by spoiling another job?** No.
   `hinges_on` follows gaps and the jobs' minutes, and doesn't foresee a redo. Such a job is already at
-  its `deadline`.
+  or past its `deadline`.
 
 ## Rules that must always hold
 1. No job is offered before its earliest start, with planned times counted, or before what it follows
