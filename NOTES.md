@@ -3,21 +3,17 @@
 ## Open questions about the spec
 SPEC.md is a brief, so this was decided here. The owner may want another answer.
 
-- **May starting a job lift the deadline that a moment was held to?** Yes. Say a job's own `latest` and
-  a `max` from its finish give a moment a deadline before its planned time. Once the job starts it may
-  run long, so that deadline goes, and the moment goes back to its planned time, with whatever follows
-  it. That happens whenever the job starts, even at its latest start, so it's an exception to rule 12.
-  The moment could be kept at its old deadline instead, but it would then be expected before both its
-  planned time and its `deadline`.
-- **Does a moment hinge on a job whose extra minute would only reach it by spoiling another job?** No.
-  `hinges_on` follows gaps and the jobs' minutes, and doesn't foresee a redo. Such a job is already at
-  or past its `deadline`.
+- **What becomes of the recorded times of a cancelled job?** They stay. The ticket asks that nothing
+  the event shows mentions the job, but once someone has claimed it that clashes with rule 3, which
+  wins. So `GET /events/:id/records` still lists its attempts, with their times. The rest of the
+  ticket holds: the job leaves the plan, the schedule and the queue, and a later job of that name starts
+  afresh. The owner could instead have such a job refused, or make an exception to rule 3.
 
 ## Rules that must always hold
 1. No job is offered before its earliest start, with planned times counted, or before what it follows
    has happened.
 2. Of the jobs on offer, the one with the nearest latest start comes first, with planned times counted.
-3. Recorded times never move.
+3. Recorded times never move, and cancelling a job removes none.
 4. An impossible schedule is reported, and every conflict listed is a chain of gaps that really does
    conflict, to the minute.
 5. A spoiled preparation is ordered redone, and one that's still good isn't.
@@ -27,8 +23,10 @@ SPEC.md is a brief, so this was decided here. The owner may want another answer.
 9. Every limit that can't be met is counted, and none is left off the list for a smaller one.
 10. A redo is never blamed for a settled gap, and every other requirement still binds it.
 11. A planned time never spoils a job, makes a day impossible, or changes a conflict.
-12. Starting a job at its latest start puts off no planned moment. A minute later would put one off,
-    or pass its deadline.
+12. Starting a job at its latest start puts off no planned moment, except by lifting the deadline that
+    the moment was held to (see below). A minute later would put one off, or pass its deadline.
+13. A cancelled job is never offered, holds nothing back and is in no conflict, until a plan has it again.
+14. Cancelling a job leaves the delays and the rest of the plan as they were, in the same order.
 
 ## Other rules
 - The queue carries on when the day is impossible, with the overdue jobs first.
@@ -46,6 +44,12 @@ SPEC.md is a brief, so this was decided here. The owner may want another answer.
   new plan gives the moment another planned time.
 - A moment that's held to a deadline, to keep a job fresh, goes back to its planned time if the job
   spoils anyway.
+- Starting a job can lift the deadline that a moment was held to. Say the job's own `latest` and a `max`
+  from its finish give the moment a deadline before its planned time. Once the job starts it may run
+  long, so that deadline goes, and the moment goes back to its planned time, with whatever follows it.
+  That happens whenever the job starts, even at its latest start.
+- `hinges_on` follows gaps and the jobs' minutes, and doesn't foresee a redo. So a moment doesn't hinge
+  on a job whose extra minute would only reach it by spoiling another job.
 - Confirming a moment says that it has happened. It can be dated back, but not ahead, and it's final.
 - Each member of staff has 1,000 claims at an event. Five who all use them fill its 5,000 records, and
   a full event can only be replaced.
@@ -60,6 +64,8 @@ SPEC.md is a brief, so this was decided here. The owner may want another answer.
   order to redo it is final.
 - A job stays with someone who leaves the staff, until the manager finishes or releases it.
 - Delays and records go by name. A new plan keeps the delays of the moments that it still has. It
-  keeps every record, so a job that's dropped and later put back is still done.
+  keeps every record, so a job that's dropped and later put back is still done, unless it was cancelled.
+- A job can be cancelled whatever its status. Whoever has it loses it, and can't finish or release it.
+  Its attempts still count toward the limits on records and claims.
 - If the server's clock is set back, a job can't be finished until the clock reaches its start again.
   Times that were already recorded still count, and can spoil other jobs.
