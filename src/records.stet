@@ -3,7 +3,7 @@ import error
 import server/store
 
 // Why an attempt no longer counts. Its times stay on record.
-pub type Discard = released | spoiled
+pub type Discard = released | spoiled | cancelled
 
 // One go at a job, by the member whose id is `by`.
 pub data Attempt {
@@ -12,6 +12,8 @@ pub data Attempt {
   started: Int,
   finished: Int? = none,
   discarded: Discard? = none,
+  // If so, it has nothing to do with a later job of the same name, even if it had spoiled.
+  job_was_cancelled: Bool = false,
 }
 
 pub type Records {
@@ -44,10 +46,12 @@ fn Attempt.keeps_times_of(self, was: Attempt) -> Bool {
     and (was.finished is none or @finished == was.finished)
 }
 
-// Whether each attempt that had been discarded `earlier` still is, and for the same reason.
+// Whether each attempt that had been discarded `earlier` still is, and for the same reason, and no
+// cancellation has been undone.
 pub fn Records.keeps_discards_of(self, earlier: Records) -> Bool {
   earlier.attempts.size <= @attempts.size and every i, was in earlier.attempts {
-    was.discarded is none or @attempts[i].discarded == was.discarded
+    (was.discarded is none or @attempts[i].discarded == was.discarded)
+      and (not was.job_was_cancelled or @attempts[i].job_was_cancelled)
   }
 }
 
@@ -170,8 +174,17 @@ pub fn Records.discard_spoiled(edit self, job: Str) {
   @attempts[index].discarded = :spoiled
 }
 
+// Leaves the job's attempts on record, but lets a later job of that name start afresh.
+pub fn Records.cancel(edit self, job: Str) {
+  for edit attempt in @attempts {
+    if attempt.job != job { continue }
+    attempt.job_was_cancelled = true
+    if attempt.discarded is none { attempt.discarded = :cancelled }
+  }
+}
+
 pub fn Records.has_spoiled(self, job: Str) -> Bool {
-  @attempts.any(attempt => attempt.job == job and attempt.discarded == :spoiled)
+  @attempts.any(it => it.job == job and it.discarded == :spoiled and not it.job_was_cancelled)
 }
 
 fn Records.find_in_progress(self, job: Str) -> Size {

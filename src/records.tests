@@ -45,6 +45,25 @@ test "a discarded attempt never counts again" {
   expect rule_broken_by([spoiled], [by_sam]) == rule
   expect rule_broken_by([spoiled], [Attempt { ..by_sam, discarded: :released }]) == rule
   expect rule_broken_by([spoiled], [spoiled, by_tia]) is none
+
+  cancelled = Attempt { ..spoiled, job_was_cancelled: true }
+  expect rule_broken_by([cancelled], [spoiled]) == rule
+  expect rule_broken_by([spoiled], [cancelled]) is none
+}
+
+test "a cancelled job's attempts keep their times, and stop counting" {
+  (spoiled, done) = (Attempt { ..by_sam, discarded: :spoiled }, Attempt { ..by_tia, finished: 9 })
+  other = Attempt { ..by_sam, job: "clear" }
+  var records = Records { attempts: [spoiled, other, done] }
+  records.cancel("pour")
+  expect records.attempts == [
+    Attempt { ..spoiled, job_was_cancelled: true },
+    other,
+    Attempt { ..done, discarded: :cancelled, job_was_cancelled: true },
+  ]
+
+  expect records.current("pour") is none and not records.has_spoiled("pour")
+  expect rule_broken_by([spoiled, other, done], records.attempts) is none
 }
 
 // How an attempt may stand. One that counts needs a job of its own.

@@ -18,6 +18,7 @@ pub spec fn is_settled(event: Event, recorded: [Int?], gap: Gap) -> Bool {
 
   was_met = any attempt in event.records.attempts {
     attempt.job == planned.name
+      and not attempt.job_was_cancelled
       and (attempt.discarded == :spoiled
         or (attempt.discarded is none and recorded.get(start) is some(none)))
       and (if gap.from == start { some(attempt.started) } else { attempt.finished }) is some(time)
@@ -58,6 +59,7 @@ fn still_binds(event: Event, recorded: [Int?], gap: Gap) -> Bool {
     // Until the order to redo is final, the attempt isn't discarded, but its times don't count.
     is_spoiled = if attempt.discarded is some(why) { why is :spoiled } else { redo_started is none }
     if not is_spoiled or attempt.job != plan.jobs[job].name { continue }
+    if attempt.job_was_cancelled { continue }
 
     time = if gap.from == plan.start_point(job) { some(attempt.started) } else { attempt.finished }
     if gap.is_met_by(happened - (time else continue)) { return false }
