@@ -28,6 +28,7 @@ fn set_up_customer(name: Str) -> Customer {
       (waiter, "DELETE /events/:id"),
       (waiter, "POST PUT /events/:id/staff /events/:id/plan"),
       (waiter, "/events/:id/moments/*"),
+      (waiter, "DELETE /events/:id/jobs/:name"),
     ],
     leavers: [(spare, spare.new_request("POST", "/logout", "")), (temp, dismissal)],
   }

@@ -77,6 +77,23 @@ pub fn Plan.point_name(self, point: Size) -> Text {
   "{@jobs[job].name}.{if point == @start_point(job) { "start" } else { "finish" }}"
 }
 
+// Returns the plan without this job, or any gap from or to it. Later points move up by its two.
+pub fn Plan.without_job(self, job: Size) -> Plan {
+  require job < @jobs.size
+
+  start = @start_point(job)
+  kept = @gaps.filter(gap => @job_at(gap.from) != job and @job_at(gap.to) != job)
+  gaps =
+    kept.map(gap => Gap { ..gap, from: moved_up(gap.from, start), to: moved_up(gap.to, start) })
+  var jobs = copy @jobs
+  _ = jobs.remove(job)
+  Plan { moments: copy @moments, jobs, gaps }
+}
+
+fn moved_up(point: Size, removed_start: Size) -> Size {
+  if point > removed_start + 1 { point - 2 } else { point }
+}
+
 // A plan as callers send and receive it, whose gaps name their points.
 pub data Draft is Json { moments: DraftMoments = [], jobs: DraftJobs = [], gaps: DraftGaps = [] }
 pub data DraftGap { from: Text, to: Text, min: Minutes = 0, max: Minutes? = none }

@@ -81,6 +81,8 @@ pub fn Party.confirm(self, moment: Str, at: Str? = none) -> Reply {
   @manager.post("{@path}/moments/{moment}/confirm", body)
 }
 
+pub fn Party.cancel(self, job: Str) -> Reply { @manager.delete("{@path}/jobs/{job}") }
+
 // `action` is "claim", "finish" or "release".
 pub fn Party.work(self, client: TestClient, action: Str, job: Str) -> Reply {
   client.post("{@path}/jobs/{job}/{action}", "")

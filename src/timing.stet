@@ -18,6 +18,7 @@ pub fn add_routes(edit router: http.Router<Text>) {
   router.write("POST /events/:id/moments/:name/delay", delay)
   router.write("DELETE /events/:id/moments/:name/delay", withdraw_delay)
   router.write("POST /events/:id/moments/:name/confirm", confirm)
+  router.write("DELETE /events/:id/jobs/:name", cancel)
 }
 
 fn show_schedule(caller: SignedIn<Text>, request: Request, id: Str) -> ScheduleReply {
@@ -34,6 +35,23 @@ fn show_records(caller: SignedIn<Text>, request: Request, id: Str) -> RecordsRep
   })
 }
 
+// `change` is given the event and the minute.
+fn change_day(
+  caller: SignedIn<Text>,
+  request: Request,
+  id: Str,
+  change: fn(edit Event, Int) fails error.Error,
+) -> Response {
+  access.write(caller, request, id, (state, tx) => {
+    var event = access.event(state, access.writer_for(tx), id, :manager)
+    now = times.minute_of(tx.now)
+    change(edit event, now)
+    reply = replies.whole(event, schedule.of(event, now))
+    state.save_event(id, event)
+    http.json_of(200, reply)
+  })
+}
+
 // `change` is given the event, the index of the moment that's named, and the minute.
 fn change_moment(
   caller: SignedIn<Text>,
@@ -42,14 +60,9 @@ fn change_moment(
   name: Str,
   change: fn(edit Event, Size, Int) fails error.Error,
 ) -> Response {
-  access.write(caller, request, id, (state, tx) => {
-    var event = access.event(state, access.writer_for(tx), id, :manager)
-    now = times.minute_of(tx.now)
+  change_day(caller, request, id, (event, now) => {
     moment = error.found(event.plan.find_moment(name))
     change(edit event, moment, now)
-    reply = replies.whole(event, schedule.of(event, now))
-    state.save_event(id, event)
-    http.json_of(200, reply)
   })
 }
 
@@ -89,4 +102,15 @@ fn confirm(
   change_moment(caller, request, id, name, (event, _, now) => {
     event.records.confirm(name, seen.at?.minutes else now, now)
   })
+}
+
+fn cancel(caller: SignedIn<Text>, request: Request, id: Str, name: Str) -> Response {
+  change_day(caller, request, id, (event, _) => cancel_job(edit event, name))
+}
+
+// Takes a job out of the plan. Any times that were recorded for it stay, as they never move.
+pub fn cancel_job(edit event: Event, name: Str) {
+  job = error.found(event.plan.find_job(name))
+  event.plan = event.plan.without_job(job)
+  event.records.cancel(name)
 }

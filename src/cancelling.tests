@@ -1,0 +1,151 @@
+// Cancelling a job, as the manager and the staff see it.
+import json
+import server/scenarios { power_loss, start }
+import ./plan { Draft }
+import ./scenes { Party, in_short, move_clock_to, party_with, shortfalls, sign_up, with_server }
+
+const evening_plan: Str = `
+  {"moments": [{"name": "dinner", "planned": "2027-03-01T19:20:00Z"},
+               {"name": "toast", "planned": "2027-03-01T20:00:00Z"}],
+   "jobs": [{"name": "jugs", "minutes": 10},
+            {"name": "ice", "minutes": 30},
+            {"name": "chill", "minutes": 45},
+            {"name": "van", "minutes": 5, "latest": "2027-03-01T20:30:00Z"}],
+   "gaps": [{"from": "dinner", "to": "toast", "min": 30},
+            {"from": "jugs.finish", "to": "dinner"},
+            {"from": "ice.finish", "to": "chill.start"},
+            {"from": "chill.finish", "to": "toast"}]}
+  `
+
+fn at_seven(plan: Str = evening_plan) -> Party {
+  party = party_with(plan)
+  move_clock_to("19:00")
+  party
+}
+
+fn Party.plan(self) -> Draft { json.decode<Draft>(@sam.get("{@path}/plan").body) }
+
+// Returns each job on offer with its latest start, as in "ice 19:00".
+fn Party.latest_starts(self) -> List<Text> {
+  reply = @sam.get("{@path}/queue")
+  List.filled_by(reply.int_at("jobs.size"), i => {
+    in_short("{reply.text_at("jobs.{i}.name")} {reply.text_at("jobs.{i}.start.latest")}")
+  })
+}
+
+// Returns all that the event shows of its day.
+fn Party.views(self) -> List<Text> {
+  ["plan", "schedule", "queue", "records"].map(view => Text(@sam.get("{@path}/{view}").body))
+}
+
+test "a cancelled job leaves with its gaps, and what waited for it is ready" with scenarios {
+  with_server(() => {
+    party = at_seven()
+    (first, before) = (party.plan(), party.schedule())
+    expect before.int_at("moments.1.late_by") == 15
+    expect before.json_at("moments.1.hinges_on") == `["ice"]`
+    expect before.text_at("jobs.2.status") == "held"
+    expect party.latest_starts() == ["ice 19:00", "jugs 19:10", "van 20:30"]
+
+    day = party.cancel("ice")
+    expect day.status() == 200 and in_short(day.text_at("moments.1.window.earliest")) == "20:00"
+    expect day.int_at("moments.1.late_by") == 0 and day.json_at("moments.1.hinges_on") == "[]"
+    expect day.text_at("jobs.1.name") == "chill" and day.text_at("jobs.1.status") == "ready"
+    expect day.json_at("jobs.1.waiting_for") == "[]"
+
+    if each(false, true) {
+      power_loss()
+      start([])
+      move_clock_to("19:00")
+    }
+
+    expect party.schedule().body == day.body
+    expect party.latest_starts() == ["jugs 19:10", "chill 19:15", "van 20:30"]
+    expect party.plan() == Draft {
+      moments: first.moments,
+      jobs: [0, 2, 3].map(i => first.jobs[i]),
+      gaps: [0, 1, 3].map(i => first.gaps[i]),
+    }
+
+    expect not party.views().any(view => view.contains("ice"))
+  })
+}
+
+test "with the first plan put back, all is as at first" with scenarios {
+  with_server(() => {
+    party = at_seven()
+    before = party.views()
+    expect party.cancel("ice").status() == 200
+    expect party.manager.put("{party.path}/plan", evening_plan).status() == 204
+    expect party.views() == before
+  })
+}
+
+test "cancelling a job that's too late makes the day possible again" with scenarios {
+  with_server(() => {
+    party = at_seven()
+    expect shortfalls(party.confirm("dinner")) == [10]
+    expect party.latest_starts()[0] == "jugs 18:50"
+
+    day = party.cancel("jugs")
+    expect day.json_at("conflict") == "null" and day.json_at("missed") == "[]"
+    expect party.queue() == ["ice", "van"]
+  })
+}
+
+test "cancelling leaves the delays, and other people's jobs" with scenarios {
+  with_server(() => {
+    party = at_seven()
+    _ = party.delay("toast", "20:40")
+    sam = party.work(party.sam, "claim", "van").text_at("claimed_by")
+
+    day = party.cancel("jugs")
+    expect in_short(day.text_at("moments.1.window.earliest")) == "20:40"
+    expect day.text_at("jobs.2.status") == "in_progress" and day.text_at("jobs.2.claimed_by") == sam
+    expect party.work(party.sam, "finish", "van").text_at("status") == "done"
+    expect party.latest_starts() == ["ice 19:25"]
+  })
+}
+
+test "with every job cancelled, the moments and their gap are left" with scenarios {
+  with_server(() => {
+    party = at_seven()
+    first = party.plan()
+    for job in ["jugs", "ice", "chill", "van"] { expect party.cancel(job).status() == 200 }
+    expect party.plan() == Draft { moments: first.moments, gaps: [first.gaps[0]] }
+
+    reply = party.sam.post("{party.path}/claim", "")
+    expect reply.status() == 409 and reply.text_at("error") == "nothing_ready"
+  })
+}
+
+test "only the manager cancels, and only one of the plan's jobs" with scenarios {
+  with_server(() => {
+    party = at_seven()
+    before = party.views()
+    refusals = [
+      (party.sam, "jugs", 403),
+      (sign_up("bo"), "jugs", 404),
+      (party.manager, "cake", 404),
+      (party.manager, "toast", 404),
+      (party.manager, "jugs.start", 404),
+    ]
+
+    for (client, name, status) in refusals {
+      expect client.delete("{party.path}/jobs/{name}").status() == status
+      expect party.views() == before
+    }
+  })
+}
+
+test "a repeated cancellation gets its first reply, and a second one gets 404" with scenarios {
+  with_server(() => {
+    party = at_seven()
+    manager = party.manager.with_header("idempotency-key", "k")
+    (first, again) =
+      (manager.delete("{party.path}/jobs/jugs"), manager.delete("{party.path}/jobs/jugs"))
+    expect first.status() == 200 and again.status() == 200 and again.body == first.body
+    expect party.cancel("jugs").status() == 404
+    expect party.work(party.sam, "claim", "jugs").status() == 404
+  })
+}
