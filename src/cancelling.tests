@@ -1,5 +1,6 @@
 // Cancelling a job, as the manager and the staff see it.
 import json
+import tasks
 import server/scenarios { power_loss, start }
 import ./plan { Draft }
 import ./scenes { Party, in_short, move_clock_to, party_with, shortfalls, sign_up, with_server }
@@ -147,5 +148,106 @@ test "a repeated cancellation gets its first reply, and a second one gets 404" w
     expect first.status() == 200 and again.status() == 200 and again.body == first.body
     expect party.cancel("jugs").status() == 404
     expect party.work(party.sam, "claim", "jugs").status() == 404
+  })
+}
+
+// This is the open question in NOTES.md.
+test "a claimed job that's cancelled keeps its recorded times, and comes back afresh"
+    with scenarios {
+  with_server(() => {
+    party = at_seven()
+    (before, ending) = (party.schedule(), each("none", "finish", "release"))
+    expect party.work(party.sam, "claim", "ice").status() == 200
+    if ending != "none" { expect party.work(party.sam, ending, "ice").status() == 200 }
+    kept = party.sam.get("{party.path}/records").body
+      .replace(`"discarded":null`, `"discarded":"cancelled"`)
+
+    expect party.cancel("ice").status() == 200
+    power_loss()
+    start([])
+    move_clock_to("19:00")
+    expect party.views().map(view => view.contains("ice")) == [false, false, false, true]
+    expect party.sam.get("{party.path}/records").body == kept
+    for action in ["finish", "release"] {
+      expect party.work(party.sam, action, "ice").status() == 404
+    }
+
+    expect party.manager.put("{party.path}/plan", evening_plan).status() == 204
+    expect party.schedule().body == before.body
+    expect party.sam.get("{party.path}/records").body == kept
+    expect party.work(party.sam, "finish", "ice").text_at("error") == "not_in_progress"
+    expect party.work(party.tia, "claim", "ice").text_at("status") == "in_progress"
+    expect party.work(party.sam, "finish", "ice").status() == 403
+  })
+}
+
+test "a job that a new plan dropped can't be cancelled, and is still done if it's put back"
+    with scenarios {
+  with_server(() => {
+    party = at_seven()
+    for action in ["claim", "finish"] {
+      expect party.work(party.sam, action, "ice").status() == 200
+    }
+
+    before = party.views()
+    expect party.manager.put("{party.path}/plan", `{}`).status() == 204
+    expect party.cancel("ice").status() == 404
+    expect party.manager.put("{party.path}/plan", evening_plan).status() == 204
+    expect party.views() == before
+  })
+}
+
+const seating_plan: Str = `
+  {"moments": [{"name": "seated"}, {"name": "toast"}],
+   "jobs": [{"name": "pour", "minutes": 5, "can_redo": true}],
+   "gaps": [{"from": "pour.finish", "to": "seated"},
+            {"from": "pour.start", "to": "toast", "max": 15}]}
+  `
+
+test "a job that spoiled before it was cancelled comes back as no redo, and is let off no gap"
+    with scenarios {
+  with_server(() => {
+    party = at_seven(seating_plan)
+    for action in ["claim", "finish"] {
+      expect party.work(party.sam, action, "pour").status() == 200
+    }
+
+    _ = party.confirm("seated")
+    _ = party.delay("toast", "19:30")
+    move_clock_to("19:15")
+    for action in ["claim", "release"].first_items(each(0..3)) {
+      expect party.work(party.sam, action, "pour").status() == 200
+    }
+
+    expect party.schedule().json_at("jobs.0.is_redo") == "true"
+      and shortfalls(party.schedule()) == []
+    expect party.cancel("pour").status() == 200
+    expect party.manager.put("{party.path}/plan", seating_plan).status() == 204
+
+    day = party.schedule()
+    expect day.text_at("jobs.0.status") == "ready" and day.json_at("jobs.0.is_redo") == "false"
+    expect day.json_at("jobs.0.spoiled_by") == "null" and shortfalls(day) == [20]
+  })
+}
+
+test "a job that's claimed as it's cancelled is left with nobody" with scenarios {
+  with_server(() => {
+    party = at_seven()
+    replies = simulate(only: [], () => tasks.map_index(3, i => match i {
+      0 => party.cancel("ice")
+      1 => party.cancel("jugs")
+      else => party.work(party.sam, "claim", "ice")
+    }))
+
+    expect replies[0].status() == 200 and replies[1].status() == 200
+    expect party.queue() == ["chill", "van"]
+
+    records = party.sam.get("{party.path}/records")
+    if replies[2].status() == 200 {
+      expect records.int_at("attempts.size") == 1
+      expect records.text_at("attempts.0.discarded") == "cancelled"
+    } else {
+      expect replies[2].status() == 404 and records.int_at("attempts.size") == 0
+    }
   })
 }
