@@ -11,6 +11,7 @@ import ./scenes { Party, hire, in_short, move_clock_to, set_up_party, with_serve
 import ./schedule
 import ./state { Event }
 import ./times { Time }
+import ./timing
 import ./wording { Requirement }
 import ./work
 
@@ -25,6 +26,7 @@ data Day {
   delays: Map<Text, Time> = Map(),
   confirmed: Map<Text, Int> = Map(),
   attempts: List<AttemptReply> = [],
+  cancelled: Map<Text, Size> = Map(),  // how many attempts there were when each job was cancelled
 }
 
 // Something that the manager or the staff might do, which may be refused.
@@ -35,6 +37,7 @@ type Step =
   | claim(member: Text, job: Text?)
   | finish(job: Text)
   | release(job: Text)
+  | cancel(job: Text)
   | replace_plan(Draft)
 
 // The point `later` is at least `minutes` after `sooner`. The point "" is always at minute 0.
@@ -47,6 +50,11 @@ data Model {
   open: List<Text>,
   rules: List<Rule>,
   settled: List<Rule> = [],
+}
+
+// A job starts afresh once it has been cancelled, so these are the attempts since then.
+fn Day.since_entered(self, job: Str) -> List<AttemptReply> {
+  @attempts[(@cancelled.get(job) else 0)..].filter(it => it.job == job)
 }
 
 // A job's attempts come one after another, so only its last can count.
@@ -94,9 +102,9 @@ fn Day.is_settled(self, gap: DraftGap, happened: Map<Text, Int>, redone: [Text])
   if other == job or @draft.jobs.any(it => it.name == other and it.can_redo) { return false }
   if @attempt(job, redone) is some(redo) and redo.started.minutes < time { return false }
 
-  for i, attempt in @attempts {
-    is_spoiled = attempt.discarded == :spoiled or (redone.has(job) and @find_attempt(job) == i)
-    if attempt.job != job or not is_spoiled { continue }
+  for attempt in @since_entered(job) {
+    is_spoiled = attempt.discarded == :spoiled or (redone.has(job) and attempt.discarded is none)
+    if not is_spoiled { continue }
     from = if gap.from.ends_with(".start") {
       attempt.started
     } else {
@@ -268,6 +276,12 @@ fn Day.apply(edit self, step: Step) -> Bool {
         attempt.discarded = :released
       }
     }
+    :cancel(job) => {
+      if not @draft.jobs.any(it => it.name == job) { return false }
+      @draft = without(@draft, job)
+      if @find_attempt(job) is some(index) { @attempts[index].discarded = :cancelled }
+      @cancelled[job] = @attempts.size
+    }
     :replace_plan(draft) => {
       if is_circular(draft) { return false }
       @draft = draft
@@ -348,7 +362,7 @@ fn Day.check_job(self, model: Model, shown: Model, redone: [Text], job: JobReply
   expect job.claimed_by == attempt?.by
   expect job.waiting_for.sorted() == @awaited(model, job.name).keys().sorted()
 
-  was_discarded = @attempts.any(it => it.job == job.name and it.discarded == :spoiled)
+  was_discarded = @since_entered(job.name).any(it => it.discarded == :spoiled)
   expect job.is_redo == (redone.has(job.name) or was_discarded)
   expect (job.spoiled_by is not none) == redone.has(job.name)
   if job.spoiled_by is some(breach) {
@@ -359,9 +373,10 @@ fn Day.check_job(self, model: Model, shown: Model, redone: [Text], job: JobReply
 }
 
 // What the staff can see of an event.
-data Seen { schedule: ScheduleReply, queue: List<Text>, records: RecordsReply }
+data Seen { plan: Draft, schedule: ScheduleReply, queue: List<Text>, records: RecordsReply }
 
 fn Day.check(self, seen: Seen) {
+  expect seen.plan == @draft
   expect seen.records.attempts == @attempts
   expect seen.records.moments.map(it => (it.name, it.at.minutes))
     == @confirmed.map((name, minute) => (name, minute))
@@ -444,6 +459,10 @@ fn random_revision(edit rng: random.Rng, first: Draft) -> Draft {
 
 fn random_step(edit rng: random.Rng, first: Draft, now: Int) -> Step {
   (moment, job) = (moments[rng.below(2)], jobs[rng.below(3)])
+
+  // This is rare, so that most of a day has all its jobs.
+  if rng.below(30) == 0 { return :cancel(job) }
+
   match rng.below(16) {
     0..=1 => :delay(moment, Time { minutes: now + rng.below(15) })
     2 => :withdraw_delay(moment)
@@ -465,7 +484,7 @@ fn apply_to(edit event: Event, step: Step, now: Int) -> Bool {
     }
     :finish(job) | :release(job) => if event.plan.find_job(job) is none { return false }
     :replace_plan(draft) => if planning.refusal(draft.to_plan()) is not none { return false }
-    :claim(_, _) => {}
+    :claim(_, _) | :cancel(_) => {}
   }
 
   {
@@ -476,6 +495,7 @@ fn apply_to(edit event: Event, step: Step, now: Int) -> Bool {
       :claim(member, job) => { _ = work.take_job(edit event, job, member, now) }
       :finish(job) => event.records.finish(job, now)
       :release(job) => event.records.release(job)
+      :cancel(job) => timing.cancel_job(edit event, job)
       :replace_plan(draft) => planning.adopt(edit event, draft.to_plan())
     }
   } catch _ {
@@ -488,6 +508,7 @@ fn apply_to(edit event: Event, step: Step, now: Int) -> Bool {
 fn look_at(event: Event, now: Int) -> Seen {
   day = schedule.of(event, now)
   Seen {
+    plan: event.plan.to_draft(),
     schedule: replies.whole(event, day),
     queue: day.queue.map(job => Text(event.plan.jobs[job].name)),
     records: replies.history(event.records),
@@ -594,6 +615,7 @@ fn Party.send(self, step: Step) -> Reply {
     }
     :finish(job) => @work(@manager, "finish", job)
     :release(job) => @work(@manager, "release", job)
+    :cancel(job) => @cancel(job)
     :replace_plan(draft) => @manager.put("{@path}/plan", json.encode(draft))
   }
 }
@@ -614,7 +636,8 @@ fn Party.look(self, staff: [(Text, Text)]) -> Seen {
   expect offer.jobs.all(job => whole.jobs.has(job))
 
   records = json.decode<RecordsReply>(with_names(@tia.get("{@path}/records"), staff))
-  Seen { schedule: whole, queue: offer.jobs.map(job => job.name), records }
+  plan = json.decode<Draft>(@tia.get("{@path}/plan").body)
+  Seen { plan, schedule: whole, queue: offer.jobs.map(job => job.name), records }
 }
 
 // This plays far fewer days than the test above, but takes in the routes, the JSON and the disk.
