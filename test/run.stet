@@ -191,6 +191,12 @@ fn main() {
   _ = timed(api, "PUT", "/events/{id}/plan", json.encode(run_sheet))
   _ = timed(api, "POST", "/events/{id}/moments/{moment_name(99)}/delay", `{"minutes":1}`)
 
+  // And a cancellation, which here renumbers every other job.
+  rest = json.decode<Schedule>(timed(api, "DELETE", "/events/{id}/jobs/{job_name(0)}").body)
+  if rest.jobs.size != 199 or not rest.jobs.all(job => job.is_redo) {
+    panic("the other jobs should still be spoiled")
+  }
+
   keep_the_largest_run_sheet(api)
   repeat_the_longest_reply(api)
   outlast_a_flood(api)
