@@ -36,6 +36,9 @@ claim never uses saved_state.Database.write except [
 claim never uses records.Records.start except [work.take_job]
 claim never uses records.Records.discard_spoiled except [work.take_job]
 
+// So a job's attempts are only set aside as it leaves the plan.
+claim never uses records.Records.cancel except [timing.cancel_job]
+
 fn add_routes(edit router: http.Router<Text>) {
   accounts.add_routes(edit router)
   events.add_routes(edit router)

@@ -80,6 +80,7 @@ pub fn Plan.point_name(self, point: Size) -> Text {
 // Returns the plan without this job, or any gap from or to it. Later points move up by its two.
 pub fn Plan.without_job(self, job: Size) -> Plan {
   require job < @jobs.size
+  claim result.lacks_just(self, job)
 
   start = @start_point(job)
   kept = @gaps.filter(gap => @job_at(gap.from) != job and @job_at(gap.to) != job)
@@ -88,6 +89,41 @@ pub fn Plan.without_job(self, job: Size) -> Plan {
   var jobs = copy @jobs
   _ = jobs.remove(job)
   Plan { moments: copy @moments, jobs, gaps }
+}
+
+// Whether this is the `earlier` plan less one job and its gaps, with the rest in the same order.
+pub spec fn Plan.lacks_just(self, earlier: Plan, job: Size) -> Bool {
+  ends = [earlier.start_point(job), earlier.finish_point(job)]
+  kept = earlier.gaps.filter(gap => not ends.has(gap.from) and not ends.has(gap.to))
+  keeps_gaps = @gaps.size == kept.size and every i, was in kept {
+    gap = @gaps[i]
+    gap.min == was.min
+      and gap.max == was.max
+      and @is_same_point(gap.from, earlier, was.from)
+      and @is_same_point(gap.to, earlier, was.to)
+  }
+
+  job < earlier.jobs.size
+    and @moments == earlier.moments
+    and @jobs == earlier.jobs[..job] + earlier.jobs[job + 1..]
+    and keeps_gaps
+}
+
+// Whether two plans' points are the same moment, or the same end of the same job.
+spec fn Plan.is_same_point(self, point: Size, other: Plan, its_point: Size) -> Bool {
+  match (@job_at(point), other.job_at(its_point)) {
+    (none, none) => @moments.get(point - 1) == other.moments.get(its_point - 1)
+    (some(job), some(its_job)) => @jobs.get(job) == other.jobs.get(its_job)
+      and point - @start_point(job) == its_point - other.start_point(its_job)
+    else => false
+  }
+}
+
+// `Draft.to_plan` refuses a plan that doesn't.
+pub spec fn Plan.names_each_job_once(self) -> Bool {
+  every later, job in @jobs {
+    every sooner in 0..later { @jobs[sooner].name != job.name }
+  }
 }
 
 fn moved_up(point: Size, removed_start: Size) -> Size {

@@ -163,7 +163,7 @@ spec fn Records.ends_just(
   discarded: Discard?,
 ) -> Bool {
   @attempts.size == earlier.attempts.size and any ended, was in earlier.attempts {
-    was == Attempt { job, by: was.by, started: was.started }
+    was == Attempt { ..was, job, finished: none, discarded: none }
       and @attempts[ended] == Attempt { ..was, finished, discarded }
       and every i, other in earlier.attempts { i == ended or @attempts[i] == other }
   }
@@ -176,10 +176,25 @@ pub fn Records.discard_spoiled(edit self, job: Str) {
 
 // Leaves the job's attempts on record, but lets a later job of that name start afresh.
 pub fn Records.cancel(edit self, job: Str) {
+  claim identical(@confirmed, old @confirmed)
+  claim @cancels_just(old self, job)
+
   for edit attempt in @attempts {
     if attempt.job != job { continue }
     attempt.job_was_cancelled = true
     if attempt.discarded is none { attempt.discarded = :cancelled }
+  }
+}
+
+// Whether none of the job's attempts counts any more, and the rest are as they were `earlier`.
+pub spec fn Records.cancels_just(self, earlier: Records, job: Str) -> Bool {
+  @attempts.size == earlier.attempts.size and every i, was in earlier.attempts {
+    @attempts[i]
+      == if was.job == job {
+        Attempt { ..was, discarded: was.discarded else :cancelled, job_was_cancelled: true }
+      } else {
+        was
+      }
   }
 }
 
