@@ -1,13 +1,7 @@
 # Notes
 
 ## Open questions about the spec
-SPEC.md is a brief, so this was decided here. The owner may want another answer.
-
-- **What becomes of the recorded times of a cancelled job?** They stay. The ticket asks that nothing
-  the event shows mentions the job, but once someone has claimed it that clashes with rule 3, which
-  wins. So `GET /events/:id/records` still lists its attempts, with their times. The rest of the
-  ticket holds: the job leaves the plan, the schedule and the queue, and a later job of that name starts
-  afresh. The owner could instead have such a job refused, or make an exception to rule 3.
+None.
 
 ## Rules that must always hold
 1. No job is offered before its earliest start, with planned times counted, or before what it follows
@@ -27,6 +21,7 @@ SPEC.md is a brief, so this was decided here. The owner may want another answer.
     the moment was held to (see below). A minute later would put one off, or pass its deadline.
 13. A cancelled job is never offered, holds nothing back and is in no conflict, until a plan has it again.
 14. Cancelling a job leaves the delays and the rest of the plan as they were, in the same order.
+15. A cancelled job's attempts stay in the records, and count toward the limits on records and claims.
 
 ## Other rules
 - The queue carries on when the day is impossible, with the overdue jobs first.
@@ -66,6 +61,5 @@ SPEC.md is a brief, so this was decided here. The owner may want another answer.
 - Delays and records go by name. A new plan keeps the delays of the moments that it still has. It
   keeps every record, so a job that's dropped and later put back is still done, unless it was cancelled.
 - A job can be cancelled whatever its status. Whoever has it loses it, and can't finish or release it.
-  Its attempts still count toward the limits on records and claims.
 - If the server's clock is set back, a job can't be finished until the clock reaches its start again.
   Times that were already recorded still count, and can spoil other jobs.

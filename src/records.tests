@@ -67,7 +67,7 @@ test "a cancelled job's attempts keep their times, and stop counting" {
 }
 
 // How an attempt may stand. One that counts needs a job of its own.
-type Fate = in_progress | done | released | spoiled
+type Fate = in_progress | done | released | spoiled | cancelled
 
 fn attempt_by(member: Str, number: Int, fate: Fate) -> Attempt {
   attempt = Attempt { job: "pour", by: member, started: 5 }
@@ -76,6 +76,7 @@ fn attempt_by(member: Str, number: Int, fate: Fate) -> Attempt {
     :done => Attempt { ..attempt, job: "job-{number}", finished: 6 }
     :released => Attempt { ..attempt, discarded: :released }
     :spoiled => Attempt { ..attempt, discarded: :spoiled }
+    :cancelled => Attempt { ..attempt, discarded: :cancelled, job_was_cancelled: true }
   }
 }
 
@@ -102,6 +103,14 @@ test "a member of staff makes at most 1,000 claims, and the manager as many as f
   attempts = List.filled_by(size, i => attempt_by(member, i, :released))
   is_allowed = rule_broken_by(copy attempts[1..], attempts, member) is none
   expect is_allowed == (member == "ann" or size == 1000)
+}
+
+test "a cancelled job's attempts count toward the limits on claims and records" {
+  (member, limit) = each(("sam", 1000), ("ann", 5000))
+  cancelled = List.filled_by(limit, i => attempt_by(member, i, :cancelled))
+  another = Attempt { ..by_sam, by: member }
+  expect rule_broken_by(copy cancelled[1..], cancelled[1..] + [another], member) is none
+  expect rule_broken_by(cancelled, cancelled + [another], member) is not none
 }
 
 test "someone who made more claims before there was a limit can still finish a job" {
