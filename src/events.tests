@@ -1,5 +1,5 @@
 import server/scenarios { anonymous, kill, start }
-import ./scenes { Party, create_event, hire, set_up_party, sign_up, with_server }
+import ./scenes { Party, create_event, hire, party_with, set_up_party, sign_up, with_server }
 
 test "an event is saved once for each idempotency key, and survives a crash" with scenarios {
   with_server(() => {
@@ -47,5 +47,27 @@ test "only the manager chooses the staff, or deletes the event" with scenarios {
     expect sam.delete(path).status() == 403
     expect manager.delete(path).status() == 204
     expect sam.get("/events").int_at("events.size") == 0
+  })
+}
+
+test "any member can be added by the name that they signed up with" with scenarios {
+  with_server(() => {
+    party = party_with(`{"jobs": [{"name": "jugs", "minutes": 5}, {"name": "ice", "minutes": 5}]}`)
+    members = [sign_up("sam@example.com"), sign_up("Tia @ bar")]
+    names = [("Sam@Example.com", 201), ("Tia @ bar", 201), ("nobody@example.com", 400)]
+    for (name, status) in names {
+      body = json.object().put("name", name).finish()
+      expect party.manager.post("{party.path}/staff", body).status() == status
+    }
+
+    if each(false, true) {
+      kill()
+      start([])
+    }
+
+    for member in members {
+      expect member.get("{party.path}/queue").status() == 200
+      expect member.post("{party.path}/claim", "").status() == 200
+    }
   })
 }
