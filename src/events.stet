@@ -75,7 +75,9 @@ data NewStaff is Json { name: Text }
 fn add_staff(caller: SignedIn<Text>, request: Request, id: Str, new: NewStaff) -> Response {
   access.write(caller, request, id, (state, tx) => {
     _ = access.event(state, access.writer_for(tx), id, :manager)
-    member = error.check_field("name", tx.members.by_name(new.name), "isn't anyone's name")
+
+    // The server checks nobody's name, so it doesn't ask for an email address to be confirmed.
+    member = error.check_field("name", tx.members.any_by_name(new.name), "isn't anyone's name")
     state.crew.put((id, member.id), member.name)
     Created(crew_member(state, id, member.id, member.name)).respond()
   })
