@@ -182,11 +182,12 @@ fn with_three_jobs_spoiled() -> Party {
   party
 }
 
-// Takes the cause of the spoiling away, and returns each job's status.
-fn Party.statuses_after_an_early_toast(self) -> List<Text> {
-  day = @confirm("toast")
+fn statuses(day: Reply) -> List<Text> {
   List.filled_by(day.int_at("jobs.size"), i => day.text_at("jobs.{i}.status"))
 }
+
+// Takes the cause of the spoiling away, and returns each job's status.
+fn Party.statuses_after_an_early_toast(self) -> List<Text> { statuses(@confirm("toast")) }
 
 test "claiming an unrelated job makes no redo final" with scenarios {
   with_server(() => {
@@ -421,5 +422,74 @@ test "with the clock set back, a settled maximum holds the redo back, and the ch
       "seated is at most 10 minutes after pour.start",
       "pour.start can't be after 18:45",
     ]
+  })
+}
+
+// The drinks are only for the welcome, but what's chilled has to last until the toast.
+const drinks_plan: Str = `
+  {"moments": [{"name": "doors"}, {"name": "welcome"}, {"name": "toast"}],
+   "jobs": [{"name": "chill", "minutes": 30, "can_redo": true},
+            {"name": "pour", "minutes": 5, "can_redo": true}],
+   "gaps": [{"from": "chill.finish", "to": "pour.start"},
+            {"from": "doors", "to": "pour.start", "max": 10},
+            {"from": "pour.finish", "to": "welcome"},
+            {"from": "chill.finish", "to": "toast", "max": 60}]}
+  `
+
+// The drinks go out on a tray.
+fn tray_plan() -> Text {
+  drinks_plan
+    .replace(`true}],`, `true}, {"name": "tray", "minutes": 2, "can_redo": true}],`)
+    .replace(`"to": "welcome"}`, `"to": "tray.start"}, {"from": "tray.finish", "to": "welcome"}`)
+}
+
+// All of this happens at 19:00.
+fn with_drinks_poured(plan: Str = drinks_plan) -> Party {
+  party = party_with(plan)
+  party.do_job("chill", "19:00", "19:00")
+  expect party.confirm("doors").status() == 200
+  party.do_job("pour", "19:00", "19:00")
+  party
+}
+
+test "drinks that have been served aren't poured again" with scenarios {
+  with_server(() => {
+    party = with_drinks_poured()
+    _ = party.confirm("welcome")
+    day = party.delay("toast", "20:30")
+    expect statuses(day) == ["ready", "done"] and day.json_at("jobs.0.is_redo") == "true"
+    expect day.json_at("jobs.1.is_redo") == "false" and day.json_at("jobs.1.spoiled_by") == "null"
+    party.expect_no_blame()
+
+    for (time, action) in [("19:00", "claim"), ("19:30", "finish")] {
+      move_clock_to(time)
+      expect party.work(party.sam, action, "chill").status() == 200
+      expect statuses(party.schedule())[1] == "done"
+      expect party.sam.get("{party.path}/records").json_at("attempts.1.discarded") == "null"
+      party.expect_no_blame()
+    }
+  })
+}
+
+test "the order to pour them again lapses once they're served" with scenarios {
+  with_server(() => {
+    party = with_drinks_poured()
+    day = party.delay("toast", "20:30")
+    expect statuses(day) == ["ready", "held"] and shortfalls(day) == [20]
+    expect day.json_at("jobs.0.is_redo") == "true" and day.json_at("jobs.1.is_redo") == "true"
+    expect in_short(day.text_at("jobs.1.start.earliest")) == "19:30"
+
+    expect statuses(party.confirm("welcome")) == ["ready", "done"]
+    party.expect_no_blame()
+  })
+}
+
+test "a job is served through another that is" with scenarios {
+  with_server(() => {
+    party = with_drinks_poured(tray_plan())
+    party.do_job("tray", "19:00", "19:00")
+    _ = party.confirm("welcome")
+    expect statuses(party.delay("toast", "20:30")) == ["ready", "done", "done"]
+    party.expect_no_blame()
   })
 }
