@@ -67,6 +67,10 @@ fn Day.attempt(self, job: Str, redone: [Text]) -> AttemptReply? {
   if redone.has(job) { none } else { @attempts[try @find_attempt(job)] }
 }
 
+fn Day.is_in_progress(self, job: Str, redone: [Text]) -> Bool {
+  @attempt(job, redone) is some(attempt) and attempt.finished is none
+}
+
 fn Day.model(self, redone: [Text]) -> Model {
   var model = Model { happened: Map.of_pairs([("", 0)]), open: [], rules: [] }
   for moment in @draft.moments {
@@ -96,10 +100,23 @@ fn Day.model(self, redone: [Text]) -> Model {
   model
 }
 
+// Whether the point has happened, and is a moment, or part of a job that isn't `can_redo` or is
+// served.
+fn Day.is_for_good(self, point: Str, happened: Map<Text, Int>, visited: [Text] = []) -> Bool {
+  job = job_at(point)
+  if not happened.has(point) or visited.has(job) { return false }
+  if not @draft.jobs.any(it => it.name == job and it.can_redo) { return true }
+
+  onward = @draft.gaps.filter(gap => job_at(gap.from) == job and job_at(gap.to) != job)
+  happened.has("{job}.finish")
+    and not onward.is_empty()
+    and onward.all(gap => @is_for_good(gap.to, happened, visited + [Text(job)]))
+}
+
 fn Day.is_settled(self, gap: DraftGap, happened: Map<Text, Int>, redone: [Text]) -> Bool {
   (job, other) = (job_at(gap.from), job_at(gap.to))
   time = happened.get(gap.to) else return false
-  if other == job or @draft.jobs.any(it => it.name == other and it.can_redo) { return false }
+  if other == job or not @is_for_good(gap.to, happened) { return false }
   if @attempt(job, redone) is some(redo) and redo.started.minutes < time { return false }
 
   for attempt in @since_entered(job) {
@@ -168,6 +185,7 @@ fn Model.unmet(self) -> List<Rule> {
 fn job_at(point: Str) -> Str { point.cut('.').0 }
 
 // Tries every set of jobs, and returns the smallest that leaves nothing for another redo to mend.
+// Giving up a job in progress can settle a gap, so that needs a cause of its own.
 fn Day.fewest_redone(self) -> List<Text> {
   var sets: List<List<Text>> = [[]]
   redoable = @draft.jobs.filter(job => job.can_redo).map(job => Text(job.name))
@@ -175,6 +193,9 @@ fn Day.fewest_redone(self) -> List<Text> {
 
   enough = sets.sorted_by(set => set.size).first_where(set => {
     @model(set).unmet().all(rule => not redoable.has(job_at(rule.later)))
+      and set.filter(job => @is_in_progress(job, [])).all(job => {
+        @model(set.filter(it => it != job)).unmet().any(rule => job_at(rule.later) == job)
+      })
   })
 
   enough else panic("redoing every job leaves none to redo")
@@ -369,6 +390,10 @@ fn Day.check_job(self, model: Model, shown: Model, redone: [Text], job: JobReply
     rule = rule_in(breach.requirement)
     expect model.rules.has(rule) and job_at(rule.later) == job.name and model.open.has(rule.sooner)
     expect breach.short_by > 0
+
+    // Nor would the gap be settled if the job were kept.
+    others = redone.filter(it => it != job.name and not @is_in_progress(it, []))
+    expect @model(others).rules.has(rule)
   }
 }
 
@@ -532,6 +557,32 @@ fn random_draft_with_redos(edit rng: random.Rng) -> Draft {
   draft
 }
 
+// A plan in which the chilling goes stale before the toast, often once the jobs that follow it have
+// been done for the speeches.
+fn random_draft_with_servings(edit rng: random.Rng) -> Draft {
+  var draft = Draft {
+    moments: moments.map(name => Occasion { name }),
+    jobs: jobs.map(name => Job { name, minutes: 1, can_redo: name != "serve" or rng.below(4) > 0 }),
+    gaps: [DraftGap { from: "chill.start", to: "toast", max: 8 + rng.below(30) }],
+  }
+
+  ties = [("chill", "pour"), ("pour", "serve"), ("chill", "serve"), ("serve", "pour")]
+  for i, (job, next) in ties {
+    if rng.below(4) < i { continue }
+    (from, to) = ([".start", ".finish"][rng.below(2)], [".start", ".finish"][rng.below(2)])
+    most = if rng.below(4) == 0 { some(4 + rng.below(30)) } else { none }
+    draft.gaps.push(DraftGap { from: job + from, to: next + to, min: rng.below(2), max: most })
+  }
+
+  for job in ["pour", "serve"] {
+    if rng.below(4) > 0 {
+      draft.gaps.push(DraftGap { from: "{job}.finish", to: "speeches" })
+    }
+  }
+
+  draft
+}
+
 test "through a random day, each schedule agrees with the model" (seed: u64) {
   set_time_limit(120s)
   var rng = random.new(seed)
@@ -543,6 +594,13 @@ test "through a day of redos, just the settled gaps are let off" (seed: u64) {
   set_time_limit(120s)
   var rng = random.new(seed)
   first = random_draft_with_redos(edit rng)
+  play_in_memory(edit rng, first)
+}
+
+test "through a day of servings, no job is ordered again for a settled gap" (seed: u64) {
+  set_time_limit(120s)
+  var rng = random.new(seed)
+  first = random_draft_with_servings(edit rng)
   play_in_memory(edit rng, first)
 }
 
