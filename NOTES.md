@@ -1,7 +1,12 @@
 # Notes
 
 ## Open questions about the spec
-None.
+SPEC.md is a brief, so this was decided here. The owner may want another answer.
+
+- **Are jobs that follow each other in a circle served?** No. Say `pour.start` comes before `tray.start`,
+  and that before `pour.finish`. If both are `can_redo`, each is only served if the other is, and the
+  rule could be read either way. Neither counts as served, so they can still be ordered again after all
+  that they were for. The owner could instead count both, once every gap that leaves the circle is over.
 
 ## Rules that must always hold
 1. No job is offered before its earliest start, with planned times counted, or before what it follows
@@ -15,7 +20,8 @@ None.
 7. Only an event's manager and staff can see it, and only its manager can change its timing.
 8. No one member of staff can use up an event's room for records.
 9. Every limit that can't be met is counted, and none is left off the list for a smaller one.
-10. A redo is never blamed for a settled gap, and every other requirement still binds it.
+10. A redo is never blamed for a settled gap, and every other requirement still binds it. No job is
+    ordered again because of a settled gap, including one that ends at a served job.
 11. A planned time never spoils a job, makes a day impossible, or changes a conflict.
 12. Starting a job at its latest start puts off no planned moment, except by lifting the deadline that
     the moment was held to (see below). A minute later would put one off, or pass its deadline.
@@ -30,6 +36,9 @@ None.
   the day impossible.
 - Settling goes by the plan as it stands, so a spoiled attempt can settle a gap that was added later.
   If the redo is released or spoils in its turn, it counts as not having started.
+- A job that has spoiled isn't served, and nor is a `can_redo` job that it follows.
+- A redo in progress that started before a served job did keeps the gap between them from being settled,
+  so the served job can spoil. If the redo only spoils as a result of that, both stay spoiled.
 - Earliest times count every gap, so with the clock set back to before a spoiled attempt, a settled
   gap's `max` can hold the redo back. If that takes it past a limit, rule 4 wins over rule 10: the
   conflict is reported, with that `max` in its chain. The settled gap is never the limit.

@@ -185,20 +185,25 @@ fn Model.unmet(self) -> List<Rule> {
 fn job_at(point: Str) -> Str { point.cut('.').0 }
 
 // Tries every set of jobs, and returns the smallest that leaves nothing for another redo to mend.
-// Giving up a job in progress can settle a gap, so that needs a cause of its own.
 fn Day.fewest_redone(self) -> List<Text> {
   var sets: List<List<Text>> = [[]]
   redoable = @draft.jobs.filter(job => job.can_redo).map(job => Text(job.name))
   for name in redoable { sets += sets.map(set => set + [name]) }
 
   enough = sets.sorted_by(set => set.size).first_where(set => {
-    @model(set).unmet().all(rule => not redoable.has(job_at(rule.later)))
-      and set.filter(job => @is_in_progress(job, [])).all(job => {
-        @model(set.filter(it => it != job)).unmet().any(rule => job_at(rule.later) == job)
-      })
+    @model(set).unmet().all(rule => not redoable.has(job_at(rule.later))) and @has_cause(set)
   })
 
   enough else panic("redoing every job leaves none to redo")
+}
+
+// Whether these jobs could have spoiled one after another. Giving up a job in progress can settle a
+// gap, but that's no cause to.
+fn Day.has_cause(self, redone: [Text]) -> Bool {
+  redone.is_empty() or redone.any(job => {
+    others = redone.filter(it => it != job)
+    @model(others).unmet().any(rule => job_at(rule.later) == job) and @has_cause(others)
+  })
 }
 
 // The day as the staff are shown it. What's spoiled, in conflict or missed goes by `plain`.

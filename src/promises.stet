@@ -352,12 +352,16 @@ spec fn is_part_of(plan: Plan, point: Int, job: Int) -> Bool {
 // time for every point. Only claims use it.
 pub data Timetable { is_redone: List<Bool>, recorded: List<Int?>, times: List<Int> }
 
-// Whether no job that could be redone comes too early for something that's still to happen.
-pub spec fn leaves_nothing_stale(plan: Plan, recorded: [Int?], times: [Int]) -> Bool {
+// Whether no job that could be redone comes too early for something that's still to happen, except
+// by a settled gap.
+pub spec fn leaves_nothing_stale(event: Event, recorded: [Int?], times: [Int]) -> Bool {
   opaque
+  plan = event.plan
   recorded.size == plan.point_count() and times.size == recorded.size and every gap in plan.gaps {
     minutes = times[gap.to] - times[gap.from]
-    (if can_redo_at(plan, gap.to) and recorded[gap.from] is none { minutes >= gap.min })
+    (if can_redo_at(plan, gap.to) and recorded[gap.from] is none {
+      minutes >= gap.min or settling.is_settled(event, recorded, gap)
+    })
       and if can_redo_at(plan, gap.from) and recorded[gap.to] is none and gap.max is some(most) {
         minutes <= most
       }
@@ -372,7 +376,7 @@ spec fn can_redo_at(plan: Plan, point: Size) -> Bool {
 pub spec fn Timetable.is_fresh(self, event: Event, now: Int) -> Bool {
   follows_the_records(event, @recorded, @is_redone)
     and is_late_enough(event, @recorded, now, @times)
-    and leaves_nothing_stale(event.plan, @recorded, @times)
+    and leaves_nothing_stale(event, @recorded, @times)
 }
 
 // Whether there's no way to keep any of the `spoiled` jobs. If the clock has been set back, a redo

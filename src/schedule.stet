@@ -6,7 +6,7 @@ import ./network {
   Breach, Conflict, Earliest, Link, Network, Times, is_fact, is_in_time, is_no_later, is_within,
   is_worst_first, origin, shortfall,
 }
-import ./plan { Plan }
+import ./plan { Gap, Plan }
 import ./queue
 import ./requirements
 import ./run_sheet
@@ -62,12 +62,13 @@ pub fn of(event: Event, now: Int) -> Schedule {
 
   claim queue.is_by_urgency(event.plan, result.windows, result.queue)
   claim queue.breaks_ties_by_deadline(event.plan, result.windows, result.queue)
-  claim leaves_nothing_stale(event.plan, result.recorded(), result.earliest())
+  claim leaves_nothing_stale(event, result.recorded(), result.earliest())
   claim wastes_nothing(event, now, result.spoiled)
   claim follows_the_records(event, result.recorded(), are_spoiled(result.spoiled))
 
   plan = event.plan
   var recorded = recorded_times(event), spoiled = List<Breach?>.filled(plan.jobs.size, none)
+  met = settling.met_gaps(event, recorded)
   loop {
     invariant follows_the_records(event, recorded, are_spoiled(spoiled))
     invariant wastes_nothing(event, now, spoiled)
@@ -75,61 +76,55 @@ pub fn of(event: Event, now: Int) -> Schedule {
     network = requirements.network_of(plan, event.delays, copy recorded, now)
     earliest = network.earliest() catch _ { panic("a plan with an impossible circle isn't saved") }
 
+    breaches = next_to_spoil(event, met, network, earliest.times)
+    if breaches.is_empty() {
+      day = completed(event, network, earliest, spoiled)
+      prove day.recorded() == network.recorded
+      proof conflicts_are_just(day, event)
+      return day
+    }
+
     // Whatever this round spoils, any fresh timetable has to redo.
     prove every other: Timetable {
       if is_all_past(event, now) and other.is_fresh(event, now) {
-        every link in network.links {
-          if can_redo_at(plan, link.to)
-              and network.is_open(link.from)
-              and shortfall(link, earliest.times) > 0 {
-            plan.job_at(link.to) is some(job) and other.is_redone[job]
-          }
+        every breach in breaches {
+          plan.job_at(breach.link.to) is some(job) and other.is_redone[job]
         }
       }
     } by {
       is_no_sooner(event, network, spoiled, other)
     }
 
-    var is_stable = true
-    breaches = network.breaches(earliest.times)
-    for done, breach in breaches {
-      invariant if is_stable { recorded == network.recorded }
-      invariant if is_stable {
-        every i in 0..done { job_spoiled_by(plan, network, breaches[i]) is none }
-      }
-
+    for breach in breaches {
       invariant follows_the_records(event, recorded, are_spoiled(spoiled))
       invariant wastes_nothing(event, now, spoiled)
 
-      job = job_spoiled_by(plan, network, breach) else continue
+      job = plan.job_at(breach.link.to) else panic("only a job can spoil")
       spoiled[job] = breach
       recorded[plan.start_point(job)] = none
       recorded[plan.finish_point(job)] = none
-      is_stable = false
     }
-
-    if not is_stable { continue }
-
-    prove every link in network.links {
-      if plan.job_at(link.to) is some(job)
-          and plan.jobs[job].can_redo
-          and network.is_open(link.from) {
-        shortfall(link, earliest.times) <= 0
-      }
-    }
-
-    day = completed(event, network, earliest, spoiled)
-    prove day.recorded() == network.recorded
-    proof conflicts_are_just(day, event)
-    return day
   }
+}
+
+// Returns breaches that spoil a job, if there are any. A settled gap spoils nothing. A redo in
+// progress can keep a `met` gap from being settled, but may yet spoil too, so those are left to
+// last.
+fn next_to_spoil(event: Event, met: Set<Gap>, network: Network, times: [Int]) -> List<Breach> {
+  sure = too_early(settling.without_met_gaps(event, network.recorded, met), network, times)
+  if not sure.is_empty() { return sure }
+  too_early(settling.binding_plan(event, network.recorded), network, times)
 }
 
 // A job is spoiled if it came too early for something that's still to happen. Once that has
 // happened too, doing the job again wouldn't help.
-fn job_spoiled_by(plan: Plan, network: Network, breach: Breach) -> Size? {
-  job = try plan.job_at(breach.link.to)
-  if plan.jobs[job].can_redo and network.is_open(breach.link.from) { job } else { none }
+fn too_early(plan: Plan, network: Network, times: [Int]) -> List<Breach> {
+  asked = requirements.network_of(plan, Map(), network.recorded, network.now)
+  asked.breaches(times).filter(breach => {
+    plan.job_at(breach.link.to) is some(job)
+      and plan.jobs[job].can_redo
+      and network.is_open(breach.link.from)
+  })
 }
 
 // Works out the rest of the schedule from its earliest times, which don't count planned times yet.
@@ -146,7 +141,7 @@ fn completed(
     if network.is_late_enough(other) { is_no_later(earliest.times, other) }
   }
 
-  proved require leaves_nothing_stale(event.plan, network.recorded, earliest.times)
+  proved require leaves_nothing_stale(event, network.recorded, earliest.times)
   proved require requirements.has_all(network, event.plan, event.delays)
   proved require is_late_enough(event, network.recorded, network.now, earliest.times)
   proved require follows_the_records(event, network.recorded, are_spoiled(spoiled))
@@ -156,7 +151,7 @@ fn completed(
 
   claim result.now == network.now and result.spoiled == old spoiled
   claim result.recorded() == network.recorded
-  claim leaves_nothing_stale(event.plan, result.recorded(), result.earliest())
+  claim leaves_nothing_stale(event, result.recorded(), result.earliest())
   claim result.opens_exactly(event)
   claim result.holds_nothing_too_long(event)
   claim result.has_exact_deadlines(event)

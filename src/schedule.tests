@@ -493,3 +493,96 @@ test "a job is served through another that is" with scenarios {
     party.expect_no_blame()
   })
 }
+
+test "an order to pour them again that's final stays so" with scenarios {
+  with_server(() => {
+    party = with_drinks_poured()
+    _ = party.delay("toast", "20:30")
+    expect party.work(party.sam, "claim", "chill").status() == 200
+
+    day = party.confirm("welcome")
+    expect statuses(day) == ["in_progress", "held"] and day.json_at("jobs.1.is_redo") == "true"
+  })
+}
+
+test "a job isn't served if nothing follows it, or while anything that does is still to come"
+    with scenarios {
+  with_server(() => {
+    gaps = each(
+      `{"from": "pour.start", "to": "pour.finish"}`,
+      `{"from": "pour.finish", "to": "welcome"}, {"from": "pour.start", "to": "toast"}`,
+    )
+
+    party =
+      with_drinks_poured(drinks_plan.replace(`{"from": "pour.finish", "to": "welcome"}`, gaps))
+    _ = party.confirm("welcome")
+    expect statuses(party.delay("toast", "20:30")) == ["ready", "held"]
+  })
+}
+
+test "a tray that has only set out serves the drinks, unless it can be redone" with scenarios {
+  with_server(() => {
+    can_redo = each(false, true)
+    party = with_drinks_poured(
+      tray_plan().replace(`2, "can_redo": true`, `2, "can_redo": ` + "{can_redo}")
+    )
+    expect party.work(party.sam, "claim", "tray").status() == 200
+    expect statuses(party.delay("toast", "20:30"))
+      == if can_redo { ["ready", "held", "held"] } else { ["ready", "done", "in_progress"] }
+  })
+}
+
+test "a served job still spoils by a gap that isn't settled, and then serves no other"
+    with scenarios {
+  with_server(() => {
+    party = with_drinks_poured(tray_plan())
+    party.do_job("tray", "19:00", "19:00")
+    _ = party.confirm("welcome")
+    _ = party.delay("toast", "20:30")
+
+    // The tray turns out to have gone too soon after the chilling.
+    plan = tray_plan()
+      .replace(`"gaps": [`, `"gaps": [{"from": "chill.finish", "to": "tray.start", "min": 1},`)
+    expect party.manager.put("{party.path}/plan", plan).status() == 204
+    day = party.schedule()
+    expect statuses(day) == ["ready", "held", "held"]
+    expect day.text_at("jobs.1.spoiled_by.requirement.from") == "chill.finish"
+  })
+}
+
+// This is the open question in NOTES.md.
+test "jobs that each follow the other aren't served" with scenarios {
+  with_server(() => {
+    party = with_drinks_poured(
+      tray_plan()
+        .replace(`"gaps": [`, `"gaps": [{"from": "tray.start", "to": "pour.finish"},`)
+        .replace(`"pour.finish", "to": "tray.start"`, `"pour.start", "to": "tray.start"`)
+    )
+
+    party.do_job("tray", "19:00", "19:00")
+    _ = party.confirm("welcome")
+    expect statuses(party.delay("toast", "20:30")) == ["ready", "held", "held"]
+  })
+}
+
+test "a redo that had started first spoils a served job, unless it spoils in its turn"
+    with scenarios {
+  with_server(() => {
+    party = party_with(`
+      {"moments": [{"name": "welcome"}, {"name": "toast"}],
+       "jobs": [{"name": "chill", "minutes": 30, "can_redo": true},
+                {"name": "pour", "minutes": 5, "can_redo": true}],
+       "gaps": [{"from": "chill.finish", "to": "pour.finish"},
+                {"from": "pour.finish", "to": "welcome"},
+                {"from": "chill.start", "to": "toast", "max": 60}]}
+      `)
+
+    party.do_job("chill", "17:00", "17:30")
+    move_clock_to("19:00")
+    expect party.work(party.tia, "claim", "chill").status() == 200
+    party.do_job("pour", "19:25", "19:26")
+    expect statuses(party.confirm("welcome")) == ["in_progress", "ready"]
+    expect statuses(party.delay("toast", "20:30")) == ["held", "done"]
+    party.expect_no_blame()
+  })
+}
