@@ -157,17 +157,44 @@ fn keep_the_largest_run_sheet(api: web.Client) {
   _ = timed(api, "POST", "/events/{id}/moments/{moment_name(0)}/delay", `{"minutes":1}`)
 }
 
-fn main() {
-  var server = start()
-  api = sign_up("ann")
+// Does each job of the largest plan in turn, at a new event, and returns its id.
+fn do_every_job(api: web.Client, plan: Plan) -> Text {
   id = api.post_json<Event>("/events", `{"title":"A wedding"}`).id
-  _ = timed(api, "PUT", "/events/{id}/plan", json.encode(largest_plan()))
+  _ = timed(api, "PUT", "/events/{id}/plan", json.encode(plan))
   for i in 0..200 {
     for action in ["claim", "finish"] {
       _ = api.post_json<JobState>("/events/{id}/jobs/{job_name(i)}/{action}", `{}`)
     }
   }
 
+  id
+}
+
+// The largest plan, with all that its chain of jobs was for over, but its first job has to last
+// until the last moment. Then the gaps are widened, so that none was met and the rest spoil one by
+// one.
+fn serve_the_longest_chain(api: web.Client) {
+  var plan = largest_plan()
+  for edit gap in plan.gaps { gap.max = none }
+  plan.gaps[999] = Gap { from: "{job_name(0)}.finish", to: moment_name(99), max: 20_000 }
+  id = do_every_job(api, plan)
+  _ = timed(api, "POST", "/events/{id}/moments/{moment_name(0)}/confirm", `{}`)
+  delay: Url = "/events/{id}/moments/{moment_name(99)}/delay"
+  served = json.decode<Schedule>(timed(api, "POST", delay, `{"minutes":50000}`).body)
+  if served.jobs.count(job => job.is_redo) != 1 or served.conflict_count != 0 {
+    panic("only the first job should spoil, as the rest are served")
+  }
+
+  for edit gap in plan.gaps[..199] { gap.min = 60 }
+  _ = timed(api, "PUT", "/events/{id}/plan", json.encode(plan))
+  unmet = json.decode<Schedule>(timed(api, "POST", delay, `{"minutes":1}`).body)
+  if not unmet.jobs.all(job => job.is_redo) { panic("a gap that wasn't met should still spoil") }
+}
+
+fn main() {
+  var server = start()
+  api = sign_up("ann")
+  id = do_every_job(api, largest_plan())
   _ = timed(api, "POST", "/events/{id}/moments/{moment_name(99)}/delay", `{"minutes":5000}`)
   _ = timed(api, "POST", "/events/{id}/moments/{moment_name(99)}/delay", `{"minutes":1}`)
 
@@ -197,6 +224,7 @@ fn main() {
     panic("the other jobs should still be spoiled")
   }
 
+  serve_the_longest_chain(api)
   keep_the_largest_run_sheet(api)
   repeat_the_longest_reply(api)
   outlast_a_flood(api)
