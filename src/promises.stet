@@ -358,13 +358,31 @@ pub spec fn leaves_nothing_stale(event: Event, recorded: [Int?], times: [Int]) -
   opaque
   plan = event.plan
   recorded.size == plan.point_count() and times.size == recorded.size and every gap in plan.gaps {
-    minutes = times[gap.to] - times[gap.from]
-    (if can_redo_at(plan, gap.to) and recorded[gap.from] is none {
-      minutes >= gap.min or settling.is_settled(event, recorded, gap)
-    })
-      and if can_redo_at(plan, gap.from) and recorded[gap.to] is none and gap.max is some(most) {
-        minutes <= most
-      }
+    is_fresh_for(plan, recorded, times, gap) or settling.is_settled(event, recorded, gap)
+  }
+}
+
+spec fn is_fresh_for(plan: Plan, recorded: [Int?], times: [Int], gap: Gap) -> Bool {
+  minutes = (times.get(gap.to) else 0) - (times.get(gap.from) else 0)
+  (if can_redo_at(plan, gap.to) and recorded.get(gap.from) is some(none) { minutes >= gap.min })
+    and if can_redo_at(plan, gap.from)
+        and recorded.get(gap.to) is some(none)
+        and gap.max is some(most) {
+          minutes <= most
+        }
+}
+
+// Whether a job that could be redone misses the link, from something that's still to happen.
+spec fn is_too_early(plan: Plan, recorded: [Int?], times: [Int], link: Link) -> Bool {
+  can_redo_at(plan, link.to)
+    and recorded.get(link.from) is some(none)
+    and shortfall(link, times) > 0
+}
+
+// Whether a job is too early for the link, which comes from a gap that isn't settled.
+spec fn spoils(event: Event, recorded: [Int?], times: [Int], link: Link) -> Bool {
+  is_too_early(event.plan, recorded, times, link) and any gap in event.plan.gaps {
+    requirements.is_gap(link, gap) and not settling.is_settled(event, recorded, gap)
   }
 }
 
@@ -377,6 +395,21 @@ pub spec fn Timetable.is_fresh(self, event: Event, now: Int) -> Bool {
   follows_the_records(event, @recorded, @is_redone)
     and is_late_enough(event, @recorded, now, @times)
     and leaves_nothing_stale(event, @recorded, @times)
+    and every gap in event.plan.gaps {
+      is_fresh_for(event.plan, @recorded, @times, gap) or not @settles_by_giving_up(event, gap)
+    }
+}
+
+// Whether the gap runs from the finish of a job in progress, and can only be settled by giving that
+// attempt up. That's no reason to, so a timetable can't count on it.
+spec fn Timetable.settles_by_giving_up(self, event: Event, gap: Gap) -> Bool {
+  job = event.plan.job_at(gap.from) else return false
+  planned = event.plan.jobs.get(job) else return false
+  attempt = event.records.current(planned.name) else return false
+  some(some(happened)) = @recorded.get(gap.to) else return false
+  gap.from == event.plan.finish_point(job)
+    and attempt.finished is none
+    and not settling.was_met(event, gap, happened, attempt.started)
 }
 
 // Whether there's no way to keep any of the `spoiled` jobs. If the clock has been set back, a redo
@@ -441,21 +474,34 @@ proof fn is_no_sooner(event: Event, network: Network, spoiled: [Breach?], other:
 
   require is_all_past(event, network.now), other.is_fresh(event, network.now), other.redoes(spoiled)
   claim network.is_late_enough(other.times)
-  claim every link in network.links {
-    if can_redo_at(event.plan, link.to) and network.is_open(link.from) {
-      shortfall(link, other.times) <= 0
-    }
-  }
-
-  claim every point, time in other.recorded {
-    if time is not none { network.recorded[point] == time }
-  }
+  claim serving.has_each_time(network.recorded, other.recorded)
 
   // Where the timetable differs, it has swapped a time in the past for one that's still to come.
   prove every point, time in network.recorded {
     other.recorded[point] == time
       or (other.recorded[point] is none and time is some(past) and past <= network.now)
   }
+}
+
+// If such a timetable is let off a gap from something that's still to come, it's already settled.
+proof fn settles_no_more(
+  event: Event,
+  recorded: [Int?],
+  spoiled: [Breach?],
+  other: Timetable,
+  now: Int,
+) {
+  require follows_the_records(event, recorded, are_spoiled(spoiled))
+  require other.is_fresh(event, now),
+    other.redoes(spoiled),
+    serving.has_each_time(recorded, other.recorded)
+  claim every gap in event.plan.gaps {
+    is_fresh_for(event.plan, other.recorded, other.times, gap)
+      or (other.recorded[gap.to] is not none
+        and if recorded[gap.from] is none { settling.is_settled(event, recorded, gap) })
+  }
+
+  serving.spoiling_serves_nothing(event.plan, recorded, other.recorded)
 }
 
 // A day has a conflict just when no timetable works, whatever its holds have done to its windows.

@@ -10,6 +10,7 @@ import ./plan { Gap, Plan }
 import ./queue
 import ./requirements
 import ./run_sheet
+import ./serving
 import ./settling
 import ./state { Event }
 
@@ -69,13 +70,16 @@ pub fn of(event: Event, now: Int) -> Schedule {
   plan = event.plan
   var recorded = recorded_times(event), spoiled = List<Breach?>.filled(plan.jobs.size, none)
   met = settling.met_gaps(event, recorded)
+  spec unspoiled = recorded
   loop {
+    invariant serving.has_each_time(unspoiled, recorded)
     invariant follows_the_records(event, recorded, are_spoiled(spoiled))
     invariant wastes_nothing(event, now, spoiled)
 
     network = requirements.network_of(plan, event.delays, copy recorded, now)
     earliest = network.earliest() catch _ { panic("a plan with an impossible circle isn't saved") }
 
+    proof settling.spoiling_meets_no_gap(event, unspoiled, network.recorded, met)
     breaches = next_to_spoil(event, met, network, earliest.times)
     if breaches.is_empty() {
       day = completed(event, network, earliest, spoiled)
@@ -93,9 +97,11 @@ pub fn of(event: Event, now: Int) -> Schedule {
       }
     } by {
       is_no_sooner(event, network, spoiled, other)
+      settles_no_more(event, network.recorded, spoiled, other, now)
     }
 
     for breach in breaches {
+      invariant serving.has_each_time(unspoiled, recorded)
       invariant follows_the_records(event, recorded, are_spoiled(spoiled))
       invariant wastes_nothing(event, now, spoiled)
 
@@ -111,6 +117,11 @@ pub fn of(event: Event, now: Int) -> Schedule {
 // progress can keep a `met` gap from being settled, but may yet spoil too, so those are left to
 // last.
 fn next_to_spoil(event: Event, met: Set<Gap>, network: Network, times: [Int]) -> List<Breach> {
+  proved require is_late_enough(event, network.recorded, network.now, times)
+  proved require settling.has_each_met_gap(event, network.recorded, met)
+  claim every breach in result { spoils(event, network.recorded, times, breach.link) }
+  claim if result.is_empty() { leaves_nothing_stale(event, network.recorded, times) }
+
   sure = too_early(settling.without_met_gaps(event, network.recorded, met), network, times)
   if not sure.is_empty() { return sure }
   too_early(settling.binding_plan(event, network.recorded), network, times)
@@ -119,6 +130,16 @@ fn next_to_spoil(event: Event, met: Set<Gap>, network: Network, times: [Int]) ->
 // A job is spoiled if it came too early for something that's still to happen. Once that has
 // happened too, doing the job again wouldn't help.
 fn too_early(plan: Plan, network: Network, times: [Int]) -> List<Breach> {
+  proved require network.recorded.size == plan.point_count() and times.size == network.recorded.size
+  claim every breach in result {
+    is_too_early(plan, network.recorded, times, breach.link)
+      and requirements.is_asked_for(breach.link, plan, Map(), network.recorded)
+  }
+
+  claim if result.is_empty() {
+    every gap in plan.gaps { is_fresh_for(plan, network.recorded, times, gap) }
+  }
+
   asked = requirements.network_of(plan, Map(), network.recorded, network.now)
   asked.breaches(times).filter(breach => {
     plan.job_at(breach.link.to) is some(job)

@@ -4,6 +4,7 @@ import ./plan { Gap, Plan }
 
 // Whether the job is on every list that lacks none. So jobs in a circle don't serve each other.
 pub spec fn is_served(plan: Plan, recorded: [Int?], job: Size) -> Bool {
+  opaque
   every served: List<Bool> {
     if lacks_none(plan, recorded, served) { served.get(job) == true }
   }
@@ -40,6 +41,25 @@ pub spec fn are_served(plan: Plan, recorded: [Int?], served: [Bool]) -> Bool {
     and every job, is_listed in served { is_listed == is_served(plan, recorded, job) }
 }
 
+// Whether `recorded` has each time that `fewer` has.
+pub spec fn has_each_time(recorded: [Int?], fewer: [Int?]) -> Bool {
+  recorded.size == fewer.size and every point, time in fewer {
+    if time is not none { recorded[point] == time }
+  }
+}
+
+// Spoiling a job never makes another one served.
+pub proof fn spoiling_serves_nothing(plan: Plan, recorded: [Int?], fewer: [Int?]) {
+  require has_each_time(recorded, fewer)
+  claim every job in 0..plan.jobs.size {
+    if is_served(plan, fewer, job) { is_served(plan, recorded, job) }
+  }
+
+  prove every served: List<Bool> {
+    if lacks_none(plan, recorded, served) { lacks_none(plan, fewer, served) }
+  }
+}
+
 // Returns, by job, whether it's served. Each pass finds those that the last one's were waiting for.
 pub fn served_jobs(plan: Plan, recorded: [Int?]) -> List<Bool> {
   require recorded.size == plan.point_count()
@@ -64,7 +84,16 @@ fn served_given(plan: Plan, recorded: [Int?], served: [Bool]) -> List<Bool> {
     and every job, is_found in result { is_found == has_done_its_part(plan, recorded, served, job) }
 
   var has_gap = List.filled(served.size, false), is_awaited = List.filled(served.size, false)
-  for gap in plan.gaps {
+  for done, gap in plan.gaps {
+    invariant has_gap.size == served.size and is_awaited.size == served.size
+    invariant every it in 0..served.size {
+      has_gap[it] == (any i in 0..done { leads_on(plan, plan.gaps[i], it) })
+        and is_awaited[it] == any i in 0..done {
+          leads_on(plan, plan.gaps[i], it)
+            and not is_for_good(plan, recorded, served, plan.gaps[i].to)
+        }
+    }
+
     job = plan.job_at(gap.from) else continue
     if plan.job_at(gap.to) == job { continue }
     has_gap[job] = true

@@ -109,6 +109,15 @@ pub fn met_gaps(event: Event, recorded: [Int?]) -> Set<Gap> {
 // Returns the event's plan without the `met` gaps whose job is still served.
 pub fn without_met_gaps(event: Event, recorded: [Int?], met: Set<Gap>) -> Plan {
   require recorded.size == event.plan.point_count()
+  proved require has_each_met_gap(event, recorded, met)
+  claim result.moments == event.plan.moments and result.jobs == event.plan.jobs
+  claim every gap in result.gaps {
+    event.plan.gaps.has(gap)
+      and if event.plan.job_at(gap.to) is some(next)
+          and event.plan.jobs.get(next)?.can_redo == true {
+            not is_settled(event, recorded, gap)
+          }
+  }
 
   plan = event.plan
   served = serving.served_jobs(plan, recorded)
@@ -120,6 +129,7 @@ pub fn without_met_gaps(event: Event, recorded: [Int?], met: Set<Gap>) -> Plan {
 }
 
 pub spec fn has_each_met_gap(event: Event, recorded: [Int?], met: Set<Gap>) -> Bool {
+  opaque
   every gap in event.plan.gaps {
     if event.plan.job_at(gap.to) is some(next)
         and serving.is_served(event.plan, recorded, next)
@@ -128,4 +138,11 @@ pub spec fn has_each_met_gap(event: Event, recorded: [Int?], met: Set<Gap>) -> B
       met.has(gap)
     }
   }
+}
+
+pub proof fn spoiling_meets_no_gap(event: Event, recorded: [Int?], fewer: [Int?], met: Set<Gap>) {
+  require serving.has_each_time(recorded, fewer), has_each_met_gap(event, recorded, met)
+  claim has_each_met_gap(event, fewer, met)
+
+  serving.spoiling_serves_nothing(event.plan, recorded, fewer)
 }
