@@ -34,11 +34,6 @@ fn Party.latest_starts(self) -> List<Text> {
   })
 }
 
-// Returns all that the event shows of its day.
-fn Party.views(self) -> List<Text> {
-  ["plan", "schedule", "queue", "records"].map(view => Text(@sam.get("{@path}/{view}").body))
-}
-
 test "a cancelled job leaves with its gaps, and what waited for it is ready" with scenarios {
   with_server(() => {
     party = at_seven()

@@ -1,6 +1,8 @@
 // Planned times, as the manager and the staff see them.
 import server/scenarios { Reply, power_loss, start }
-import ./scenes { Party, chain_of, in_short, move_clock_to, party_with, shortfalls, with_server }
+import ./scenes {
+  Party, chain_of, in_full, in_short, move_clock_to, party_with, shortfalls, with_server,
+}
 
 const dinner_plan: Str = `
   {"moments": [{"name": "dinner", "planned": "2027-03-01T19:20:00Z"},
@@ -264,5 +266,47 @@ test "a job that has started may run long, which can lift the deadline of a hold
     move_clock_to("19:10")
     expect party.work(party.sam, "finish", "pour").status() == 200
     expect earliest(party.schedule(), "toast") == "19:15"
+  })
+}
+
+// The starters keep for 20 minutes.
+fn starters_plan(planned: Str) -> Text {
+  `
+    {"moments": [{"name": "dinner", "planned": "PLANNED"}],
+     "jobs": [{"name": "starters", "minutes": 12, "can_redo": true}],
+     "gaps": [{"from": "starters.finish", "to": "dinner"},
+              {"from": "starters.start", "to": "dinner", "max": 20}]}
+    `.replace("PLANNED", in_full(planned))
+}
+
+test "a moment can't be planned for after its delay, until that's withdrawn" with scenarios {
+  with_server(() => {
+    party = at_seven(starters_plan("19:05"))
+    _ = party.delay("dinner", "19:15")
+    before = party.views()
+    refused = party.put_plan(starters_plan("21:00"))
+    expect refused.status() == 409 and refused.text_at("error") == "moment_delayed"
+    expect ["dinner", "withdraw or extend"].all(it => refused.text_at("message").contains(it))
+    expect party.views() == before
+
+    expect party.put_plan(starters_plan("19:15")).status() == 204
+    expect party.manager.delete("{party.path}/moments/dinner/delay").status() == 200
+    expect party.put_plan(starters_plan("21:00")).status() == 204
+    day = party.schedule()
+    expect earliest(day, "dinner") == "21:00"
+    expect status(day, "starters") == "held" and earliest(day, "starters") == "20:40"
+  })
+}
+
+test "a delay doesn't stop a planned time that's unchanged, or whose moment is over"
+    with scenarios {
+  with_server(() => {
+    party = at_seven(starters_plan("21:00"))
+    _ = party.delay("dinner", "20:30")
+    expect party.put_plan(starters_plan("21:00")).status() == 204
+    expect earliest(party.schedule(), "dinner") == "20:30"
+
+    _ = party.confirm("dinner")
+    expect party.put_plan(starters_plan("21:30")).status() == 204
   })
 }

@@ -63,7 +63,14 @@ pub fn party_with(plan: Str) -> Party {
   party
 }
 
+pub fn Party.put_plan(self, plan: Str) -> Reply { @manager.put("{@path}/plan", plan) }
+
 pub fn Party.schedule(self) -> Reply { @sam.get("{@path}/schedule") }
+
+// Returns all that the event shows of its day.
+pub fn Party.views(self) -> List<Text> {
+  ["plan", "schedule", "queue", "records"].map(view => Text(@sam.get("{@path}/{view}").body))
+}
 
 // Returns the names of the jobs on offer.
 pub fn Party.queue(self) -> List<Text> {
