@@ -275,6 +275,18 @@ fn is_circular(draft: Draft) -> Bool {
   )
 }
 
+// The first moment that the draft would give a new planned time, later than its delay.
+fn Day.outplanned_by(self, draft: Draft) -> Text? {
+  for moment in @draft.moments {
+    until = @delays.get(moment.name) else continue
+    planned = draft.moments.first_where(it => it.name == moment.name)?.planned else continue
+    if @confirmed.has(moment.name) or moment.planned == planned { continue }
+    if planned.minutes > until.minutes { return moment.name }
+  }
+
+  none
+}
+
 // Returns false, and changes nothing, if the step should be refused.
 fn Day.apply(edit self, step: Step) -> Bool {
   match step {
@@ -309,7 +321,7 @@ fn Day.apply(edit self, step: Step) -> Bool {
       @cancelled[job] = @attempts.size
     }
     :replace_plan(draft) => {
-      if is_circular(draft) { return false }
+      if is_circular(draft) or @outplanned_by(draft) is not none { return false }
       @draft = draft
       @delays.retain((name, _) => has_moment(draft, name))
     }

@@ -23,6 +23,17 @@ pub fn Event.has_timing_of(self, other: Event) -> Bool {
   @plan == other.plan and @delays == other.delays and @records.confirmed == other.records.confirmed
 }
 
+// A delay takes the place of a planned time, so it would silently bring a later one forward.
+fn Event.overrides_no_new_time(self, was: Event) -> Bool {
+  @plan.moments.all(moment => {
+    until = @delays.get(moment.name) else return true
+    planned = moment.planned else return true
+    planned.minutes <= until
+      or @records.confirmed.has(moment.name)
+      or was.plan.moments.any(it => it.name == moment.name and it.planned == planned)
+  })
+}
+
 pub data EventIndexes { manager: store.Index<Text> }
 
 pub EventIndexes is store.Indexes<Text, Private<Event>> {
@@ -111,6 +122,14 @@ pub State is saved_state.Stored {
     kept_timed_by_manager =
       tx.keeps_rule("only its manager can change an event's timing", timed_by_manager)
     proved require kept_timed_by_manager
+
+    planned_in_time = all_saves(before, after, (_, was, is_now) => {
+      is_now.has_timing_of(was) or is_now.overrides_no_new_time(was)
+    })
+
+    kept_planned_in_time =
+      tx.keeps_rule("a moment is never planned anew for after its delay", planned_in_time)
+    proved require kept_planned_in_time
 
     never_move =
       all_saves(before, after, (_, was, is_now) => is_now.records.keeps_times_of(was.records))

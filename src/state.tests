@@ -1,6 +1,7 @@
 // These tests break each rule in `State.rules` on purpose. The routes never do, so nothing else
 // would notice if a rule were weakened or removed. records.tests breaks those about attempts.
 import ./plan { Occasion }
+import ./times { Time }
 
 // Returns whether the rules let `user_id` make this edit, starting from a State in which Ann
 // manages the event "0", Sam is on its staff, and its toast was at minute 5.
@@ -62,6 +63,17 @@ test "only its manager can change an event's timing" {
   expect is_allowed("ann", state => state.events.put("0", changed))
   expect not is_allowed("sam", state => state.events.put("0", changed))
   expect not is_allowed("bo", state => state.events.put("0", changed))
+}
+
+test "a moment that's still to come is never planned anew for after its delay" {
+  (name, planned) = (each("cake", "toast"), each(7, 8))
+  changed = edited(event => {
+    event.plan = Plan { moments: [Occasion { name, planned: Time { minutes: planned } }] }
+    event.delays[name] = 7
+  })
+
+  expect is_allowed("ann", state => state.events.put("0", changed))
+    == (name == "toast" or planned == 7)
 }
 
 test "recorded times never move" {
