@@ -28,6 +28,7 @@ SPEC.md is a brief, so this was decided here. The owner may want another answer.
 13. A cancelled job is never offered, holds nothing back and is in no conflict, until a plan has it again.
 14. Cancelling a job leaves the delays and the rest of the plan as they were, in the same order.
 15. A cancelled job's attempts stay in the records, and count toward the limits on records and claims.
+16. A new plan never gives an unconfirmed moment a new planned time that's later than its delay.
 
 ## Other rules
 - The queue carries on when the day is impossible, with the overdue jobs first.
@@ -44,8 +45,8 @@ SPEC.md is a brief, so this was decided here. The owner may want another answer.
   conflict is reported, with that `max` in its chain. The settled gap is never the limit.
 - Only the plan's `latest` times and gaps set deadlines. To have the staff hurry for a moment without
   one, give it a `planned` time.
-- A delay takes the place of a moment's hold until it's withdrawn, even once its time has passed, or a
-  new plan gives the moment another planned time.
+- A delay takes the place of a moment's hold until it's withdrawn. It does so even once its time has
+  passed, or the moment's planned time has been moved to before it.
 - A moment that's held to a deadline, to keep a job fresh, goes back to its planned time if the job
   spoils anyway.
 - Starting a job can lift the deadline that a moment was held to. Say the job's own `latest` and a `max`

@@ -525,7 +525,7 @@ fn apply_to(edit event: Event, step: Step, now: Int) -> Bool {
       if step is :delay(_, _) and event.records.confirmed.has(moment) { return false }
     }
     :finish(job) | :release(job) => if event.plan.find_job(job) is none { return false }
-    :replace_plan(draft) => if planning.refusal(draft.to_plan()) is not none { return false }
+    :replace_plan(draft) => if planning.refusal(event, draft.to_plan()) is not none { return false }
     :claim(_, _) | :cancel(_) => {}
   }
 
@@ -715,6 +715,14 @@ fn Party.look(self, staff: [(Text, Text)]) -> Seen {
   Seen { plan, schedule: whole, queue: offer.jobs.map(job => job.name), records }
 }
 
+fn Day.check_refusal(self, draft: Draft, reply: Reply) {
+  if is_circular(draft) {
+    expect reply.text_at("error") is ("impossible_plan" | "circular_plan")
+  } else if @outplanned_by(draft) is some(moment) {
+    expect reply.text_at("error") == "moment_delayed" and reply.text_at("message").contains(moment)
+  }
+}
+
 // This plays far fewer days than the test above, but takes in the routes, the JSON and the disk.
 test "through a random day, the server agrees with the model" (seed: u64) with scenarios {
   set_time_limit(120s)
@@ -733,6 +741,7 @@ test "through a random day, the server agrees with the model" (seed: u64) with s
 
       reply = party.send(step)
       expect reply.status() is (200 | 204 | 400 | 404 | 409)
+      if step is :replace_plan(draft) { day.check_refusal(draft, reply) }
       expect (reply.status() < 300) == day.apply(step)
 
       seen = party.look(staff)

@@ -3,7 +3,7 @@ import json { Json }
 import server/http { Request, Response, SignedIn }
 import server/verbs { Verbs }
 import ./access
-import ./plan { Draft, Plan }
+import ./plan { Draft, Name, Plan }
 import ./requirements
 import ./state { database, Event }
 import ./wording { ConflictReply }
@@ -26,7 +26,7 @@ fn replace_plan(caller: SignedIn<Text>, request: Request, id: Str, draft: Draft)
   access.write(caller, request, id, (state, tx) => {
     var event = access.event(state, access.writer_for(tx), id, :manager)
     plan = draft.to_plan()
-    if refusal(plan) is some(why) { return http.json(409, json.encode(why)) }
+    if refusal(event, plan) is some(why) { return http.json(409, json.encode(why)) }
     adopt(edit event, plan)
     state.save_event(id, event)
     http.empty(204)
@@ -52,9 +52,20 @@ pub data Refusal is Json {
   points: List<Text>? = none,
 }
 
+// Returns why this plan can't take the place of the event's, if it can't.
+pub fn refusal(event: Event, plan: Plan) -> Refusal? {
+  if flaw(plan) is some(why) { return why }
+
+  moment = try planned_past_delay(event, plan)
+  Refusal {
+    error: "moment_delayed",
+    message: "{moment} would be planned for after its delay, so withdraw or extend the delay first",
+  }
+}
+
 // A plan that's wrong whatever the time is a slip of the pen, and has no windows, so it isn't
 // saved.
-pub fn refusal(plan: Plan) -> Refusal? {
+fn flaw(plan: Plan) -> Refusal? {
   if requirements.impossible_circle(plan) is some(circle) {
     return Refusal {
       error: "impossible_plan",
@@ -65,4 +76,21 @@ pub fn refusal(plan: Plan) -> Refusal? {
 
   points = (try requirements.waiting_circle(plan)).map(point => plan.point_name(point))
   Refusal { error: "circular_plan", message: "these points would wait for each other", points }
+}
+
+// Returns the event's first unconfirmed moment that the plan gives a new time, after its delay.
+fn planned_past_delay(event: Event, plan: Plan) -> Name? {
+  at_fault = plan.moments.filter(moment => {
+    event.delays.get(moment.name) is some(until)
+      and moment.planned is some(time)
+      and time.minutes > until
+      and not event.records.confirmed.has(moment.name)
+      and not event.plan.moments.any(it => it.name == moment.name and it.planned == time)
+  })
+
+  first = at_fault.min_by(moment => {
+    event.plan.find_moment(moment.name) else panic("only the plan's moments are delayed")
+  })
+
+  first?.name
 }

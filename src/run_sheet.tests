@@ -310,3 +310,27 @@ test "a delay doesn't stop a planned time that's unchanged, or whose moment is o
     expect party.put_plan(starters_plan("21:30")).status() == 204
   })
 }
+
+test "even a delay that has passed stops a later planned time, but not its removal" with scenarios {
+  with_server(() => {
+    unplanned = `{"moments": [{"name": "dinner"}]}`
+    party = at_seven(each(unplanned, starters_plan("19:05"), starters_plan("21:00")))
+    _ = party.delay("dinner", "19:15")
+    move_clock_to("19:30")
+    expect party.put_plan(starters_plan("19:16")).text_at("error") == "moment_delayed"
+    expect party.put_plan(unplanned).status() == 204
+  })
+}
+
+test "of two delayed moments, the refusal names the first in the present plan" with scenarios {
+  with_server(() => {
+    party = at_seven(dinner_plan)
+    for moment in ["toast", "dinner"] { _ = party.delay(moment, "20:30") }
+    refused = party.put_plan(`
+      {"moments": [{"name": "toast", "planned": "2027-03-01T21:30:00Z"},
+                   {"name": "dinner", "planned": "2027-03-01T21:00:00Z"}]}
+      `)
+
+    expect refused.contains("dinner") and not refused.contains("toast")
+  })
+}
