@@ -334,3 +334,25 @@ test "of two delayed moments, the refusal names the first in the present plan" w
     expect refused.contains("dinner") and not refused.contains("toast")
   })
 }
+
+test "a delay can't be until before the current minute" with scenarios {
+  with_server(() => {
+    party = at_seven(starters_plan("21:20"))
+    (before, path) = (party.views(), "{party.path}/moments/dinner/delay")
+    past = each(`{"until": "2027-02-28T21:20:00Z"}`, `{"until": "2027-03-01T18:59:00Z"}`)
+    refused = party.manager.post(path, past)
+    expect refused.status() == 400 and refused.text_at("field") == "until"
+    expect party.views() == before
+
+    kept = party.schedule()
+    expect earliest(kept, "dinner") == "21:20"
+    expect status(kept, "starters") == "held" and earliest(kept, "starters") == "21:00"
+
+    day = party.delay("dinner", "19:00")
+    expect day.status() == 200 and earliest(day, "dinner") == "19:12"
+    expect status(day, "starters") == "ready"
+
+    _ = party.confirm("dinner")
+    expect party.manager.post(path, past).status() == 409
+  })
+}
