@@ -292,6 +292,7 @@ fn Day.apply(edit self, step: Step) -> Bool {
   match step {
     :delay(moment, until) => {
       if not has_moment(@draft, moment) or @confirmed.has(moment) { return false }
+      if until.minutes < @now { return false }
       @delays[moment] = until
     }
     :withdraw_delay(moment) => {
@@ -506,7 +507,7 @@ fn random_step(edit rng: random.Rng, first: Draft, now: Int) -> Step {
   if rng.below(30) == 0 { return :cancel(job) }
 
   match rng.below(16) {
-    0..=1 => :delay(moment, Time { minutes: now + rng.below(15) })
+    0..=1 => :delay(moment, Time { minutes: now - 2 + rng.below(17) })
     2 => :withdraw_delay(moment)
     3 => :confirm(moment, Time { minutes: now + 1 - rng.below(4) })
     4 => :replace_plan(random_revision(edit rng, first))

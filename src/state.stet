@@ -5,6 +5,7 @@ import server/saved_state { Tx }
 import server/store
 import ./plan { Plan }
 import ./records { Records }
+import ./times
 
 pub type Title = Text
   where not it.is_blank() and it.char_count() <= 120, "must have 1 to 120 characters"
@@ -130,6 +131,14 @@ pub State is saved_state.Stored {
     kept_planned_in_time =
       tx.keeps_rule("a moment is never planned anew for after its delay", planned_in_time)
     proved require kept_planned_in_time
+
+    now = times.minute_of(tx.now)
+    delayed_ahead = all_saves(before, after, (_, was, is_now) => {
+      is_now.delays.all((moment, until) => until >= now or was.delays.get(moment) == until)
+    })
+
+    kept_delayed_ahead = tx.keeps_rule("a delay is never set in the past", delayed_ahead)
+    proved require kept_delayed_ahead
 
     never_move =
       all_saves(before, after, (_, was, is_now) => is_now.records.keeps_times_of(was.records))

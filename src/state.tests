@@ -76,6 +76,12 @@ test "a moment that's still to come is never planned anew for after its delay" {
     == (name == "toast" or planned == 7)
 }
 
+test "a delay is never set in the past" {
+  until = each(-1, 0)  // The rules are run at minute 0.
+  changed = edited(event => event.delays["cake"] = until)
+  expect is_allowed("ann", state => state.events.put("0", changed)) == (until == 0)
+}
+
 test "recorded times never move" {
   expect not is_allowed("ann", state => state.events.put("0", with_confirmed([("toast", 6)])))
   expect not is_allowed("ann", state => state.events.put("0", with_confirmed([])))
