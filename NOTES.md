@@ -29,6 +29,7 @@ SPEC.md is a brief, so this was decided here. The owner may want another answer.
 14. Cancelling a job leaves the delays and the rest of the plan as they were, in the same order.
 15. A cancelled job's attempts stay in the records, and count toward the limits on records and claims.
 16. A new plan never gives an unconfirmed moment a new planned time that's later than its delay.
+17. A delay is never set for before the current minute.
 
 ## Other rules
 - The queue carries on when the day is impossible, with the overdue jobs first.

@@ -521,18 +521,20 @@ fn random_step(edit rng: random.Rng, first: Draft, now: Int) -> Step {
 // Takes the step as its route would, and returns false if it's refused.
 fn apply_to(edit event: Event, step: Step, now: Int) -> Bool {
   match step {
-    :delay(moment, _) | :withdraw_delay(moment) | :confirm(moment, _) => {
+    :withdraw_delay(moment) | :confirm(moment, _) => {
       if event.plan.find_moment(moment) is none { return false }
-      if step is :delay(_, _) and event.records.confirmed.has(moment) { return false }
     }
     :finish(job) | :release(job) => if event.plan.find_job(job) is none { return false }
     :replace_plan(draft) => if planning.refusal(event, draft.to_plan()) is not none { return false }
-    :claim(_, _) | :cancel(_) => {}
+    :delay(_, _) | :claim(_, _) | :cancel(_) => {}
   }
 
   {
     match step {
-      :delay(moment, until) => event.delays[moment] = until.minutes
+      :delay(moment, until) => {
+        index = event.plan.find_moment(moment) else return false
+        timing.delay_moment(edit event, index, timing.Delay { until }, now)
+      }
       :withdraw_delay(moment) => { _ = event.delays.swap_remove(moment) }
       :confirm(moment, at) => event.records.confirm(moment, at.minutes, now)
       :claim(member, job) => { _ = work.take_job(edit event, job, member, now) }

@@ -67,22 +67,33 @@ fn change_moment(
 }
 
 // `minutes` counts from the moment's earliest time as it stands.
-data Delay is Json { until: Time? = none, minutes: SomeMinutes? = none }
+pub data Delay is Json { until: Time? = none, minutes: SomeMinutes? = none }
 
 fn delay(caller: SignedIn<Text>, request: Request, id: Str, name: Str, asked: Delay) -> Response {
   change_moment(caller, request, id, name, (event, moment, now) => {
-    if event.records.confirmed.has(name) { fail records.already_confirmed() }
-    until = match (asked.until, asked.minutes) {
-      (some(time), none) => time
-      (none, some(minutes)) => {
-        earliest = schedule.of(event, now).windows[event.plan.moment_point(moment)].earliest
-        error.check_field("minutes", Time.of(earliest + minutes), "would pass the year 2999")
-      }
-      else => fail error.bad_request("send either `until` or `minutes`")
-    }
-
-    event.delays[name] = until.minutes
+    delay_moment(edit event, moment, asked, now)
   })
+}
+
+pub fn delay_moment(edit event: Event, moment: Size, asked: Delay, now: Int) {
+  name = event.plan.moments[moment].name
+  if event.records.confirmed.has(name) { fail records.already_confirmed() }
+  until = match (asked.until, asked.minutes) {
+    (some(time), none) => {
+      if time.minutes < now {
+        fail error.with_field(error.bad_request("can't be in the past"), "until")
+      }
+
+      time
+    }
+    (none, some(minutes)) => {
+      earliest = schedule.of(event, now).windows[event.plan.moment_point(moment)].earliest
+      error.check_field("minutes", Time.of(earliest + minutes), "would pass the year 2999")
+    }
+    else => fail error.bad_request("send either `until` or `minutes`")
+  }
+
+  event.delays[name] = until.minutes
 }
 
 fn withdraw_delay(caller: SignedIn<Text>, request: Request, id: Str, name: Str) -> Response {
