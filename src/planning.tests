@@ -1,6 +1,6 @@
 import json
 import server/scenarios
-import ./scenes { Party, champagne_plan, set_up_party, with_server }
+import ./scenes { Party, champagne_plan, move_clock_to, party_with, set_up_party, with_server }
 
 test "the staff read the plan that the manager entered, and can't change it" with scenarios {
   with_server(() => {
@@ -94,5 +94,44 @@ test "jobs that would wait for each other are refused" with scenarios {
     expect reply.int_at("points.size") == 2
       and reply.contains("a.start")
       and reply.contains("b.start")
+  })
+}
+
+const misspelled_plan: Str = `
+  {"moments": [{"name": "dinner", "planned": "2027-03-01T19:20:00Z"}],
+   "jobs": [{"name": "strters", "minutes": 12, "can_redo": true}],
+   "gaps": [{"from": "strters.finish", "to": "dinner"},
+            {"from": "strters.start", "to": "dinner", "max": 20}]}
+  `
+
+fn corrected_plan() -> Text { misspelled_plan.replace("strters", "starters") }
+
+// Sam claims the job at 19:00.
+fn with_starters_in_hand() -> Party {
+  party = party_with(misspelled_plan)
+  move_clock_to("19:00")
+  expect party.work(party.sam, "claim", "strters").status() == 200
+  party
+}
+
+test "a plan can't leave out a job that's in progress" with scenarios {
+  with_server(() => {
+    party = with_starters_in_hand()
+    before = party.views()
+    refused = party.put_plan(corrected_plan())
+    expect refused.status() == 409 and refused.text_at("error") == "job_in_progress"
+    expect ["strters", "finish, release or cancel"].all(
+      it => refused.text_at("message").contains(it)
+    )
+    expect party.views() == before
+
+    expect party.put_plan(misspelled_plan.replace("19:20", "19:25")).status() == 204
+    ended = match each("cancel", "finish", "release") {
+      "cancel" => party.cancel("strters")
+      action => party.work(party.sam, action, "strters")
+    }
+
+    expect ended.status() == 200 and party.put_plan(corrected_plan()).status() == 204
+    expect party.queue() == ["starters"]
   })
 }
