@@ -275,6 +275,15 @@ fn is_circular(draft: Draft) -> Bool {
   )
 }
 
+// The first job in progress that the draft leaves out.
+fn Day.dropped_by(self, draft: Draft) -> Text? {
+  redone = @fewest_redone()
+  names = @draft.jobs.map(job => Text(job.name))
+  names.first_where(
+    job => @is_in_progress(job, redone) and not draft.jobs.any(it => it.name == job)
+  )
+}
+
 // The first moment that the draft would give a new planned time, later than its delay.
 fn Day.outplanned_by(self, draft: Draft) -> Text? {
   for moment in @draft.moments {
@@ -322,7 +331,10 @@ fn Day.apply(edit self, step: Step) -> Bool {
       @cancelled[job] = @attempts.size
     }
     :replace_plan(draft) => {
-      if is_circular(draft) or @outplanned_by(draft) is not none { return false }
+      if is_circular(draft) or (@dropped_by(draft) else @outplanned_by(draft)) is not none {
+        return false
+      }
+
       @draft = draft
       @delays.retain((name, _) => has_moment(draft, name))
     }
@@ -721,6 +733,8 @@ fn Party.look(self, staff: [(Text, Text)]) -> Seen {
 fn Day.check_refusal(self, draft: Draft, reply: Reply) {
   if is_circular(draft) {
     expect reply.text_at("error") is ("impossible_plan" | "circular_plan")
+  } else if @dropped_by(draft) is some(job) {
+    expect reply.text_at("error") == "job_in_progress" and reply.text_at("message").contains(job)
   } else if @outplanned_by(draft) is some(moment) {
     expect reply.text_at("error") == "moment_delayed" and reply.text_at("message").contains(moment)
   }

@@ -119,6 +119,11 @@ pub fn Records.current(self, job: Str) -> Attempt? {
   @attempts[try @find_current(job)]
 }
 
+// Whether someone has started the job and not finished it. The schedule may yet find it spoiled.
+pub fn Records.is_in_hand(self, job: Str) -> Bool {
+  @current(job) is some(attempt) and attempt.finished is none
+}
+
 fn Records.find_current(self, job: Str) -> Size? {
   @attempts.find_where(attempt => attempt.job == job and attempt.discarded is none)
 }

@@ -5,6 +5,7 @@ import server/saved_state { Tx }
 import server/store
 import ./plan { Plan }
 import ./records { Records }
+import ./schedule
 import ./times
 
 pub type Title = Text
@@ -33,6 +34,19 @@ fn Event.overrides_no_new_time(self, was: Event) -> Bool {
       or @records.confirmed.has(moment.name)
       or was.plan.moments.any(it => it.name == moment.name and it.planned == planned)
   })
+}
+
+// Whether each job that has left the plan while in someone's hands had spoiled. Cancelling a job
+// takes it out of their hands.
+fn Event.drops_no_job_in_progress(self, was: Event, now: Int) -> Bool {
+  if @plan.jobs == was.plan.jobs { return true }
+  is_dropped = was.plan.jobs.map(job => {
+    @plan.find_job(job.name) is none and @records.is_in_hand(job.name)
+  })
+
+  if not is_dropped.has(true) { return true }
+  spoiled = schedule.of(was, now).spoiled
+  every job, breach in spoiled { not is_dropped[job] or breach is not none }
 }
 
 pub data EventIndexes { manager: store.Index<Text> }
@@ -139,6 +153,12 @@ pub State is saved_state.Stored {
 
     kept_delayed_ahead = tx.keeps_rule("a delay is never set in the past", delayed_ahead)
     proved require kept_delayed_ahead
+
+    keeps_work =
+      all_saves(before, after, (_, was, is_now) => is_now.drops_no_job_in_progress(was, now))
+    kept_work =
+      tx.keeps_rule("a job in progress only leaves the plan by being cancelled", keeps_work)
+    proved require kept_work
 
     never_move =
       all_saves(before, after, (_, was, is_now) => is_now.records.keeps_times_of(was.records))

@@ -1,6 +1,6 @@
 // These tests break each rule in `State.rules` on purpose. The routes never do, so nothing else
 // would notice if a rule were weakened or removed. records.tests breaks those about attempts.
-import ./plan { Occasion }
+import ./plan { Job, Occasion }
 import ./times { Time }
 
 // Returns whether the rules let `user_id` make this edit, starting from a State in which Ann
@@ -80,6 +80,22 @@ test "a delay is never set in the past" {
   until = each(-1, 0)  // The rules are run at minute 0.
   changed = edited(event => event.delays["cake"] = until)
   expect is_allowed("ann", state => state.events.put("0", changed)) == (until == 0)
+}
+
+test "a job in progress only leaves the plan by being cancelled" {
+  var event = Event { title: "A wedding", plan: Plan { jobs: [Job { name: "pour", minutes: 5 }] } }
+  event.records.start("pour", "sam", 0)
+  var before = State {}, tx = saved_state.fake_tx("ann", Moment.epoch())
+  add_event(edit before, "ann", "0")
+  before.save_event("0", event)
+
+  is_cancelled = each(false, true)
+  event.plan = Plan {}
+  if is_cancelled { event.records.cancel("pour") }
+  var after = copy before
+  after.save_event("0", event)
+  saved_state.run_rules(before, after, edit tx)
+  expect (tx.broken_rule is none) == is_cancelled
 }
 
 test "recorded times never move" {
