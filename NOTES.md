@@ -28,8 +28,10 @@ SPEC.md is a brief, so this was decided here. The owner may want another answer.
 13. A cancelled job is never offered, holds nothing back and is in no conflict, until a plan has it again.
 14. Cancelling a job leaves the delays and the rest of the plan as they were, in the same order.
 15. A cancelled job's attempts stay in the records, and count toward the limits on records and claims.
-16. A new plan never gives an unconfirmed moment a new planned time that's later than its delay.
+16. A new plan never drops a job that's in progress, or gives an unconfirmed moment a new planned time
+    that's later than its delay.
 17. A delay is never set for before the current minute.
+18. A refused plan or delay changes nothing.
 
 ## Other rules
 - The queue carries on when the day is impossible, with the overdue jobs first.
@@ -67,7 +69,7 @@ SPEC.md is a brief, so this was decided here. The owner may want another answer.
 - An order to redo a job lapses if its cause goes, as when a delay is withdrawn or the toast happens
   anyway. It's final once someone claims that job again, or one that it directly follows.
 - A job can spoil while it's in progress. Whoever has it can still finish or release it, until the
-  order to redo it is final.
+  order to redo it is final. But its status is no longer `in_progress`, so a new plan can drop it.
 - A job stays with someone who leaves the staff, until the manager finishes or releases it.
 - Delays and records go by name. A new plan keeps the delays of the moments that it still has. It
   keeps every record, so a job that's dropped and later put back is still done, unless it was cancelled.

@@ -537,7 +537,9 @@ fn apply_to(edit event: Event, step: Step, now: Int) -> Bool {
       if event.plan.find_moment(moment) is none { return false }
     }
     :finish(job) | :release(job) => if event.plan.find_job(job) is none { return false }
-    :replace_plan(draft) => if planning.refusal(event, draft.to_plan()) is not none { return false }
+    :replace_plan(draft) => if planning.refusal(event, draft.to_plan(), now) is not none {
+      return false
+    }
     :delay(_, _) | :claim(_, _) | :cancel(_) => {}
   }
 

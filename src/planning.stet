@@ -5,12 +5,16 @@ import server/verbs { Verbs }
 import ./access
 import ./plan { Draft, Name, Plan }
 import ./requirements
+import ./schedule
 import ./state { database, Event }
+import ./times
 import ./wording { ConflictReply }
 
 pub fn add_routes(edit router: http.Router<Text>) {
   router.read("GET /events/:id/plan", show_plan)
-  router.with(http.Options { max_body: 1 << 20 }, group => {
+
+  // A new plan may need the schedule, which is slow to work out for the largest.
+  router.with(http.Options { max_body: 1 << 20, cpu: 2s }, group => {
     group.write("PUT /events/:id/plan", replace_plan)
   })
 }
@@ -26,7 +30,8 @@ fn replace_plan(caller: SignedIn<Text>, request: Request, id: Str, draft: Draft)
   access.write(caller, request, id, (state, tx) => {
     var event = access.event(state, access.writer_for(tx), id, :manager)
     plan = draft.to_plan()
-    if refusal(event, plan) is some(why) { return http.json(409, json.encode(why)) }
+    now = times.minute_of(tx.now)
+    if refusal(event, plan, now) is some(why) { return http.json(409, json.encode(why)) }
     adopt(edit event, plan)
     state.save_event(id, event)
     http.empty(204)
@@ -53,8 +58,15 @@ pub data Refusal is Json {
 }
 
 // Returns why this plan can't take the place of the event's, if it can't.
-pub fn refusal(event: Event, plan: Plan) -> Refusal? {
+pub fn refusal(event: Event, plan: Plan, now: Int) -> Refusal? {
   if flaw(plan) is some(why) { return why }
+
+  if dropped_in_progress(event, plan, now) is some(job) {
+    return Refusal {
+      error: "job_in_progress",
+      message: "{job} is in progress, so finish, release or cancel it first",
+    }
+  }
 
   moment = try planned_past_delay(event, plan)
   Refusal {
@@ -76,6 +88,21 @@ fn flaw(plan: Plan) -> Refusal? {
 
   points = (try requirements.waiting_circle(plan)).map(point => plan.point_name(point))
   Refusal { error: "circular_plan", message: "these points would wait for each other", points }
+}
+
+// Returns the event's first job in progress that the plan leaves out. One that has spoiled in
+// someone's hands is no longer in progress.
+fn dropped_in_progress(event: Event, plan: Plan, now: Int) -> Name? {
+  is_dropped = event.plan.jobs.map(job => {
+    plan.find_job(job.name) is none and event.records.is_in_hand(job.name)
+  })
+
+  if not is_dropped.has(true) { return none }
+  for job, breach in schedule.of(event, now).spoiled {
+    if is_dropped[job] and breach is none { return event.plan.jobs[job].name }
+  }
+
+  none
 }
 
 // Returns the event's first unconfirmed moment that the plan gives a new time, after its delay.

@@ -1,4 +1,5 @@
 import json
+import tasks
 import server/scenarios
 import ./scenes { Party, champagne_plan, move_clock_to, party_with, set_up_party, with_server }
 
@@ -133,5 +134,52 @@ test "a plan can't leave out a job that's in progress" with scenarios {
 
     expect ended.status() == 200 and party.put_plan(corrected_plan()).status() == 204
     expect party.queue() == ["starters"]
+  })
+}
+
+test "it can leave out one that has spoiled in someone's hands" with scenarios {
+  with_server(() => {
+    party = with_starters_in_hand()
+    expect party.delay("dinner", "19:30").text_at("jobs.0.status") == "held"
+    expect party.put_plan(corrected_plan()).status() == 204
+  })
+}
+
+test "a plan's own faults come first, then the jobs in the present plan's order, then the delays"
+    with scenarios {
+  with_server(() => {
+    party = party_with(`
+      {"moments": [{"name": "dinner"}],
+       "jobs": [{"name": "jugs", "minutes": 5}, {"name": "ice", "minutes": 5}]}
+      `)
+
+    for job in ["ice", "jugs"] { _ = party.work(party.sam, "claim", job) }
+    _ = party.delay("dinner", "19:15")
+    plan = `{"moments": [{"name": "dinner", "planned": "2027-03-01T21:00:00Z"}], "gaps": []}`
+    circular = plan.replace("[]", `[{"from": "dinner", "to": "dinner"}]`)
+    expect party.put_plan(circular).text_at("error") == "circular_plan"
+
+    for job in ["jugs", "ice"] {
+      expect party.put_plan(plan).text_at("message").starts_with("{job} is in progress")
+      _ = party.work(party.sam, "finish", job)
+    }
+
+    expect party.put_plan(plan).text_at("error") == "moment_delayed"
+  })
+}
+
+test "of a claim and a plan that drops its job, sent at once, just one is taken" with scenarios {
+  with_server(() => {
+    party = party_with(misspelled_plan)
+    move_clock_to("19:00")
+    replies = simulate(only: [], () => tasks.map_index(2, i => {
+      if i == 0 {
+        party.put_plan(corrected_plan())
+      } else {
+        party.work(party.sam, "claim", "strters")
+      }
+    }))
+
+    expect (replies[0].status(), replies[1].status()) is ((204, 404) | (409, 200))
   })
 }

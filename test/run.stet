@@ -210,12 +210,20 @@ fn main() {
   _ = timed(api, "GET", "/events/{id}/records")
 
   // A claim has to work through the same cascade, inside a change.
-  _ = timed(api, "PUT", "/events/{id}/plan", json.encode(with_loose_first_job(largest_plan())))
+  var loose = with_loose_first_job(largest_plan())
+  _ = timed(api, "PUT", "/events/{id}/plan", json.encode(loose))
   _ = timed(api, "POST", "/events/{id}/claim")
 
+  // So does a plan that drops the claimed job, which it can once that has spoiled.
+  loose.gaps.push(Gap { from: "napkins.start", to: moment_name(99), max: 3 })
+  _ = timed(api, "PUT", "/events/{id}/plan", json.encode(loose))
+  _ = timed(api, "PUT", "/events/{id}/plan", json.encode(largest_plan()))
+
   // So does a delay, with every moment planned.
+  _ = timed(api, "DELETE", "/events/{id}/moments/{moment_name(99)}/delay")
   run_sheet = all_planned(largest_plan(), "2100-01-01T00:00:00Z")
   _ = timed(api, "PUT", "/events/{id}/plan", json.encode(run_sheet))
+  _ = timed(api, "POST", "/events/{id}/moments/{moment_name(99)}/delay", `{"minutes":5000}`)
   _ = timed(api, "POST", "/events/{id}/moments/{moment_name(99)}/delay", `{"minutes":1}`)
 
   // And a cancellation, which here renumbers every other job.
