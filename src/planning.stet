@@ -93,6 +93,12 @@ fn flaw(plan: Plan) -> Refusal? {
 // Returns the event's first job in progress that the plan leaves out. One that has spoiled in
 // someone's hands is no longer in progress.
 fn dropped_in_progress(event: Event, plan: Plan, now: Int) -> Name? {
+  claim if schedule.of(event, now) returns day {
+    (result is none) == every index, job in event.plan.jobs {
+      plan.find_job(job.name) is not none or not day.is_in_progress(event.plan, index)
+    }
+  }
+
   is_dropped = event.plan.jobs.map(job => {
     plan.find_job(job.name) is none and event.records.is_in_hand(job.name)
   })

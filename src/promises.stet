@@ -460,6 +460,10 @@ pub spec fn Schedule.earliest(self) -> [Int] { @windows.map(window => window.ear
 pub spec fn Schedule.latest(self) -> [Int?] { @windows.map(window => window.latest) }
 pub spec fn Schedule.deadlines(self) -> [Int?] { @windows.map(window => window.deadline) }
 
+pub spec fn Schedule.is_in_progress(self, plan: Plan, job: Size) -> Bool {
+  not @is_open(plan.start_point(job)) and @is_open(plan.finish_point(job))
+}
+
 spec fn Schedule.is_open(self, point: Int) -> Bool {
   @windows.get(point) is some(window) and window.recorded is none
 }

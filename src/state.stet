@@ -27,6 +27,8 @@ pub fn Event.has_timing_of(self, other: Event) -> Bool {
 
 // A delay takes the place of a planned time, so it would silently bring a later one forward.
 fn Event.overrides_no_new_time(self, was: Event) -> Bool {
+  claim if @has_timing_of(was) { result }
+
   @plan.moments.all(moment => {
     until = @delays.get(moment.name) else return true
     planned = moment.planned else return true
@@ -138,9 +140,8 @@ pub State is saved_state.Stored {
       tx.keeps_rule("only its manager can change an event's timing", timed_by_manager)
     proved require kept_timed_by_manager
 
-    planned_in_time = all_saves(before, after, (_, was, is_now) => {
-      is_now.has_timing_of(was) or is_now.overrides_no_new_time(was)
-    })
+    planned_in_time =
+      all_saves(before, after, (_, was, is_now) => { is_now.overrides_no_new_time(was) })
 
     kept_planned_in_time =
       tx.keeps_rule("a moment is never planned anew for after its delay", planned_in_time)
@@ -156,9 +157,7 @@ pub State is saved_state.Stored {
 
     keeps_work =
       all_saves(before, after, (_, was, is_now) => is_now.drops_no_job_in_progress(was, now))
-    kept_work =
-      tx.keeps_rule("a job in progress only leaves the plan by being cancelled", keeps_work)
-    proved require kept_work
+    tx.guard_rule("a job in progress only leaves the plan by being cancelled", keeps_work)
 
     never_move =
       all_saves(before, after, (_, was, is_now) => is_now.records.keeps_times_of(was.records))

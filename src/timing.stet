@@ -76,6 +76,10 @@ fn delay(caller: SignedIn<Text>, request: Request, id: Str, name: Str, asked: De
 }
 
 pub fn delay_moment(edit event: Event, moment: Size, asked: Delay, now: Int) {
+  claim if fails { identical(event, old event) }
+  claim identical(event, Event { ..old event, delays: event.delays })
+  claim every name, until in event.delays { until >= now or (old event).delays.get(name) == until }
+
   name = event.plan.moments[moment].name
   if event.records.confirmed.has(name) { fail records.already_confirmed() }
   until = match (asked.until, asked.minutes) {
