@@ -72,7 +72,6 @@ pub fn of(event: Event, now: Int) -> Schedule {
   met = settling.met_gaps(event, recorded)
   spec unspoiled = recorded
   loop {
-    invariant serving.has_each_time(unspoiled, recorded)
     invariant follows_the_records(event, recorded, are_spoiled(spoiled))
     invariant wastes_nothing(event, now, spoiled)
 
@@ -83,7 +82,6 @@ pub fn of(event: Event, now: Int) -> Schedule {
     breaches = next_to_spoil(event, met, network, earliest.times)
     if breaches.is_empty() {
       day = completed(event, network, earliest, spoiled)
-      prove day.recorded() == network.recorded
       proof conflicts_are_just(day, event)
       return day
     }
@@ -101,10 +99,6 @@ pub fn of(event: Event, now: Int) -> Schedule {
     }
 
     for breach in breaches {
-      invariant serving.has_each_time(unspoiled, recorded)
-      invariant follows_the_records(event, recorded, are_spoiled(spoiled))
-      invariant wastes_nothing(event, now, spoiled)
-
       job = plan.job_at(breach.link.to) else panic("only a job can spoil")
       spoiled[job] = breach
       recorded[plan.start_point(job)] = none

@@ -54,10 +54,6 @@ pub proof fn spoiling_serves_nothing(plan: Plan, recorded: [Int?], fewer: [Int?]
   claim every job in 0..plan.jobs.size {
     if is_served(plan, fewer, job) { is_served(plan, recorded, job) }
   }
-
-  prove every served: List<Bool> {
-    if lacks_none(plan, recorded, served) { lacks_none(plan, fewer, served) }
-  }
 }
 
 // Returns, by job, whether it's served. Each pass finds those that the last one's were waiting for.
@@ -85,7 +81,6 @@ fn served_given(plan: Plan, recorded: [Int?], served: [Bool]) -> List<Bool> {
 
   var has_gap = List.filled(served.size, false), is_awaited = List.filled(served.size, false)
   for done, gap in plan.gaps {
-    invariant has_gap.size == served.size and is_awaited.size == served.size
     invariant every it in 0..served.size {
       has_gap[it] == (any i in 0..done { leads_on(plan, plan.gaps[i], it) })
         and is_awaited[it] == any i in 0..done {

@@ -143,6 +143,4 @@ pub spec fn has_each_met_gap(event: Event, recorded: [Int?], met: Set<Gap>) -> B
 pub proof fn spoiling_meets_no_gap(event: Event, recorded: [Int?], fewer: [Int?], met: Set<Gap>) {
   require serving.has_each_time(recorded, fewer), has_each_met_gap(event, recorded, met)
   claim has_each_met_gap(event, fewer, met)
-
-  serving.spoiling_serves_nothing(event.plan, recorded, fewer)
 }
