@@ -117,7 +117,7 @@ fn next_to_spoil(event: Event, met: Set<Gap>, network: Network, times: [Int]) ->
   claim if result.is_empty() { leaves_nothing_stale(event, network.recorded, times) }
 
   sure = too_early(settling.without_met_gaps(event, network.recorded, met), network, times)
-  if not sure.is_empty() { return sure }
+  if not sure.is_empty() or met.is_empty() { return sure }
   too_early(settling.binding_plan(event, network.recorded), network, times)
 }
 

@@ -88,7 +88,7 @@ fn has_met(event: Event, job: Size, gap: Gap, happened: Int, redo_started: Int?)
 }
 
 // Returns the gaps to a served job that are settled, or would be if the job that they run from
-// spoiled. Spoiling can't add to these, so it needn't go through the attempts in every round.
+// spoiled. Spoiling can't add to these, so the schedule goes through the attempts for them once.
 pub fn met_gaps(event: Event, recorded: [Int?]) -> Set<Gap> {
   require recorded.size == event.plan.point_count()
   claim has_each_met_gap(event, recorded, result)
@@ -111,6 +111,7 @@ pub fn without_met_gaps(event: Event, recorded: [Int?], met: Set<Gap>) -> Plan {
   require recorded.size == event.plan.point_count()
   proved require has_each_met_gap(event, recorded, met)
   claim result.moments == event.plan.moments and result.jobs == event.plan.jobs
+  claim every gap in event.plan.gaps { met.has(gap) or result.gaps.has(gap) }
   claim every gap in result.gaps {
     event.plan.gaps.has(gap)
       and if event.plan.job_at(gap.to) is some(next)
@@ -128,6 +129,7 @@ pub fn without_met_gaps(event: Event, recorded: [Int?], met: Set<Gap>) -> Plan {
   Plan { ..plan, gaps }
 }
 
+// Whether `met` has each gap to a served job that would be settled if its own job spoiled.
 pub spec fn has_each_met_gap(event: Event, recorded: [Int?], met: Set<Gap>) -> Bool {
   opaque
   every gap in event.plan.gaps {
@@ -140,6 +142,7 @@ pub spec fn has_each_met_gap(event: Event, recorded: [Int?], met: Set<Gap>) -> B
   }
 }
 
+// So `met_gaps` only has to be worked out once, however many jobs spoil.
 pub proof fn spoiling_meets_no_gap(event: Event, recorded: [Int?], fewer: [Int?], met: Set<Gap>) {
   require serving.has_each_time(recorded, fewer), has_each_met_gap(event, recorded, met)
   claim has_each_met_gap(event, fewer, met)

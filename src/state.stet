@@ -141,7 +141,7 @@ pub State is saved_state.Stored {
     proved require kept_timed_by_manager
 
     planned_in_time =
-      all_saves(before, after, (_, was, is_now) => { is_now.overrides_no_new_time(was) })
+      all_saves(before, after, (_, was, is_now) => is_now.overrides_no_new_time(was))
 
     kept_planned_in_time =
       tx.keeps_rule("a moment is never planned anew for after its delay", planned_in_time)
