@@ -40,9 +40,10 @@ SPEC.md is a brief, so this was decided here. The owner may want another answer.
   the day impossible.
 - Settling goes by the plan as it stands, so a spoiled attempt can settle a gap that was added later.
   If the redo is released or spoils in its turn, it counts as not having started.
-- A job that has spoiled isn't served, and nor is a `can_redo` job that it follows.
-- A redo in progress that started before a served job did keeps the gap between them from being settled,
-  so the served job can spoil. If the redo only spoils as a result of that, both stay spoiled.
+- A job that has spoiled isn't served, and nor is one that it directly follows.
+- A redo that's in progress can spoil a served job, if it started before the gap between them ended. If
+  the redo has spoiled for a reason of its own, the served job stays done. If it only spoils as a result
+  of that job's spoiling, both stay spoiled.
 - Earliest times count every gap, so with the clock set back to before a spoiled attempt, a settled
   gap's `max` can hold the redo back. If that takes it past a limit, rule 4 wins over rule 10: the
   conflict is reported, with that `max` in its chain. The settled gap is never the limit.
