@@ -146,7 +146,7 @@ test "a repeated cancellation gets its first reply, and a second one gets 404" w
   })
 }
 
-// This is rule 15 in NOTES.md.
+// This is rule 3 in NOTES.md.
 test "a claimed job that's cancelled keeps its recorded times, and comes back afresh"
     with scenarios {
   with_server(() => {

@@ -250,7 +250,7 @@ test "a moment hinges on jobs through the held ones, and names them in the plan'
   })
 }
 
-// This is the exception to rule 12 in NOTES.md.
+// This is the exception to rule 11 in NOTES.md.
 test "a job that has started may run long, which can lift the deadline of a hold" with scenarios {
   with_server(() => {
     party = at_seven(`

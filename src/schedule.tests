@@ -550,7 +550,7 @@ test "a served job still spoils by a gap that isn't settled, and then serves no 
   })
 }
 
-// This is the open question in NOTES.md.
+// The owner decided this, as NOTES.md says.
 test "jobs that each follow the other aren't served" with scenarios {
   with_server(() => {
     party = with_drinks_poured(
