@@ -3,7 +3,9 @@ import json
 import tasks
 import server/scenarios { power_loss, start }
 import ./plan { Draft }
-import ./scenes { Party, in_short, move_clock_to, party_with, shortfalls, sign_up, with_server }
+import ./scenes {
+  Party, at_seven, in_short, move_clock_to, seating_plan, shortfalls, sign_up, with_server,
+}
 
 const evening_plan: Str = `
   {"moments": [{"name": "dinner", "planned": "2027-03-01T19:20:00Z"},
@@ -18,12 +20,6 @@ const evening_plan: Str = `
             {"from": "chill.finish", "to": "toast"}]}
   `
 
-fn at_seven(plan: Str = evening_plan) -> Party {
-  party = party_with(plan)
-  move_clock_to("19:00")
-  party
-}
-
 fn Party.plan(self) -> Draft { json.decode<Draft>(@sam.get("{@path}/plan").body) }
 
 // Returns each job on offer with its latest start, as in "ice 19:00".
@@ -36,7 +32,7 @@ fn Party.latest_starts(self) -> List<Text> {
 
 test "a cancelled job leaves with its gaps, and what waited for it is ready" with scenarios {
   with_server(() => {
-    party = at_seven()
+    party = at_seven(evening_plan)
     (first, before) = (party.plan(), party.schedule())
     expect before.int_at("moments.1.late_by") == 15
     expect before.json_at("moments.1.hinges_on") == `["ice"]`
@@ -69,17 +65,17 @@ test "a cancelled job leaves with its gaps, and what waited for it is ready" wit
 
 test "with the first plan put back, all is as at first" with scenarios {
   with_server(() => {
-    party = at_seven()
+    party = at_seven(evening_plan)
     before = party.views()
     expect party.cancel("ice").status() == 200
-    expect party.manager.put("{party.path}/plan", evening_plan).status() == 204
+    expect party.put_plan(evening_plan).status() == 204
     expect party.views() == before
   })
 }
 
 test "cancelling a job that's too late makes the day possible again" with scenarios {
   with_server(() => {
-    party = at_seven()
+    party = at_seven(evening_plan)
     expect shortfalls(party.confirm("dinner")) == [10]
     expect party.latest_starts()[0] == "jugs 18:50"
 
@@ -91,7 +87,7 @@ test "cancelling a job that's too late makes the day possible again" with scenar
 
 test "cancelling leaves the delays, and other people's jobs" with scenarios {
   with_server(() => {
-    party = at_seven()
+    party = at_seven(evening_plan)
     _ = party.delay("toast", "20:40")
     sam = party.work(party.sam, "claim", "van").text_at("claimed_by")
 
@@ -105,7 +101,7 @@ test "cancelling leaves the delays, and other people's jobs" with scenarios {
 
 test "with every job cancelled, the moments and their gap are left" with scenarios {
   with_server(() => {
-    party = at_seven()
+    party = at_seven(evening_plan)
     first = party.plan()
     for job in ["jugs", "ice", "chill", "van"] { expect party.cancel(job).status() == 200 }
     expect party.plan() == Draft { moments: first.moments, gaps: [first.gaps[0]] }
@@ -117,7 +113,7 @@ test "with every job cancelled, the moments and their gap are left" with scenari
 
 test "only the manager cancels, and only one of the plan's jobs" with scenarios {
   with_server(() => {
-    party = at_seven()
+    party = at_seven(evening_plan)
     before = party.views()
     refusals = [
       (party.sam, "jugs", 403),
@@ -136,7 +132,7 @@ test "only the manager cancels, and only one of the plan's jobs" with scenarios 
 
 test "a repeated cancellation gets its first reply, and a second one gets 404" with scenarios {
   with_server(() => {
-    party = at_seven()
+    party = at_seven(evening_plan)
     manager = party.manager.with_header("idempotency-key", "k")
     (first, again) =
       (manager.delete("{party.path}/jobs/jugs"), manager.delete("{party.path}/jobs/jugs"))
@@ -150,26 +146,25 @@ test "a repeated cancellation gets its first reply, and a second one gets 404" w
 test "a claimed job that's cancelled keeps its recorded times, and comes back afresh"
     with scenarios {
   with_server(() => {
-    party = at_seven()
+    party = at_seven(evening_plan)
     (before, ending) = (party.schedule(), each("none", "finish", "release"))
     expect party.work(party.sam, "claim", "ice").status() == 200
     if ending != "none" { expect party.work(party.sam, ending, "ice").status() == 200 }
-    kept = party.sam.get("{party.path}/records").body
-      .replace(`"discarded":null`, `"discarded":"cancelled"`)
+    kept = party.records().body.replace(`"discarded":null`, `"discarded":"cancelled"`)
 
     expect party.cancel("ice").status() == 200
     power_loss()
     start([])
     move_clock_to("19:00")
     expect party.views().map(view => view.contains("ice")) == [false, false, false, true]
-    expect party.sam.get("{party.path}/records").body == kept
+    expect party.records().body == kept
     for action in ["finish", "release"] {
       expect party.work(party.sam, action, "ice").status() == 404
     }
 
-    expect party.manager.put("{party.path}/plan", evening_plan).status() == 204
+    expect party.put_plan(evening_plan).status() == 204
     expect party.schedule().body == before.body
-    expect party.sam.get("{party.path}/records").body == kept
+    expect party.records().body == kept
     expect party.work(party.sam, "finish", "ice").text_at("error") == "not_in_progress"
     expect party.work(party.tia, "claim", "ice").text_at("status") == "in_progress"
     expect party.work(party.sam, "finish", "ice").status() == 403
@@ -179,34 +174,21 @@ test "a claimed job that's cancelled keeps its recorded times, and comes back af
 test "a job that a new plan dropped can't be cancelled, and is still done if it's put back"
     with scenarios {
   with_server(() => {
-    party = at_seven()
-    for action in ["claim", "finish"] {
-      expect party.work(party.sam, action, "ice").status() == 200
-    }
-
+    party = at_seven(evening_plan)
+    party.do_job("ice")
     before = party.views()
-    expect party.manager.put("{party.path}/plan", `{}`).status() == 204
+    expect party.put_plan(`{}`).status() == 204
     expect party.cancel("ice").status() == 404
-    expect party.manager.put("{party.path}/plan", evening_plan).status() == 204
+    expect party.put_plan(evening_plan).status() == 204
     expect party.views() == before
   })
 }
-
-const seating_plan: Str = `
-  {"moments": [{"name": "seated"}, {"name": "toast"}],
-   "jobs": [{"name": "pour", "minutes": 5, "can_redo": true}],
-   "gaps": [{"from": "pour.finish", "to": "seated"},
-            {"from": "pour.start", "to": "toast", "max": 15}]}
-  `
 
 test "a job that spoiled before it was cancelled comes back as no redo, and is let off no gap"
     with scenarios {
   with_server(() => {
     party = at_seven(seating_plan)
-    for action in ["claim", "finish"] {
-      expect party.work(party.sam, action, "pour").status() == 200
-    }
-
+    party.do_job("pour")
     _ = party.confirm("seated")
     _ = party.delay("toast", "19:30")
     move_clock_to("19:15")
@@ -217,7 +199,7 @@ test "a job that spoiled before it was cancelled comes back as no redo, and is l
     expect party.schedule().json_at("jobs.0.is_redo") == "true"
       and shortfalls(party.schedule()) == []
     expect party.cancel("pour").status() == 200
-    expect party.manager.put("{party.path}/plan", seating_plan).status() == 204
+    expect party.put_plan(seating_plan).status() == 204
 
     day = party.schedule()
     expect day.text_at("jobs.0.status") == "ready" and day.json_at("jobs.0.is_redo") == "false"
@@ -227,7 +209,7 @@ test "a job that spoiled before it was cancelled comes back as no redo, and is l
 
 test "a job that's claimed as it's cancelled is left with nobody" with scenarios {
   with_server(() => {
-    party = at_seven()
+    party = at_seven(evening_plan)
     replies = simulate(only: [], () => tasks.map_index(3, i => match i {
       0 => party.cancel("ice")
       1 => party.cancel("jugs")
@@ -237,7 +219,7 @@ test "a job that's claimed as it's cancelled is left with nobody" with scenarios
     expect replies[0].status() == 200 and replies[1].status() == 200
     expect party.queue() == ["chill", "van"]
 
-    records = party.sam.get("{party.path}/records")
+    records = party.records()
     if replies[2].status() == 200 {
       expect records.int_at("attempts.size") == 1
       expect records.text_at("attempts.0.discarded") == "cancelled"

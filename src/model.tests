@@ -695,7 +695,7 @@ fn play_in_memory(edit rng: random.Rng, first: Draft) {
 fn Party.send(self, step: Step) -> Reply {
   match step {
     :delay(moment, until) => @delay(moment, in_short("{until}"))
-    :withdraw_delay(moment) => @manager.delete("{@path}/moments/{moment}/delay")
+    :withdraw_delay(moment) => @withdraw_delay(moment)
     :confirm(moment, at) => @confirm(moment, in_short("{at}"))
     :claim(member, job) => {
       client = if member == "sam" { @sam } else { @tia }
@@ -708,7 +708,7 @@ fn Party.send(self, step: Step) -> Reply {
     :finish(job) => @work(@manager, "finish", job)
     :release(job) => @work(@manager, "release", job)
     :cancel(job) => @cancel(job)
-    :replace_plan(draft) => @manager.put("{@path}/plan", json.encode(draft))
+    :replace_plan(draft) => @put_plan(json.encode(draft))
   }
 }
 

@@ -1,25 +1,27 @@
 import json
 import tasks
 import server/scenarios
-import ./scenes { Party, champagne_plan, move_clock_to, party_with, set_up_party, with_server }
+import ./scenes {
+  Party, at_seven, champagne_plan, party_with, set_up_party, starters_plan, with_server,
+}
 
 test "the staff read the plan that the manager entered, and can't change it" with scenarios {
   with_server(() => {
-    Party { path, manager, sam, .. } = set_up_party()
-    expect sam.get("{path}/plan").int_at("jobs.size") == 0
-    expect manager.put("{path}/plan", champagne_plan).status() == 204
-    expect sam.put("{path}/plan", `{}`).status() == 403
+    party = set_up_party()
+    expect party.sam.get("{party.path}/plan").int_at("jobs.size") == 0
+    expect party.put_plan(champagne_plan).status() == 204
+    expect party.sam.put("{party.path}/plan", `{}`).status() == 403
 
-    saved = sam.get("{path}/plan").body
+    saved = party.sam.get("{party.path}/plan").body
     expect json.decode<Draft>(saved) == json.decode<Draft>(champagne_plan)
-    expect manager.put("{path}/plan", saved).status() == 204
+    expect party.put_plan(saved).status() == 204
   })
 }
 
 test "a bad plan is refused with the field that's wrong, and the old one stays" with scenarios {
   with_server(() => {
-    Party { path, manager, .. } = set_up_party()
-    _ = manager.put("{path}/plan", champagne_plan)
+    party = set_up_party()
+    _ = party.put_plan(champagne_plan)
     bad_plans = [
       (`{"moments":[{"name":"a"},{"name":"a"}]}`, "moments[1].name"),
       (`{"moments":[{"name":"a"}],"jobs":[{"name":"a","minutes":1}]}`, "jobs[0].name"),
@@ -32,17 +34,17 @@ test "a bad plan is refused with the field that's wrong, and the old one stays" 
     ]
 
     for (plan, field) in bad_plans {
-      reply = manager.put("{path}/plan", plan)
+      reply = party.put_plan(plan)
       expect reply.status() == 400 and reply.text_at("field") == field
     }
 
-    expect manager.get("{path}/plan").text_at("jobs.0.name") == "pour"
+    expect party.manager.get("{party.path}/plan").text_at("jobs.0.name") == "pour"
   })
 }
 
 test "any valid planned time is taken, and is given back with the plan" with scenarios {
   with_server(() => {
-    Party { path, manager, sam, .. } = set_up_party()
+    party = set_up_party()
     (sent, kept) = each(
       ("2027-03-01T21:00:00+01:00", "2027-03-01T20:00:00Z"),
       ("1970-01-01T00:00:00Z", "1970-01-01T00:00:00Z"),
@@ -50,17 +52,17 @@ test "any valid planned time is taken, and is given back with the plan" with sce
     )
 
     plan = `{"moments": [{"name": "toast", "planned": "SENT", "latest": "2027-03-01T19:30:00Z"}]}`
-    expect manager.put("{path}/plan", plan.replace("SENT", sent)).status() == 204
-    saved = sam.get("{path}/plan")
+    expect party.put_plan(plan.replace("SENT", sent)).status() == 204
+    saved = party.sam.get("{party.path}/plan")
     expect saved.text_at("moments.0.planned") == kept
     expect saved.text_at("moments.0.latest") == "2027-03-01T19:30:00Z"
-    expect sam.get("{path}/schedule").int_at("conflict_count") == 0
+    expect party.schedule().int_at("conflict_count") == 0
   })
 }
 
 test "gaps that could never be met are refused with their chain" with scenarios {
   with_server(() => {
-    Party { path, manager, .. } = set_up_party()
+    party = set_up_party()
     plan = `
       {"moments": [{"name": "toast"}, {"name": "cake"}],
        "jobs": [{"name": "pour", "minutes": 5}],
@@ -69,28 +71,28 @@ test "gaps that could never be met are refused with their chain" with scenarios 
                 {"from": "pour.start", "to": "toast", "max": 7}]}
       `
 
-    reply = manager.put("{path}/plan", plan)
+    reply = party.put_plan(plan)
     expect reply.status() == 409 and reply.int_at("conflict.short_by") == 1
     expect reply.int_at("conflict.chain.size") == 3
     expect reply.contains("it takes 5 minutes from pour.start to pour.finish")
     expect reply.contains("toast is at least 3 minutes after pour.finish")
     expect reply.contains("toast is at most 7 minutes after pour.start")
-    expect manager.get("{path}/plan").int_at("jobs.size") == 0
+    expect party.manager.get("{party.path}/plan").int_at("jobs.size") == 0
 
     // One more minute is enough.
-    expect manager.put("{path}/plan", plan.replace("7", "8")).status() == 204
+    expect party.put_plan(plan.replace("7", "8")).status() == 204
   })
 }
 
 test "jobs that would wait for each other are refused" with scenarios {
   with_server(() => {
-    Party { path, manager, .. } = set_up_party()
+    party = set_up_party()
     plan = `
       {"jobs": [{"name": "a", "minutes": 1}, {"name": "b", "minutes": 1}],
        "gaps": [{"from": "a.start", "to": "b.start"}, {"from": "b.start", "to": "a.start"}]}
       `
 
-    reply = manager.put("{path}/plan", plan)
+    reply = party.put_plan(plan)
     expect reply.status() == 409 and reply.text_at("error") == "circular_plan"
     expect reply.int_at("points.size") == 2
       and reply.contains("a.start")
@@ -98,19 +100,11 @@ test "jobs that would wait for each other are refused" with scenarios {
   })
 }
 
-const misspelled_plan: Str = `
-  {"moments": [{"name": "dinner", "planned": "2027-03-01T19:20:00Z"}],
-   "jobs": [{"name": "strters", "minutes": 12, "can_redo": true}],
-   "gaps": [{"from": "strters.finish", "to": "dinner"},
-            {"from": "strters.start", "to": "dinner", "max": 20}]}
-  `
-
-fn corrected_plan() -> Text { misspelled_plan.replace("strters", "starters") }
+fn misspelled_plan() -> Text { starters_plan().replace("starters", "strters") }
 
 // Sam claims the job at 19:00.
 fn with_starters_in_hand() -> Party {
-  party = party_with(misspelled_plan)
-  move_clock_to("19:00")
+  party = at_seven(misspelled_plan())
   expect party.work(party.sam, "claim", "strters").status() == 200
   party
 }
@@ -119,20 +113,20 @@ test "a plan can't leave out a job that's in progress" with scenarios {
   with_server(() => {
     party = with_starters_in_hand()
     before = party.views()
-    refused = party.put_plan(corrected_plan())
+    refused = party.put_plan(starters_plan())
     expect refused.status() == 409 and refused.text_at("error") == "job_in_progress"
     expect ["strters", "finish, release or cancel"].all(
       it => refused.text_at("message").contains(it)
     )
     expect party.views() == before
 
-    expect party.put_plan(misspelled_plan.replace("19:20", "19:25")).status() == 204
+    expect party.put_plan(misspelled_plan().replace("19:20", "19:25")).status() == 204
     ended = match each("cancel", "finish", "release") {
       "cancel" => party.cancel("strters")
       action => party.work(party.sam, action, "strters")
     }
 
-    expect ended.status() == 200 and party.put_plan(corrected_plan()).status() == 204
+    expect ended.status() == 200 and party.put_plan(starters_plan()).status() == 204
     expect party.queue() == ["starters"]
   })
 }
@@ -141,7 +135,7 @@ test "it can leave out one that has spoiled in someone's hands" with scenarios {
   with_server(() => {
     party = with_starters_in_hand()
     expect party.delay("dinner", "19:30").text_at("jobs.0.status") == "held"
-    expect party.put_plan(corrected_plan()).status() == 204
+    expect party.put_plan(starters_plan()).status() == 204
   })
 }
 
@@ -170,11 +164,10 @@ test "a plan's own faults come first, then the jobs in the present plan's order,
 
 test "of a claim and a plan that drops its job, sent at once, just one is taken" with scenarios {
   with_server(() => {
-    party = party_with(misspelled_plan)
-    move_clock_to("19:00")
+    party = at_seven(misspelled_plan())
     replies = simulate(only: [], () => tasks.map_index(2, i => {
       if i == 0 {
-        party.put_plan(corrected_plan())
+        party.put_plan(starters_plan())
       } else {
         party.work(party.sam, "claim", "strters")
       }

@@ -1,7 +1,7 @@
 // Planned times, as the manager and the staff see them.
 import server/scenarios { Reply, power_loss, start }
 import ./scenes {
-  Party, chain_of, in_full, in_short, move_clock_to, party_with, shortfalls, with_server,
+  at_seven, chain_of, in_short, move_clock_to, shortfalls, starters_plan, with_server,
 }
 
 const dinner_plan: Str = `
@@ -20,12 +20,6 @@ const dinner_plan: Str = `
             {"from": "pour.finish", "to": "toast"},
             {"from": "pour.start", "to": "toast", "max": 15}]}
   `
-
-fn at_seven(plan: Str) -> Party {
-  party = party_with(plan)
-  move_clock_to("19:00")
-  party
-}
 
 // Returns the path of the moment or the job with this name.
 fn path_of(day: Reply, name: Str) -> Text {
@@ -142,14 +136,9 @@ test "a delay can bring a planned moment forward, or take it past its deadline" 
 test "a later planned time spoils nothing, but a delay to the same time does" with scenarios {
   with_server(() => {
     party = at_seven(dinner_plan)
-    for job in ["starters", "jugs"] {
-      for action in ["claim", "finish"] {
-        expect party.work(party.sam, action, job).status() == 200
-      }
-    }
-
+    for job in ["starters", "jugs"] { party.do_job(job) }
     later_plan = dinner_plan.replace("19:20", "19:45")
-    expect party.manager.put("{party.path}/plan", later_plan).status() == 204
+    expect party.put_plan(later_plan).status() == 204
     kept = party.schedule()
     expect status(kept, "starters") == "done" and late_by(kept, "dinner") == -25
     expect earliest(kept, "dinner") == "19:20" and deadline(kept, "dinner") == "19:20"
@@ -214,7 +203,7 @@ test "of two jobs with one latest start, the nearer deadline comes first" with s
 
     for (limit, first) in [("19:14", "bread"), ("19:15", "bread"), ("19:16", "wine")] {
       plan = bread_plan.replace(`10},`, `10, "latest": "2027-03-01T` + limit + `:00Z"},`)
-      expect party.manager.put("{party.path}/plan", plan).status() == 204
+      expect party.put_plan(plan).status() == 204
       expect party.queue()[0] == first
     }
   })
@@ -269,16 +258,6 @@ test "a job that has started may run long, which can lift the deadline of a hold
   })
 }
 
-// The starters keep for 20 minutes.
-fn starters_plan(planned: Str) -> Text {
-  `
-    {"moments": [{"name": "dinner", "planned": "PLANNED"}],
-     "jobs": [{"name": "starters", "minutes": 12, "can_redo": true}],
-     "gaps": [{"from": "starters.finish", "to": "dinner"},
-              {"from": "starters.start", "to": "dinner", "max": 20}]}
-    `.replace("PLANNED", in_full(planned))
-}
-
 test "a moment can't be planned for after its delay, until that's withdrawn" with scenarios {
   with_server(() => {
     party = at_seven(starters_plan("19:05"))
@@ -290,7 +269,7 @@ test "a moment can't be planned for after its delay, until that's withdrawn" wit
     expect party.views() == before
 
     expect party.put_plan(starters_plan("19:15")).status() == 204
-    expect party.manager.delete("{party.path}/moments/dinner/delay").status() == 200
+    expect party.withdraw_delay("dinner").status() == 200
     expect party.put_plan(starters_plan("21:00")).status() == 204
     day = party.schedule()
     expect earliest(day, "dinner") == "21:00"

@@ -55,17 +55,45 @@ pub const champagne_plan: Str = `
   }
   `
 
+// The champagne is due before the guests sit down, and keeps for 15 minutes.
+pub const seating_plan: Str = `
+  {"moments": [{"name": "seated"}, {"name": "toast"}],
+   "jobs": [{"name": "pour", "minutes": 5, "can_redo": true}],
+   "gaps": [{"from": "pour.finish", "to": "seated"},
+            {"from": "pour.finish", "to": "toast"},
+            {"from": "pour.start", "to": "toast", "max": 15}]}
+  `
+
+// The starters keep for 20 minutes.
+pub fn starters_plan(planned: Str = "19:20") -> Text {
+  `
+    {"moments": [{"name": "dinner", "planned": "PLANNED"}],
+     "jobs": [{"name": "starters", "minutes": 12, "can_redo": true}],
+     "gaps": [{"from": "starters.finish", "to": "dinner"},
+              {"from": "starters.start", "to": "dinner", "max": 20}]}
+    `.replace("PLANNED", in_full(planned))
+}
+
 pub fn champagne_party() -> Party { party_with(champagne_plan) }
 
 pub fn party_with(plan: Str) -> Party {
   party = set_up_party()
-  expect party.manager.put("{party.path}/plan", plan).status() == 204
+  expect party.put_plan(plan).status() == 204
+  party
+}
+
+// Sets up a party with this plan, and moves the clock on to 19:00.
+pub fn at_seven(plan: Str) -> Party {
+  party = party_with(plan)
+  move_clock_to("19:00")
   party
 }
 
 pub fn Party.put_plan(self, plan: Str) -> Reply { @manager.put("{@path}/plan", plan) }
 
 pub fn Party.schedule(self) -> Reply { @sam.get("{@path}/schedule") }
+
+pub fn Party.records(self) -> Reply { @sam.get("{@path}/records") }
 
 // Returns all that the event shows of its day.
 pub fn Party.views(self) -> List<Text> {
@@ -83,6 +111,10 @@ pub fn Party.delay(self, moment: Str, until: Str) -> Reply {
   @manager.post("{@path}/moments/{moment}/delay", body)
 }
 
+pub fn Party.withdraw_delay(self, moment: Str) -> Reply {
+  @manager.delete("{@path}/moments/{moment}/delay")
+}
+
 pub fn Party.confirm(self, moment: Str, at: Str? = none) -> Reply {
   body = if at is some(time) { json.object().put("at", in_full(time)).finish() } else { `{}` }
   @manager.post("{@path}/moments/{moment}/confirm", body)
@@ -93,6 +125,14 @@ pub fn Party.cancel(self, job: Str) -> Reply { @manager.delete("{@path}/jobs/{jo
 // `action` is "claim", "finish" or "release".
 pub fn Party.work(self, client: TestClient, action: Str, job: Str) -> Reply {
   client.post("{@path}/jobs/{job}/{action}", "")
+}
+
+// Sam claims the job and finishes it, at these times or else now.
+pub fn Party.do_job(self, job: Str, from: Str? = none, until: Str? = none) {
+  if from is some(time) { move_clock_to(time) }
+  expect @work(@sam, "claim", job).status() == 200
+  if until is some(time) { move_clock_to(time) }
+  expect @work(@sam, "finish", job).status() == 200
 }
 
 // Tests write a time of the scene's day as "09:30".

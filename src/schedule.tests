@@ -1,15 +1,8 @@
 // Spoiled preparations, as the manager and the staff see them.
 import server/scenarios { Reply, power_loss, start }
 import ./scenes {
-  Party, chain_of, champagne_plan, in_short, move_clock_to, party_with, shortfalls, window,
-  with_server,
-}
-
-fn Party.do_job(self, job: Str, from: Str, until: Str) {
-  move_clock_to(from)
-  expect @work(@sam, "claim", job).status() == 200
-  move_clock_to(until)
-  expect @work(@sam, "finish", job).status() == 200
+  Party, at_seven, chain_of, champagne_plan, in_short, move_clock_to, party_with, seating_plan,
+  shortfalls, window, with_server,
 }
 
 // The champagne is poured by 09:20, so it's good for a toast up to 09:30.
@@ -43,7 +36,7 @@ test "a spoiled attempt stays on record beside its redo, even with no plan" with
   with_server(() => {
     party = poured(champagne_plan)
     party.do_job("pour", "09:40", "09:44")
-    _ = party.manager.put("{party.path}/plan", `{}`)
+    _ = party.put_plan(`{}`)
 
     records = party.tia.get("{party.path}/records")
     expect records.json_at("moments") == `[{"name":"speeches","at":"2027-03-01T09:10:00Z"}]`
@@ -70,7 +63,7 @@ test "the order lapses if the delay is withdrawn" with scenarios {
   with_server(() => {
     party = poured(champagne_plan)
     _ = party.delay("toast", "10:30")
-    day = party.manager.delete("{party.path}/moments/toast/delay")
+    day = party.withdraw_delay("toast")
     expect day.text_at("jobs.0.status") == "done" and day.json_at("jobs.0.is_redo") == "false"
   })
 }
@@ -216,19 +209,10 @@ test "a spoiled job is shown as nobody's, until its order lapses" with scenarios
   })
 }
 
-// The champagne is due before the guests sit down, and keeps for 15 minutes.
-const seating_plan: Str = `
-  {"moments": [{"name": "seated"}, {"name": "toast"}],
-   "jobs": [{"name": "pour", "minutes": 5, "can_redo": true}],
-   "gaps": [{"from": "pour.finish", "to": "seated"},
-            {"from": "pour.finish", "to": "toast"},
-            {"from": "pour.start", "to": "toast", "max": 15}]}
-  `
-
 // The champagne is poured at 19:00, and then spoiled by a delay to the toast.
 fn spoiled_after_seating(plan: Str, seated_at: Str = "19:00") -> Party {
-  party = party_with(plan)
-  party.do_job("pour", "19:00", "19:00")
+  party = at_seven(plan)
+  party.do_job("pour")
   expect party.confirm("seated", seated_at).status() == 200
   expect party.delay("toast", "19:30").json_at("jobs.0.is_redo") == "true"
   party
@@ -331,8 +315,7 @@ test "a redo still keeps to its job's latest start" with scenarios {
 
 test "a released attempt settles nothing" with scenarios {
   with_server(() => {
-    party = party_with(seating_plan.replace(`finish", "to": "seated`, `start", "to": "seated`))
-    move_clock_to("19:00")
+    party = at_seven(seating_plan.replace(`finish", "to": "seated`, `start", "to": "seated`))
     _ = party.work(party.sam, "claim", "pour")
     _ = party.confirm("seated")
     _ = party.work(party.sam, "release", "pour")
@@ -377,7 +360,7 @@ test "a settled gap stays so through a released redo, and one that spoils in its
 test "once the order to redo lapses, the first attempt counts for every gap" with scenarios {
   with_server(() => {
     party = spoiled_after_seating(seating_plan, "18:58")
-    day = party.manager.delete("{party.path}/moments/toast/delay")
+    day = party.withdraw_delay("toast")
     expect day.text_at("jobs.0.status") == "done" and shortfalls(day) == []
     expect missed_in(day) == [("seated is at least 0 minutes after pour.finish", 2)]
   })
@@ -386,8 +369,7 @@ test "once the order to redo lapses, the first attempt counts for every gap" wit
 test "an attempt that spoils in progress settles no gap from its finish, until it has one"
     with scenarios {
   with_server(() => {
-    party = party_with(seating_plan)
-    move_clock_to("19:00")
+    party = at_seven(seating_plan)
     _ = party.work(party.sam, "claim", "pour")
     _ = party.confirm("seated")
     expect shortfalls(party.delay("toast", "19:30")) == [20]
@@ -412,7 +394,7 @@ test "with the clock set back, a settled maximum holds the redo back, and the ch
     _ = party.delay("toast", "20:30")
     move_clock_to("19:30")
     for action in ["claim", "release"] { _ = party.work(party.sam, action, "pour") }
-    _ = party.manager.delete("{party.path}/moments/toast/delay")
+    _ = party.withdraw_delay("toast")
 
     move_clock_to("18:40")
     day = party.schedule()
@@ -445,10 +427,10 @@ fn tray_plan() -> Text {
 
 // All of this happens at 19:00.
 fn with_drinks_poured(plan: Str = drinks_plan) -> Party {
-  party = party_with(plan)
-  party.do_job("chill", "19:00", "19:00")
+  party = at_seven(plan)
+  party.do_job("chill")
   expect party.confirm("doors").status() == 200
-  party.do_job("pour", "19:00", "19:00")
+  party.do_job("pour")
   party
 }
 
@@ -465,7 +447,7 @@ test "drinks that have been served aren't poured again" with scenarios {
       move_clock_to(time)
       expect party.work(party.sam, action, "chill").status() == 200
       expect statuses(party.schedule())[1] == "done"
-      expect party.sam.get("{party.path}/records").json_at("attempts.1.discarded") == "null"
+      expect party.records().json_at("attempts.1.discarded") == "null"
       party.expect_no_blame()
     }
   })
@@ -487,7 +469,7 @@ test "the order to pour them again lapses once they're served" with scenarios {
 test "a job is served through another that is" with scenarios {
   with_server(() => {
     party = with_drinks_poured(tray_plan())
-    party.do_job("tray", "19:00", "19:00")
+    party.do_job("tray")
     _ = party.confirm("welcome")
     expect statuses(party.delay("toast", "20:30")) == ["ready", "done", "done"]
     party.expect_no_blame()
@@ -536,14 +518,14 @@ test "a served job still spoils by a gap that isn't settled, and then serves no 
     with scenarios {
   with_server(() => {
     party = with_drinks_poured(tray_plan())
-    party.do_job("tray", "19:00", "19:00")
+    party.do_job("tray")
     _ = party.confirm("welcome")
     _ = party.delay("toast", "20:30")
 
     // The tray turns out to have gone too soon after the chilling.
     plan = tray_plan()
       .replace(`"gaps": [`, `"gaps": [{"from": "chill.finish", "to": "tray.start", "min": 1},`)
-    expect party.manager.put("{party.path}/plan", plan).status() == 204
+    expect party.put_plan(plan).status() == 204
     day = party.schedule()
     expect statuses(day) == ["ready", "held", "held"]
     expect day.text_at("jobs.1.spoiled_by.requirement.from") == "chill.finish"
@@ -559,7 +541,7 @@ test "jobs that each follow the other aren't served" with scenarios {
         .replace(`"pour.finish", "to": "tray.start"`, `"pour.start", "to": "tray.start"`)
     )
 
-    party.do_job("tray", "19:00", "19:00")
+    party.do_job("tray")
     _ = party.confirm("welcome")
     expect statuses(party.delay("toast", "20:30")) == ["ready", "held", "held"]
   })

@@ -1,7 +1,7 @@
 import json
 import server/scenarios { power_loss, start }
 import ./scenes {
-  Party, chain_of, champagne_party, champagne_plan, in_full, move_clock_to, party_with,
+  Party, at_seven, chain_of, champagne_party, champagne_plan, in_full, move_clock_to, party_with,
   set_up_party, shortfalls, window, with_server,
 }
 
@@ -47,7 +47,7 @@ test "a delay moves what's tied to the moment, until it's replaced or withdrawn"
     expect window(later, "jobs.0.start") == "10:00 to 10:55"
     expect window(party.delay("speeches", "09:20"), "jobs.0.start") == "09:25 to 10:55"
 
-    withdrawn = manager.delete("{path}/moments/speeches/delay")
+    withdrawn = party.withdraw_delay("speeches")
     expect window(withdrawn, "jobs.0.start") == "09:15 to 10:55"
   })
 }
@@ -56,10 +56,10 @@ test "a delay outlasts a new plan, unless that drops its moment" with scenarios 
   with_server(() => {
     party = champagne_party()
     _ = party.delay("speeches", "09:40")
-    _ = party.manager.put("{party.path}/plan", champagne_plan)
+    _ = party.put_plan(champagne_plan)
     expect window(party.schedule(), "moments.0.window") == "09:40 to 10:40"
 
-    for plan in [`{}`, champagne_plan] { _ = party.manager.put("{party.path}/plan", plan) }
+    for plan in [`{}`, champagne_plan] { _ = party.put_plan(plan) }
     expect window(party.schedule(), "moments.0.window") == "09:10 to 10:40"
   })
 }
@@ -100,7 +100,7 @@ test "a confirmed moment stays where it was, whatever comes after" with scenario
 
     expect party.confirm("speeches").status() == 409
     expect party.delay("speeches", "10:00").status() == 409
-    for plan in [`{}`, champagne_plan] { _ = party.manager.put("{party.path}/plan", plan) }
+    for plan in [`{}`, champagne_plan] { _ = party.put_plan(plan) }
     power_loss()
     start([])
     move_clock_to("10:00")
@@ -119,12 +119,12 @@ test "a mistyped confirmation is mended by renaming its moment, and stays on rec
     expect party.confirm("toast", "08:35").int_at("conflict_count") == 2
 
     renamed = champagne_plan.replace("toast", "toast-2")
-    expect party.manager.put("{party.path}/plan", renamed).status() == 204
+    expect party.put_plan(renamed).status() == 204
     day = party.schedule()
     expect day.int_at("conflict_count") == 0 and day.int_at("missed.size") == 0
 
     expect window(party.confirm("toast-2", "09:35"), "jobs.1.start") == "09:40 to 10:05"
-    expect party.sam.get("{party.path}/records").contains("08:35")
+    expect party.records().contains("08:35")
   })
 }
 
@@ -146,7 +146,7 @@ test "a gap between two recorded times is missed, and is no longer a conflict" w
        "gaps": [{"from": "speeches", "to": "toast", "min": 20}]}
       `
 
-    _ = party.manager.put("{party.path}/plan", plan)
+    _ = party.put_plan(plan)
     expect chain_of(party.confirm("toast")) == [
       "speeches is still to come, and it's now 09:00",
       "toast is at least 20 minutes after speeches",
@@ -161,7 +161,7 @@ test "a gap between two recorded times is missed, and is no longer a conflict" w
 
 test "a conflict that can't be mended doesn't hide those that can" with scenarios {
   with_server(() => {
-    party = party_with(`
+    party = at_seven(`
       {"moments": [{"name": "dinner"},
                    {"name": "cake", "latest": "2027-03-01T19:30:00Z"},
                    {"name": "dance", "latest": "2027-03-01T19:45:00Z"}],
@@ -169,7 +169,6 @@ test "a conflict that can't be mended doesn't hide those that can" with scenario
        "gaps": [{"from": "jugs.finish", "to": "dinner"}, {"from": "cake", "to": "dance", "min": 15}]}
       `)
 
-    move_clock_to("19:00")
     expect shortfalls(party.confirm("dinner", "18:00")) == [70]
 
     day = party.delay("cake", "19:40")
@@ -185,7 +184,7 @@ test "a conflict that can't be mended doesn't hide those that can" with scenario
     ]
 
     expect party.schedule().body == day.body
-    expect shortfalls(party.manager.delete("{party.path}/moments/cake/delay")) == [70]
+    expect shortfalls(party.withdraw_delay("cake")) == [70]
   })
 }
 
@@ -201,8 +200,7 @@ fn overdue_moments(minutes: [Int]) -> Text {
 test "the worst 20 conflicts are listed, and all of them are counted" with scenarios {
   with_server(() => {
     count = each(19, 20, 21, 25)
-    party = party_with(overdue_moments(List.filled_by(count, i => i + 1)))
-    move_clock_to("19:00")
+    party = at_seven(overdue_moments(List.filled_by(count, i => i + 1)))
     day = party.schedule()
     expect day.int_at("conflict_count") == count
     expect shortfalls(day) == List.filled_by(min(count, 20), i => count - i)
@@ -214,8 +212,7 @@ test "the worst 20 conflicts are listed, and all of them are counted" with scena
 
 test "of conflicts that tie for the last places, the plan's first are listed" with scenarios {
   with_server(() => {
-    party = party_with(overdue_moments(List.filled(40, 1) + [2]))
-    move_clock_to("19:00")
+    party = at_seven(overdue_moments(List.filled(40, 1) + [2]))
     day = party.schedule()
     expect List.filled_by(20, i => day.text_at("conflicts.{i}.chain.1.point"))
       == ["m41"] + List.filled_by(19, i => "m{i + 1}")
