@@ -3,9 +3,8 @@ import json
 import tasks
 import server/scenarios { power_loss, start }
 import ./plan { Draft }
-import ./scenes {
-  Party, at_seven, in_short, move_clock_to, seating_plan, shortfalls, sign_up, with_server,
-}
+import ./reading { earliest, hinges_on, is_redo, json_of, late_by, shortfalls, status, text_of }
+import ./scenes { Party, at_seven, in_short, move_clock_to, seating_plan, sign_up, with_server }
 
 const evening_plan: Str = `
   {"moments": [{"name": "dinner", "planned": "2027-03-01T19:20:00Z"},
@@ -34,16 +33,16 @@ test "a cancelled job leaves with its gaps, and what waited for it is ready" wit
   with_server(() => {
     party = at_seven(evening_plan)
     (first, before) = (party.plan(), party.schedule())
-    expect before.int_at("moments.1.late_by") == 15
-    expect before.json_at("moments.1.hinges_on") == `["ice"]`
-    expect before.text_at("jobs.2.status") == "held"
+    expect late_by(before, "toast") == 15
+    expect hinges_on(before, "toast") == `["ice"]`
+    expect status(before, "chill") == "held"
     expect party.latest_starts() == ["ice 19:00", "jugs 19:10", "van 20:30"]
 
     day = party.cancel("ice")
-    expect day.status() == 200 and in_short(day.text_at("moments.1.window.earliest")) == "20:00"
-    expect day.int_at("moments.1.late_by") == 0 and day.json_at("moments.1.hinges_on") == "[]"
-    expect day.text_at("jobs.1.name") == "chill" and day.text_at("jobs.1.status") == "ready"
-    expect day.json_at("jobs.1.waiting_for") == "[]"
+    expect day.status() == 200 and earliest(day, "toast") == "20:00"
+    expect late_by(day, "toast") == 0 and hinges_on(day, "toast") == "[]"
+    expect day.text_at("jobs.1.name") == "chill" and status(day, "chill") == "ready"
+    expect json_of(day, "chill", "waiting_for") == "[]"
 
     if each(false, true) {
       power_loss()
@@ -92,8 +91,8 @@ test "cancelling leaves the delays, and other people's jobs" with scenarios {
     sam = party.work(party.sam, "claim", "van").text_at("claimed_by")
 
     day = party.cancel("jugs")
-    expect in_short(day.text_at("moments.1.window.earliest")) == "20:40"
-    expect day.text_at("jobs.2.status") == "in_progress" and day.text_at("jobs.2.claimed_by") == sam
+    expect earliest(day, "toast") == "20:40"
+    expect status(day, "van") == "in_progress" and text_of(day, "van", "claimed_by") == sam
     expect party.work(party.sam, "finish", "van").text_at("status") == "done"
     expect party.latest_starts() == ["ice 19:25"]
   })
@@ -123,8 +122,8 @@ test "only the manager cancels, and only one of the plan's jobs" with scenarios 
       (party.manager, "jugs.start", 404),
     ]
 
-    for (client, name, status) in refusals {
-      expect client.delete("{party.path}/jobs/{name}").status() == status
+    for (client, name, expected) in refusals {
+      expect client.delete("{party.path}/jobs/{name}").status() == expected
       expect party.views() == before
     }
   })
@@ -196,14 +195,13 @@ test "a job that spoiled before it was cancelled comes back as no redo, and is l
       expect party.work(party.sam, action, "pour").status() == 200
     }
 
-    expect party.schedule().json_at("jobs.0.is_redo") == "true"
-      and shortfalls(party.schedule()) == []
+    expect is_redo(party.schedule(), "pour") and shortfalls(party.schedule()) == []
     expect party.cancel("pour").status() == 200
     expect party.put_plan(seating_plan).status() == 204
 
     day = party.schedule()
-    expect day.text_at("jobs.0.status") == "ready" and day.json_at("jobs.0.is_redo") == "false"
-    expect day.json_at("jobs.0.spoiled_by") == "null" and shortfalls(day) == [20]
+    expect status(day, "pour") == "ready" and not is_redo(day, "pour")
+    expect json_of(day, "pour", "spoiled_by") == "null" and shortfalls(day) == [20]
   })
 }
 

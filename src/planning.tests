@@ -1,6 +1,7 @@
 import json
 import tasks
 import server/scenarios
+import ./reading { status }
 import ./scenes {
   Party, at_seven, champagne_plan, party_with, set_up_party, starters_plan, with_server,
 }
@@ -134,7 +135,7 @@ test "a plan can't leave out a job that's in progress" with scenarios {
 test "it can leave out one that has spoiled in someone's hands" with scenarios {
   with_server(() => {
     party = with_starters_in_hand()
-    expect party.delay("dinner", "19:30").text_at("jobs.0.status") == "held"
+    expect status(party.delay("dinner", "19:30"), "strters") == "held"
     expect party.put_plan(starters_plan()).status() == 204
   })
 }

@@ -1,8 +1,10 @@
 // Planned times, as the manager and the staff see them.
 import server/scenarios { Reply, power_loss, start }
-import ./scenes {
-  at_seven, chain_of, in_short, move_clock_to, shortfalls, starters_plan, with_server,
+import ./reading {
+  chain_of, deadline, earliest, hinges_on, is_redo, json_of, late_by, latest, shortfalls, status,
+  text_of, time_of,
 }
+import ./scenes { at_seven, move_clock_to, starters_plan, with_server }
 
 const dinner_plan: Str = `
   {"moments": [{"name": "dinner", "planned": "2027-03-01T19:20:00Z"},
@@ -21,31 +23,6 @@ const dinner_plan: Str = `
             {"from": "pour.start", "to": "toast", "max": 15}]}
   `
 
-// Returns the path of the moment or the job with this name.
-fn path_of(day: Reply, name: Str) -> Text {
-  for list in ["moments", "jobs"] {
-    for i in 0..day.int_at("{list}.size") {
-      if day.text_at("{list}.{i}.name") == name { return "{list}.{i}" }
-    }
-  }
-
-  panic("the schedule has no {name}")
-}
-
-// Returns a time from a moment's window, or from that of a job's start, as "19:20" or "null".
-fn time_of(day: Reply, name: Str, field: Str) -> Text {
-  path = path_of(day, name)
-  window = if path.starts_with("jobs") { "start" } else { "window" }
-  in_short(day.json_at("{path}.{window}.{field}").replace(`"`, ""))
-}
-
-fn earliest(day: Reply, name: Str) -> Text { time_of(day, name, "earliest") }
-fn latest(day: Reply, name: Str) -> Text { time_of(day, name, "latest") }
-fn deadline(day: Reply, name: Str) -> Text { time_of(day, name, "deadline") }
-fn status(day: Reply, job: Str) -> Text { day.text_at("{path_of(day, job)}.status") }
-fn late_by(day: Reply, moment: Str) -> Int { day.int_at("{path_of(day, moment)}.late_by") }
-fn hinges_on(day: Reply, moment: Str) -> Text { day.json_at("{path_of(day, moment)}.hinges_on") }
-
 test "the day is worked to its run sheet" with scenarios {
   with_server(() => {
     party = at_seven(dinner_plan)
@@ -59,9 +36,9 @@ test "the day is worked to its run sheet" with scenarios {
     expect party.queue() == ["starters", "jugs", "van"]
     expect party.sam.post("{party.path}/claim", "").text_at("name") == "starters"
 
-    expect day.text_at("moments.0.planned") == "2027-03-01T19:20:00Z"
+    expect text_of(day, "dinner", "planned") == "2027-03-01T19:20:00Z"
     expect late_by(day, "dinner") == 0 and hinges_on(day, "dinner") == "[]"
-    expect day.json_at("moments.2.planned") == "null" and day.json_at("moments.2.late_by") == "null"
+    expect json_of(day, "close", "planned") == "null" and json_of(day, "close", "late_by") == "null"
   })
 }
 
@@ -144,7 +121,7 @@ test "a later planned time spoils nothing, but a delay to the same time does" wi
     expect earliest(kept, "dinner") == "19:20" and deadline(kept, "dinner") == "19:20"
 
     delayed = party.delay("dinner", "19:45")
-    expect delayed.json_at("jobs.2.is_redo") == "true" and status(delayed, "starters") == "held"
+    expect is_redo(delayed, "starters") and status(delayed, "starters") == "held"
     expect earliest(delayed, "starters") == "19:25" and latest(delayed, "starters") == "19:33"
     expect late_by(delayed, "dinner") == 0 and late_by(delayed, "toast") == 15
   })

@@ -145,17 +145,3 @@ pub fn move_clock_to(time_of_day: Str) {
   target = time.parse(in_full(time_of_day)) else panic("that isn't a time of day")
   move_clock(target + 1s - Moment.from_ms(checkpoint().at))
 }
-
-pub fn window(reply: Reply, path: Str) -> Text {
-  in_short("{reply.text_at("{path}.earliest")} to {reply.text_at("{path}.latest")}")
-}
-
-pub fn chain_of(reply: Reply, path: Str = "conflict") -> List<Text> {
-  size = reply.int_at("{path}.chain.size")
-  List.filled_by(size, i => in_short(reply.text_at("{path}.chain.{i}.text")))
-}
-
-// Returns the minutes that each listed conflict is short by.
-pub fn shortfalls(reply: Reply) -> List<Int> {
-  List.filled_by(reply.int_at("conflicts.size"), i => reply.int_at("conflicts.{i}.short_by"))
-}

@@ -1,8 +1,11 @@
 // Spoiled preparations, as the manager and the staff see them.
 import server/scenarios { Reply, power_loss, start }
+import ./reading {
+  chain_of, earliest, is_redo, json_of, latest, missed_in, shortfalls, status, statuses, text_of,
+  window,
+}
 import ./scenes {
-  Party, at_seven, chain_of, champagne_plan, in_short, move_clock_to, party_with, seating_plan,
-  shortfalls, window, with_server,
+  Party, at_seven, champagne_plan, in_short, move_clock_to, party_with, seating_plan, with_server,
 }
 
 // The champagne is poured by 09:20, so it's good for a toast up to 09:30.
@@ -17,13 +20,13 @@ fn poured(plan: Str) -> Party {
 test "a delay spoils the champagne, which is held back and then poured again" with scenarios {
   with_server(() => {
     party = poured(champagne_plan)
-    expect party.delay("toast", "09:30").text_at("jobs.0.status") == "done"
+    expect status(party.delay("toast", "09:30"), "pour") == "done"
 
     day = party.delay("toast", "09:50")
-    expect day.text_at("jobs.0.status") == "held" and day.json_at("jobs.0.is_redo") == "true"
-    expect day.int_at("jobs.0.spoiled_by.short_by") == 20
+    expect status(day, "pour") == "held" and is_redo(day, "pour")
+    expect json_of(day, "pour", "spoiled_by.short_by") == "20"
     expect day.contains("toast is at most 10 minutes after pour.finish")
-    expect day.json_at("conflict") == "null" and window(day, "jobs.0.start") == "09:35 to 10:55"
+    expect day.json_at("conflict") == "null" and window(day, "pour.start") == "09:35 to 10:55"
 
     party.do_job("pour", "09:35", "09:40")
     move_clock_to("09:50")
@@ -55,7 +58,7 @@ test "the clock alone spoils it, a minute past its limit" with scenarios {
     expect party.queue() == []
     move_clock_to("09:31")
     expect party.queue() == ["pour"]
-    expect window(party.schedule(), "moments.1.window") == "09:36 to 11:00"
+    expect window(party.schedule(), "toast") == "09:36 to 11:00"
   })
 }
 
@@ -64,7 +67,7 @@ test "the order lapses if the delay is withdrawn" with scenarios {
     party = poured(champagne_plan)
     _ = party.delay("toast", "10:30")
     day = party.withdraw_delay("toast")
-    expect day.text_at("jobs.0.status") == "done" and day.json_at("jobs.0.is_redo") == "false"
+    expect status(day, "pour") == "done" and not is_redo(day, "pour")
   })
 }
 
@@ -82,7 +85,7 @@ test "nothing is poured again for a toast that has been drunk" with scenarios {
 test "a job that can't be redone makes a conflict instead" with scenarios {
   with_server(() => {
     day = poured(champagne_plan.replace("true", "false")).delay("toast", "09:37")
-    expect day.text_at("jobs.0.status") == "done" and day.int_at("conflict.short_by") == 7
+    expect status(day, "pour") == "done" and day.int_at("conflict.short_by") == 7
     expect chain_of(day) == [
       "toast is delayed until 09:37",
       "toast is at most 10 minutes after pour.finish",
@@ -175,10 +178,6 @@ fn with_three_jobs_spoiled() -> Party {
   party
 }
 
-fn statuses(day: Reply) -> List<Text> {
-  List.filled_by(day.int_at("jobs.size"), i => day.text_at("jobs.{i}.status"))
-}
-
 // Takes the cause of the spoiling away, and returns each job's status.
 fn Party.statuses_after_an_early_toast(self) -> List<Text> { statuses(@confirm("toast")) }
 
@@ -203,9 +202,9 @@ test "claiming a redo makes it final for the jobs that follow its start, and no 
 test "a spoiled job is shown as nobody's, until its order lapses" with scenarios {
   with_server(() => {
     party = poured(champagne_plan)
-    sam = party.schedule().text_at("jobs.0.claimed_by")
-    expect party.delay("toast", "10:30").json_at("jobs.0.claimed_by") == "null"
-    expect party.delay("toast", "09:30").text_at("jobs.0.claimed_by") == sam
+    sam = text_of(party.schedule(), "pour", "claimed_by")
+    expect json_of(party.delay("toast", "10:30"), "pour", "claimed_by") == "null"
+    expect text_of(party.delay("toast", "09:30"), "pour", "claimed_by") == sam
   })
 }
 
@@ -214,7 +213,7 @@ fn spoiled_after_seating(plan: Str, seated_at: Str = "19:00") -> Party {
   party = at_seven(plan)
   party.do_job("pour")
   expect party.confirm("seated", seated_at).status() == 200
-  expect party.delay("toast", "19:30").json_at("jobs.0.is_redo") == "true"
+  expect is_redo(party.delay("toast", "19:30"), "pour")
   party
 }
 
@@ -225,21 +224,14 @@ fn Party.expect_no_blame(self) {
   expect @sam.get("{@path}/queue").json_at("is_impossible") == "false"
 }
 
-// Returns each missed requirement, with the minutes that it was missed by.
-fn missed_in(day: Reply) -> List<(Text, Int)> {
-  List.filled_by(day.int_at("missed.size"), i => {
-    (day.text_at("missed.{i}.requirement.text"), day.int_at("missed.{i}.short_by"))
-  })
-}
-
 test "fresh champagne isn't blamed for a seating that the first pouring was in time for"
     with scenarios {
   with_server(() => {
     party = spoiled_after_seating(seating_plan)
     party.expect_no_blame()
     day = party.schedule()
-    expect day.text_at("jobs.0.status") == "held" and day.json_at("jobs.0.start.latest") == "null"
-    expect in_short(day.text_at("jobs.0.start.earliest")) == "19:15"
+    expect status(day, "pour") == "held" and latest(day, "pour") == "null"
+    expect earliest(day, "pour") == "19:15"
 
     for (time, action) in [("19:15", "claim"), ("19:20", "finish")] {
       move_clock_to(time)
@@ -309,7 +301,7 @@ test "a redo still keeps to its job's latest start" with scenarios {
     plan = seating_plan.replace("true", `true, "latest": "2027-03-01T19:10:00Z"`)
     day = spoiled_after_seating(plan).schedule()
     expect shortfalls(day) == [5] and chain_of(day).last() == "pour.start can't be after 19:10"
-    expect window(day, "jobs.0.start") == "19:15 to 19:10"
+    expect window(day, "pour.start") == "19:15 to 19:10"
   })
 }
 
@@ -335,10 +327,9 @@ test "a job that followed the first pouring is settled, unless it can be redone 
 
     day = party.delay("toast", "19:30")
     party.expect_no_blame()
-    expect day.json_at("jobs.0.is_redo") == "true" and day.json_at("jobs.1.is_redo") == "{can_redo}"
-    expect day.text_at("jobs.1.status") == if can_redo { "held" } else { "done" }
-    expect in_short(day.text_at("jobs.1.start.earliest"))
-      == if can_redo { "19:20" } else { "19:00" }
+    expect is_redo(day, "pour") and is_redo(day, "carry") == can_redo
+    expect status(day, "carry") == if can_redo { "held" } else { "done" }
+    expect earliest(day, "carry") == if can_redo { "19:20" } else { "19:00" }
   })
 }
 
@@ -352,7 +343,7 @@ test "a settled gap stays so through a released redo, and one that spoils in its
       party.expect_no_blame()
     }
 
-    expect party.delay("toast", "20:00").text_at("jobs.0.status") == "held"
+    expect status(party.delay("toast", "20:00"), "pour") == "held"
     party.expect_no_blame()
   })
 }
@@ -361,7 +352,7 @@ test "once the order to redo lapses, the first attempt counts for every gap" wit
   with_server(() => {
     party = spoiled_after_seating(seating_plan, "18:58")
     day = party.withdraw_delay("toast")
-    expect day.text_at("jobs.0.status") == "done" and shortfalls(day) == []
+    expect status(day, "pour") == "done" and shortfalls(day) == []
     expect missed_in(day) == [("seated is at least 0 minutes after pour.finish", 2)]
   })
 }
@@ -398,7 +389,7 @@ test "with the clock set back, a settled maximum holds the redo back, and the ch
 
     move_clock_to("18:40")
     day = party.schedule()
-    expect window(day, "jobs.0.start") == "18:50 to 18:45" and shortfalls(day) == [5]
+    expect window(day, "pour.start") == "18:50 to 18:45" and shortfalls(day) == [5]
     expect chain_of(day) == [
       "seated happened at 19:00",
       "seated is at most 10 minutes after pour.start",
@@ -439,14 +430,14 @@ test "drinks that have been served aren't poured again" with scenarios {
     party = with_drinks_poured()
     _ = party.confirm("welcome")
     day = party.delay("toast", "20:30")
-    expect statuses(day) == ["ready", "done"] and day.json_at("jobs.0.is_redo") == "true"
-    expect day.json_at("jobs.1.is_redo") == "false" and day.json_at("jobs.1.spoiled_by") == "null"
+    expect statuses(day) == ["ready", "done"] and is_redo(day, "chill")
+    expect not is_redo(day, "pour") and json_of(day, "pour", "spoiled_by") == "null"
     party.expect_no_blame()
 
     for (time, action) in [("19:00", "claim"), ("19:30", "finish")] {
       move_clock_to(time)
       expect party.work(party.sam, action, "chill").status() == 200
-      expect statuses(party.schedule())[1] == "done"
+      expect status(party.schedule(), "pour") == "done"
       expect party.records().json_at("attempts.1.discarded") == "null"
       party.expect_no_blame()
     }
@@ -458,8 +449,8 @@ test "the order to pour them again lapses once they're served" with scenarios {
     party = with_drinks_poured()
     day = party.delay("toast", "20:30")
     expect statuses(day) == ["ready", "held"] and shortfalls(day) == [20]
-    expect day.json_at("jobs.0.is_redo") == "true" and day.json_at("jobs.1.is_redo") == "true"
-    expect in_short(day.text_at("jobs.1.start.earliest")) == "19:30"
+    expect is_redo(day, "chill") and is_redo(day, "pour")
+    expect earliest(day, "pour") == "19:30"
 
     expect statuses(party.confirm("welcome")) == ["ready", "done"]
     party.expect_no_blame()
@@ -483,7 +474,7 @@ test "an order to pour them again that's final stays so" with scenarios {
     expect party.work(party.sam, "claim", "chill").status() == 200
 
     day = party.confirm("welcome")
-    expect statuses(day) == ["in_progress", "held"] and day.json_at("jobs.1.is_redo") == "true"
+    expect statuses(day) == ["in_progress", "held"] and is_redo(day, "pour")
   })
 }
 
@@ -528,7 +519,7 @@ test "a served job still spoils by a gap that isn't settled, and then serves no 
     expect party.put_plan(plan).status() == 204
     day = party.schedule()
     expect statuses(day) == ["ready", "held", "held"]
-    expect day.text_at("jobs.1.spoiled_by.requirement.from") == "chill.finish"
+    expect text_of(day, "pour", "spoiled_by.requirement.from") == "chill.finish"
   })
 }
 

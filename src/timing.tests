@@ -1,8 +1,9 @@
 import json
 import server/scenarios { power_loss, start }
+import ./reading { chain_of, shortfalls, text_of, window }
 import ./scenes {
-  Party, at_seven, chain_of, champagne_party, champagne_plan, in_full, move_clock_to, party_with,
-  set_up_party, shortfalls, window, with_server,
+  Party, at_seven, champagne_party, champagne_plan, in_full, move_clock_to, party_with,
+  set_up_party, with_server,
 }
 
 test "windows follow from the gaps" with scenarios {
@@ -10,11 +11,11 @@ test "windows follow from the gaps" with scenarios {
     day = champagne_party().schedule()
     expect day.json_at("conflict") == "null"
     expect day.json_at("conflicts") == "[]" and day.int_at("conflict_count") == 0
-    expect window(day, "moments.0.window") == "09:10 to 10:40"
-    expect window(day, "moments.1.window") == "09:30 to 11:00"
-    expect window(day, "jobs.0.start") == "09:15 to 10:55"
-    expect window(day, "jobs.0.finish") == "09:20 to 11:00"
-    expect window(day, "jobs.1.start") == "09:30 to 11:30"
+    expect window(day, "speeches") == "09:10 to 10:40"
+    expect window(day, "toast") == "09:30 to 11:00"
+    expect window(day, "pour.start") == "09:15 to 10:55"
+    expect window(day, "pour.finish") == "09:20 to 11:00"
+    expect window(day, "clear.start") == "09:30 to 11:30"
   })
 }
 
@@ -23,7 +24,7 @@ test "a moment that hasn't happened slips with the clock, until the day is impos
   with_server(() => {
     party = champagne_party()
     move_clock_to("10:40")
-    expect window(party.schedule(), "jobs.0.start") == "10:45 to 10:55"
+    expect window(party.schedule(), "pour.start") == "10:45 to 10:55"
     expect party.schedule().json_at("conflict") == "null"
 
     move_clock_to("10:41")
@@ -41,14 +42,14 @@ test "a delay moves what's tied to the moment, until it's replaced or withdrawn"
   with_server(() => {
     party = champagne_party()
     Party { path, manager, .. } = party
-    expect window(party.delay("speeches", "09:40"), "jobs.0.start") == "09:45 to 10:55"
+    expect window(party.delay("speeches", "09:40"), "pour.start") == "09:45 to 10:55"
 
     later = manager.post("{path}/moments/speeches/delay", `{"minutes":15}`)
-    expect window(later, "jobs.0.start") == "10:00 to 10:55"
-    expect window(party.delay("speeches", "09:20"), "jobs.0.start") == "09:25 to 10:55"
+    expect window(later, "pour.start") == "10:00 to 10:55"
+    expect window(party.delay("speeches", "09:20"), "pour.start") == "09:25 to 10:55"
 
     withdrawn = party.withdraw_delay("speeches")
-    expect window(withdrawn, "jobs.0.start") == "09:15 to 10:55"
+    expect window(withdrawn, "pour.start") == "09:15 to 10:55"
   })
 }
 
@@ -57,10 +58,10 @@ test "a delay outlasts a new plan, unless that drops its moment" with scenarios 
     party = champagne_party()
     _ = party.delay("speeches", "09:40")
     _ = party.put_plan(champagne_plan)
-    expect window(party.schedule(), "moments.0.window") == "09:40 to 10:40"
+    expect window(party.schedule(), "speeches") == "09:40 to 10:40"
 
     for plan in [`{}`, champagne_plan] { _ = party.put_plan(plan) }
-    expect window(party.schedule(), "moments.0.window") == "09:10 to 10:40"
+    expect window(party.schedule(), "speeches") == "09:10 to 10:40"
   })
 }
 
@@ -96,7 +97,7 @@ test "a confirmed moment stays where it was, whatever comes after" with scenario
     party = champagne_party()
     move_clock_to("09:20")
     expect party.confirm("speeches", "09:21").status() == 400
-    expect window(party.confirm("speeches", "09:18"), "jobs.0.start") == "09:23 to 10:55"
+    expect window(party.confirm("speeches", "09:18"), "pour.start") == "09:23 to 10:55"
 
     expect party.confirm("speeches").status() == 409
     expect party.delay("speeches", "10:00").status() == 409
@@ -105,8 +106,8 @@ test "a confirmed moment stays where it was, whatever comes after" with scenario
     start([])
     move_clock_to("10:00")
     day = party.schedule()
-    expect day.text_at("moments.0.window.recorded") == "2027-03-01T09:18:00Z"
-    expect window(day, "moments.0.window") == "09:18 to 09:18"
+    expect text_of(day, "speeches", "window.recorded") == "2027-03-01T09:18:00Z"
+    expect window(day, "speeches") == "09:18 to 09:18"
   })
 }
 
@@ -123,7 +124,7 @@ test "a mistyped confirmation is mended by renaming its moment, and stays on rec
     day = party.schedule()
     expect day.int_at("conflict_count") == 0 and day.int_at("missed.size") == 0
 
-    expect window(party.confirm("toast-2", "09:35"), "jobs.1.start") == "09:40 to 10:05"
+    expect window(party.confirm("toast-2", "09:35"), "clear.start") == "09:40 to 10:05"
     expect party.records().contains("08:35")
   })
 }
@@ -133,7 +134,7 @@ test "a moment may come before it was expected" with scenarios {
     party = champagne_party()
     _ = party.delay("speeches", "10:00")
     day = party.confirm("speeches")
-    expect window(day, "moments.1.window") == "09:20 to 11:00"
+    expect window(day, "toast") == "09:20 to 11:00"
     expect day.json_at("conflict") == "null" and day.int_at("missed.size") == 0
   })
 }

@@ -1,6 +1,7 @@
 import tasks
 import server/scenarios { Reply, TestClient }
-import ./scenes { champagne_party, hire, move_clock_to, party_with, window, with_server }
+import ./reading { json_of, text_of }
+import ./scenes { champagne_party, hire, in_full, move_clock_to, party_with, with_server }
 
 test "a job is offered from its earliest start, and not a minute before" with scenarios {
   with_server(() => {
@@ -23,7 +24,7 @@ test "a job waits for the moment that it follows, however late it gets" with sce
     _ = party.confirm("speeches")
     move_clock_to("10:00")
     expect party.queue() == ["pour"]
-    expect party.schedule().json_at("jobs.1.waiting_for") == `["toast"]`
+    expect json_of(party.schedule(), "clear", "waiting_for") == `["toast"]`
 
     _ = party.confirm("toast")
     expect party.queue().has("clear")
@@ -68,7 +69,11 @@ test "a job that runs long holds the next one back, and a quick one lets it go" 
     expect party.queue() == []
     done = party.work(party.tia, "finish", "cloths")
     expect done.text_at("status") == "done"
-    expect window(done, "start") == "09:00 to 09:00" and window(done, "finish") == "{end} to {end}"
+    for field in ["earliest", "latest"] {
+      expect done.text_at("start.{field}") == in_full("09:00")
+      expect done.text_at("finish.{field}") == in_full(end)
+    }
+
     expect party.queue() == ["cutlery"]
   })
 }
@@ -94,7 +99,7 @@ test "a job shows who claimed it, until they release it" with scenarios {
   with_server(() => {
     party = party_with(table_plan)
     (sam, tia) = (hire(party.manager, party.path, "sam"), hire(party.manager, party.path, "tia"))
-    expect party.schedule().json_at("jobs.0.claimed_by") == "null"
+    expect json_of(party.schedule(), "cloths", "claimed_by") == "null"
     expect party.work(party.sam, "claim", "cloths").text_at("claimed_by") == sam
     expect party.work(party.sam, "release", "cloths").json_at("claimed_by") == "null"
     expect party.work(party.tia, "claim", "cloths").text_at("claimed_by") == tia
@@ -108,7 +113,7 @@ test "a job stays with someone who leaves, until the manager releases it" with s
     tia = party.work(party.tia, "claim", "cloths").text_at("claimed_by")
     leaving = each("{party.path}/staff/{tia}", "/me")
     expect party.tia.delete(leaving).status() == 204
-    expect party.schedule().text_at("jobs.0.claimed_by") == tia
+    expect text_of(party.schedule(), "cloths", "claimed_by") == tia
     expect party.work(party.sam, "claim", "cloths").text_at("error") == "not_ready"
     expect party.work(party.manager, "release", "cloths").text_at("status") == "ready"
   })
