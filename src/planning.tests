@@ -1,9 +1,11 @@
+// Which plans are taken, and which are refused.
 import json
 import tasks
 import server/scenarios
-import ./reading { status }
+import ./reading { earliest, status }
 import ./scenes {
-  Party, at_seven, champagne_plan, party_with, set_up_party, starters_plan, with_server,
+  Party, at_seven, champagne_plan, move_clock_to, party_with, set_up_party, starters_plan,
+  with_server,
 }
 
 test "the staff read the plan that the manager entered, and can't change it" with scenarios {
@@ -137,6 +139,66 @@ test "it can leave out one that has spoiled in someone's hands" with scenarios {
     party = with_starters_in_hand()
     expect status(party.delay("dinner", "19:30"), "strters") == "held"
     expect party.put_plan(starters_plan()).status() == 204
+  })
+}
+
+test "a moment can't be planned for after its delay, until that's withdrawn" with scenarios {
+  with_server(() => {
+    party = at_seven(starters_plan("19:05"))
+    _ = party.delay("dinner", "19:15")
+    before = party.views()
+    refused = party.put_plan(starters_plan("21:00"))
+    expect refused.status() == 409 and refused.text_at("error") == "moment_delayed"
+    expect ["dinner", "withdraw or extend"].all(it => refused.text_at("message").contains(it))
+    expect party.views() == before
+
+    expect party.put_plan(starters_plan("19:15")).status() == 204
+    expect party.withdraw_delay("dinner").status() == 200
+    expect party.put_plan(starters_plan("21:00")).status() == 204
+    day = party.schedule()
+    expect earliest(day, "dinner") == "21:00"
+    expect status(day, "starters") == "held" and earliest(day, "starters") == "20:40"
+  })
+}
+
+test "a delay doesn't stop a planned time that's unchanged, or whose moment is over"
+    with scenarios {
+  with_server(() => {
+    party = at_seven(starters_plan("21:00"))
+    _ = party.delay("dinner", "20:30")
+    expect party.put_plan(starters_plan("21:00")).status() == 204
+    expect earliest(party.schedule(), "dinner") == "20:30"
+
+    _ = party.confirm("dinner")
+    expect party.put_plan(starters_plan("21:30")).status() == 204
+  })
+}
+
+test "even a delay that has passed stops a later planned time, but not its removal" with scenarios {
+  with_server(() => {
+    unplanned = `{"moments": [{"name": "dinner"}]}`
+    party = at_seven(each(unplanned, starters_plan("19:05"), starters_plan("21:00")))
+    _ = party.delay("dinner", "19:15")
+    move_clock_to("19:30")
+    expect party.put_plan(starters_plan("19:16")).text_at("error") == "moment_delayed"
+    expect party.put_plan(unplanned).status() == 204
+  })
+}
+
+test "of two delayed moments, the refusal names the first in the present plan" with scenarios {
+  with_server(() => {
+    party = at_seven(`
+      {"moments": [{"name": "dinner", "planned": "2027-03-01T19:20:00Z"},
+                   {"name": "toast", "planned": "2027-03-01T20:00:00Z"}]}
+      `)
+
+    for moment in ["toast", "dinner"] { _ = party.delay(moment, "20:30") }
+    refused = party.put_plan(`
+      {"moments": [{"name": "toast", "planned": "2027-03-01T21:30:00Z"},
+                   {"name": "dinner", "planned": "2027-03-01T21:00:00Z"}]}
+      `)
+
+    expect refused.contains("dinner") and not refused.contains("toast")
   })
 }
 

@@ -4,7 +4,7 @@ import ./reading {
   chain_of, deadline, earliest, hinges_on, is_redo, json_of, late_by, latest, shortfalls, status,
   text_of, time_of,
 }
-import ./scenes { at_seven, move_clock_to, starters_plan, with_server }
+import ./scenes { at_seven, move_clock_to, with_server }
 
 const dinner_plan: Str = `
   {"moments": [{"name": "dinner", "planned": "2027-03-01T19:20:00Z"},
@@ -232,83 +232,5 @@ test "a job that has started may run long, which can lift the deadline of a hold
     move_clock_to("19:10")
     expect party.work(party.sam, "finish", "pour").status() == 200
     expect earliest(party.schedule(), "toast") == "19:15"
-  })
-}
-
-test "a moment can't be planned for after its delay, until that's withdrawn" with scenarios {
-  with_server(() => {
-    party = at_seven(starters_plan("19:05"))
-    _ = party.delay("dinner", "19:15")
-    before = party.views()
-    refused = party.put_plan(starters_plan("21:00"))
-    expect refused.status() == 409 and refused.text_at("error") == "moment_delayed"
-    expect ["dinner", "withdraw or extend"].all(it => refused.text_at("message").contains(it))
-    expect party.views() == before
-
-    expect party.put_plan(starters_plan("19:15")).status() == 204
-    expect party.withdraw_delay("dinner").status() == 200
-    expect party.put_plan(starters_plan("21:00")).status() == 204
-    day = party.schedule()
-    expect earliest(day, "dinner") == "21:00"
-    expect status(day, "starters") == "held" and earliest(day, "starters") == "20:40"
-  })
-}
-
-test "a delay doesn't stop a planned time that's unchanged, or whose moment is over"
-    with scenarios {
-  with_server(() => {
-    party = at_seven(starters_plan("21:00"))
-    _ = party.delay("dinner", "20:30")
-    expect party.put_plan(starters_plan("21:00")).status() == 204
-    expect earliest(party.schedule(), "dinner") == "20:30"
-
-    _ = party.confirm("dinner")
-    expect party.put_plan(starters_plan("21:30")).status() == 204
-  })
-}
-
-test "even a delay that has passed stops a later planned time, but not its removal" with scenarios {
-  with_server(() => {
-    unplanned = `{"moments": [{"name": "dinner"}]}`
-    party = at_seven(each(unplanned, starters_plan("19:05"), starters_plan("21:00")))
-    _ = party.delay("dinner", "19:15")
-    move_clock_to("19:30")
-    expect party.put_plan(starters_plan("19:16")).text_at("error") == "moment_delayed"
-    expect party.put_plan(unplanned).status() == 204
-  })
-}
-
-test "of two delayed moments, the refusal names the first in the present plan" with scenarios {
-  with_server(() => {
-    party = at_seven(dinner_plan)
-    for moment in ["toast", "dinner"] { _ = party.delay(moment, "20:30") }
-    refused = party.put_plan(`
-      {"moments": [{"name": "toast", "planned": "2027-03-01T21:30:00Z"},
-                   {"name": "dinner", "planned": "2027-03-01T21:00:00Z"}]}
-      `)
-
-    expect refused.contains("dinner") and not refused.contains("toast")
-  })
-}
-
-test "a delay can't be until before the current minute" with scenarios {
-  with_server(() => {
-    party = at_seven(starters_plan("21:20"))
-    (before, path) = (party.views(), "{party.path}/moments/dinner/delay")
-    past = each(`{"until": "2027-02-28T21:20:00Z"}`, `{"until": "2027-03-01T18:59:00Z"}`)
-    refused = party.manager.post(path, past)
-    expect refused.status() == 400 and refused.text_at("field") == "until"
-    expect party.views() == before
-
-    kept = party.schedule()
-    expect earliest(kept, "dinner") == "21:20"
-    expect status(kept, "starters") == "held" and earliest(kept, "starters") == "21:00"
-
-    day = party.delay("dinner", "19:00")
-    expect day.status() == 200 and earliest(day, "dinner") == "19:12"
-    expect status(day, "starters") == "ready"
-
-    _ = party.confirm("dinner")
-    expect party.manager.post(path, past).status() == 409
   })
 }

@@ -106,6 +106,14 @@ pub fn Party.queue(self) -> List<Text> {
   List.filled_by(reply.int_at("jobs.size"), i => reply.text_at("jobs.{i}.name"))
 }
 
+// Expects that nothing is in conflict or missed.
+pub fn Party.expect_no_blame(self) {
+  day = @schedule()
+  expect day.json_at("conflict") == "null" and day.int_at("conflict_count") == 0
+  expect day.json_at("conflicts") == "[]" and day.json_at("missed") == "[]"
+  expect @sam.get("{@path}/queue").json_at("is_impossible") == "false"
+}
+
 pub fn Party.delay(self, moment: Str, until: Str) -> Reply {
   body = json.object().put("until", in_full(until)).finish()
   @manager.post("{@path}/moments/{moment}/delay", body)

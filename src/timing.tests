@@ -1,9 +1,10 @@
+// Delays, confirmations and conflicts, as the manager and the staff see them.
 import json
 import server/scenarios { power_loss, start }
-import ./reading { chain_of, shortfalls, text_of, window }
+import ./reading { chain_of, earliest, shortfalls, status, text_of, window }
 import ./scenes {
   Party, at_seven, champagne_party, champagne_plan, in_full, move_clock_to, party_with,
-  set_up_party, with_server,
+  set_up_party, starters_plan, with_server,
 }
 
 test "windows follow from the gaps" with scenarios {
@@ -89,6 +90,28 @@ test "a delay needs the manager, a moment, and one way of saying how long" with 
 
     expect party.manager.post(toast, `{"until":"2999-12-31T23:59:00Z"}`).status() == 200
     expect party.manager.post(toast, `{"minutes":1}`).status() == 400
+  })
+}
+
+test "a delay can't be until before the current minute" with scenarios {
+  with_server(() => {
+    party = at_seven(starters_plan("21:20"))
+    (before, path) = (party.views(), "{party.path}/moments/dinner/delay")
+    past = each(`{"until": "2027-02-28T21:20:00Z"}`, `{"until": "2027-03-01T18:59:00Z"}`)
+    refused = party.manager.post(path, past)
+    expect refused.status() == 400 and refused.text_at("field") == "until"
+    expect party.views() == before
+
+    kept = party.schedule()
+    expect earliest(kept, "dinner") == "21:20"
+    expect status(kept, "starters") == "held" and earliest(kept, "starters") == "21:00"
+
+    day = party.delay("dinner", "19:00")
+    expect day.status() == 200 and earliest(day, "dinner") == "19:12"
+    expect status(day, "starters") == "ready"
+
+    _ = party.confirm("dinner")
+    expect party.manager.post(path, past).status() == 409
   })
 }
 

@@ -1,3 +1,4 @@
+// The queue, and claiming, finishing and releasing its jobs.
 import tasks
 import server/scenarios { Reply, TestClient }
 import ./reading { json_of, text_of }
