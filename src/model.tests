@@ -1,26 +1,16 @@
-// Plays random days, and compares each schedule, as it's sent, with a slow model. The model goes by
+// A slow model of a day, and the checks that compare what the staff are sent with it. It goes by
 // names and by the words of README.md and NOTES.md. It keeps its own records, decides for itself
 // what's refused, and calls none of the code that it checks.
-import json { Json }
-import random
-import server/scenarios { Reply, power_loss, start }
-import ./plan { Draft, DraftGap, Job, Occasion }
-import ./planning
+//
+// model_in_memory.tests and model_on_server.tests play it the days from random_days.tests.
+import server/scenarios { Reply }
+import ./plan { Draft, DraftGap, Occasion }
 import ./replies { AttemptReply, JobReply, RecordsReply, ScheduleReply, Status, WindowReply }
-import ./scenes { Party, hire, in_short, move_clock_to, set_up_party, with_server }
-import ./schedule
-import ./state { Event }
 import ./times { Time }
-import ./timing
 import ./wording { Requirement }
-import ./work
-
-const moments: List<Text> = ["speeches", "toast"]
-const jobs: List<Text> = ["chill", "pour", "serve"]
-const dawn = 30_064_860  // 09:00 on the day of a scene
 
 // All that the model has been told.
-data Day {
+pub data Day {
   now: Int,
   draft: Draft = Draft {},
   delays: Map<Text, Time> = Map(),
@@ -30,7 +20,7 @@ data Day {
 }
 
 // Something that the manager or the staff might do, which may be refused.
-type Step =
+pub type Step =
   | delay(moment: Text, until: Time)
   | withdraw_delay(moment: Text)
   | confirm(moment: Text, at: Time)
@@ -256,6 +246,14 @@ fn Day.hinges_on(self, shown: Model, offered: [Text], moment: Occasion) -> List<
 
 fn has_moment(draft: Draft, name: Str) -> Bool { draft.moments.any(it => it.name == name) }
 
+// Takes a moment or a job out of the plan, with its gaps.
+pub fn without(take draft: Draft, name: Str) -> Draft {
+  draft.moments.retain(it => it.name != name)
+  draft.jobs.retain(it => it.name != name)
+  draft.gaps.retain(gap => job_at(gap.from) != name and job_at(gap.to) != name)
+  draft
+}
+
 // Whether some chain of these rules leads from `point` back to `goal`, and has gained time by then.
 fn gains_time(rules: [Rule], point: Str, goal: Str, minutes: Int, visited: [Text] = []) -> Bool {
   if point == goal { return minutes > 0 }
@@ -297,7 +295,7 @@ fn Day.outplanned_by(self, draft: Draft) -> Text? {
 }
 
 // Returns false, and changes nothing, if the step should be refused.
-fn Day.apply(edit self, step: Step) -> Bool {
+pub fn Day.apply(edit self, step: Step) -> Bool {
   match step {
     :delay(moment, until) => {
       if not has_moment(@draft, moment) or @confirmed.has(moment) { return false }
@@ -428,9 +426,9 @@ fn Day.check_job(self, model: Model, shown: Model, redone: [Text], job: JobReply
 }
 
 // What the staff can see of an event.
-data Seen { plan: Draft, schedule: ScheduleReply, queue: List<Text>, records: RecordsReply }
+pub data Seen { plan: Draft, schedule: ScheduleReply, queue: List<Text>, records: RecordsReply }
 
-fn Day.check(self, seen: Seen) {
+pub fn Day.check(self, seen: Seen) {
   expect seen.plan == @draft
   expect seen.records.attempts == @attempts
   expect seen.records.moments.map(it => (it.name, it.at.minutes))
@@ -457,282 +455,7 @@ fn Day.check(self, seen: Seen) {
   for job in seen.schedule.jobs { @check_job(model, shown, redone, job) }
 }
 
-fn sometimes(edit rng: random.Rng, from: Int, to: Int) -> Time? {
-  if rng.below(4) == 0 { Time { minutes: dawn + from + rng.below(to - from) } } else { none }
-}
-
-// Most gaps go with the order of the day, so that most plans are accepted.
-fn random_draft(edit rng: random.Rng) -> Draft {
-  points = [
-    "chill.start", "chill.finish", "speeches", "pour.start", "pour.finish", "toast", "serve.start",
-    "serve.finish",
-  ]
-  var draft = Draft {}
-  for name in moments {
-    draft.moments.push(Occasion {
-      name,
-      earliest: sometimes(edit rng, 0, 20),
-      latest: sometimes(edit rng, 10, 50),
-      planned: if rng.below(2) == 0 { Time { minutes: dawn + rng.below(40) } } else { none },
-    })
-  }
-
-  for name in jobs {
-    (minutes, can_redo) = (1 + rng.below(4), rng.below(3) > 0)
-    (earliest, latest) = (sometimes(edit rng, 0, 10), sometimes(edit rng, 5, 50))
-    draft.jobs.push(Job { name, minutes, can_redo, earliest, latest })
-  }
-
-  for _ in 0..2 + rng.below(5) {
-    from = rng.below(7)
-    to = if rng.below(8) == 0 { rng.below(8) } else { from + 1 + rng.below(7 - from) }
-    least = rng.below(2) * rng.below(4)
-    most = if rng.below(3) > 0 { some(least + rng.below(9)) } else { none }
-    draft.gaps.push(DraftGap { from: points[from], to: points[to], min: least, max: most })
-  }
-
-  draft
-}
-
-// Takes a moment or a job out of the plan, with its gaps.
-fn without(take draft: Draft, name: Str) -> Draft {
-  draft.moments.retain(it => it.name != name)
-  draft.jobs.retain(it => it.name != name)
-  draft.gaps.retain(gap => job_at(gap.from) != name and job_at(gap.to) != name)
-  draft
-}
-
-// A new plan is the first one again or a wholly new one. It may leave something out, and may list
-// its moments and jobs in another order, which changes their numbers.
-fn random_revision(edit rng: random.Rng, first: Draft) -> Draft {
-  var draft = if rng.below(3) == 0 { random_draft(edit rng) } else { first }
-  if rng.below(3) == 0 { draft = without(draft, (moments + jobs)[rng.below(5)]) }
-  rng.shuffle(edit draft.moments)
-  rng.shuffle(edit draft.jobs)
-  draft
-}
-
-fn random_step(edit rng: random.Rng, first: Draft, now: Int) -> Step {
-  (moment, job) = (moments[rng.below(2)], jobs[rng.below(3)])
-
-  // This is rare, so that most of a day has all its jobs.
-  if rng.below(30) == 0 { return :cancel(job) }
-
-  match rng.below(16) {
-    0..=1 => :delay(moment, Time { minutes: now - 2 + rng.below(17) })
-    2 => :withdraw_delay(moment)
-    3 => :confirm(moment, Time { minutes: now + 1 - rng.below(4) })
-    4 => :replace_plan(random_revision(edit rng, first))
-    5 => :release(job)
-    6..=8 => :claim("sam", none)
-    9..=10 => :claim("tia", job)
-    else => :finish(job)
-  }
-}
-
-// Takes the step as its route would, and returns false if it's refused.
-fn apply_to(edit event: Event, step: Step, now: Int) -> Bool {
-  match step {
-    :withdraw_delay(moment) | :confirm(moment, _) => {
-      if event.plan.find_moment(moment) is none { return false }
-    }
-    :finish(job) | :release(job) => if event.plan.find_job(job) is none { return false }
-    :replace_plan(draft) => if planning.refusal(event, draft.to_plan(), now) is not none {
-      return false
-    }
-    :delay(_, _) | :claim(_, _) | :cancel(_) => {}
-  }
-
-  {
-    match step {
-      :delay(moment, until) => {
-        index = event.plan.find_moment(moment) else return false
-        timing.delay_moment(edit event, index, timing.Delay { until }, now)
-      }
-      :withdraw_delay(moment) => { _ = event.delays.swap_remove(moment) }
-      :confirm(moment, at) => event.records.confirm(moment, at.minutes, now)
-      :claim(member, job) => { _ = work.take_job(edit event, job, member, now) }
-      :finish(job) => event.records.finish(job, now)
-      :release(job) => event.records.release(job)
-      :cancel(job) => timing.cancel_job(edit event, job)
-      :replace_plan(draft) => planning.adopt(edit event, draft.to_plan())
-    }
-  } catch _ {
-    return false
-  }
-
-  true
-}
-
-fn look_at(event: Event, now: Int) -> Seen {
-  day = schedule.of(event, now)
-  Seen {
-    plan: event.plan.to_draft(),
-    schedule: replies.whole(event, day),
-    queue: day.queue.map(job => Text(event.plan.jobs[job].name)),
-    records: replies.history(event.records),
-  }
-}
-
-// A plan in which redos are common, since the pouring goes stale before the toast. It also has gaps
-// to the speeches and the serving, which can happen in between.
-fn random_draft_with_redos(edit rng: random.Rng) -> Draft {
-  var draft = random_draft(edit rng)
-  draft.jobs[1].can_redo = true
-  draft.gaps = [DraftGap { from: "pour.start", to: "toast", max: 4 + rng.below(4) }]
-  ends = ["speeches", "speeches", "toast", "serve.start", "serve.finish"]
-  for _ in 0..2 + rng.below(3) {
-    from = ["pour.start", "pour.finish"][rng.below(2)]
-    least = rng.below(2) * rng.below(4)
-    most = if rng.below(2) == 0 { some(least + rng.below(12)) } else { none }
-    draft.gaps.push(DraftGap { from, to: ends[rng.below(5)], min: least, max: most })
-  }
-
-  draft
-}
-
-// A plan in which the chilling goes stale before the toast, often once the jobs that follow it have
-// been done for the speeches.
-fn random_draft_with_servings(edit rng: random.Rng) -> Draft {
-  var draft = Draft {
-    moments: moments.map(name => Occasion { name }),
-    jobs: jobs.map(name => Job { name, minutes: 1, can_redo: name != "serve" or rng.below(4) > 0 }),
-    gaps: [DraftGap { from: "chill.start", to: "toast", max: 8 + rng.below(30) }],
-  }
-
-  ties = [("chill", "pour"), ("pour", "serve"), ("chill", "serve"), ("serve", "pour")]
-  for i, (job, next) in ties {
-    if rng.below(4) < i { continue }
-    (from, to) = ([".start", ".finish"][rng.below(2)], [".start", ".finish"][rng.below(2)])
-    most = if rng.below(4) == 0 { some(4 + rng.below(30)) } else { none }
-    draft.gaps.push(DraftGap { from: job + from, to: next + to, min: rng.below(2), max: most })
-  }
-
-  for job in ["pour", "serve"] {
-    if rng.below(4) > 0 {
-      draft.gaps.push(DraftGap { from: "{job}.finish", to: "speeches" })
-    }
-  }
-
-  draft
-}
-
-test "through a random day, each schedule agrees with the model" (seed: u64) {
-  set_time_limit(120s)
-  var rng = random.new(seed)
-  first = random_draft(edit rng)
-  play_in_memory(edit rng, first)
-}
-
-test "through a day of redos, just the settled gaps are let off" (seed: u64) {
-  set_time_limit(120s)
-  var rng = random.new(seed)
-  first = random_draft_with_redos(edit rng)
-  play_in_memory(edit rng, first)
-}
-
-test "through a day of servings, no job is ordered again for a settled gap" (seed: u64) {
-  set_time_limit(120s)
-  var rng = random.new(seed)
-  first = random_draft_with_servings(edit rng)
-  play_in_memory(edit rng, first)
-}
-
-// Rubbing out the planned times leaves the same redos, conflicts and deadlines.
-fn check_planned_times_do_no_harm(event: Event, now: Int) {
-  var unplanned = event
-  for edit moment in unplanned.plan.moments { moment.planned = none }
-  (day, plain) = (schedule.of(event, now), schedule.of(unplanned, now))
-  expect day.spoiled == plain.spoiled and day.missed == plain.missed
-  expect day.overshoots == plain.overshoots
-  expect replies.whole(event, day).conflicts == replies.whole(unplanned, plain).conflicts
-  expect day.windows.map(it => it.deadline) == plain.windows.map(it => it.latest)
-}
-
-// Whether a planned moment would be put off, if the plan kept this job from starting until then.
-fn puts_off_a_moment(event: Event, now: Int, job: Size, start: Int) -> Bool {
-  var slower = event
-  slower.plan.jobs[job].earliest = Time { minutes: start }
-  (before, after) = (schedule.of(event, now).windows, schedule.of(slower, now).windows)
-  any i, moment in event.plan.moments {
-    moment.planned is not none and after[1 + i].earliest > before[1 + i].earliest
-  }
-}
-
-fn check_latest_starts(event: Event, now: Int) {
-  day = schedule.of(event, now)
-  for job in 0..event.plan.jobs.size {
-    start = day.windows[event.plan.start_point(job)]
-    if start.recorded is not none { continue }
-
-    latest = start.latest else now + 1000
-    expect not puts_off_a_moment(event, now, job, latest)
-    if start.latest != start.deadline { expect puts_off_a_moment(event, now, job, latest + 1) }
-  }
-}
-
-fn play_in_memory(edit rng: random.Rng, first: Draft) {
-  var day = Day { now: dawn + 3 }, event = Event { title: "A wedding" }
-  for turn in 0..40 {
-    step: Step = if turn == 0 {
-      :replace_plan(first)
-    } else {
-      random_step(edit rng, first, day.now)
-    }
-
-    expect apply_to(edit event, step, day.now) == day.apply(step)
-    day.now += rng.below(3)
-    day.check(look_at(event, day.now))
-    check_planned_times_do_no_harm(event, day.now)
-    check_latest_starts(event, day.now)
-    for job in jobs {
-      expect event.records.attempts.count(it => it.job == job and it.discarded is none) <= 1
-    }
-  }
-}
-
-// Sends the step to its route. The manager finishes and releases jobs, whoever claimed them.
-fn Party.send(self, step: Step) -> Reply {
-  match step {
-    :delay(moment, until) => @delay(moment, in_short("{until}"))
-    :withdraw_delay(moment) => @withdraw_delay(moment)
-    :confirm(moment, at) => @confirm(moment, in_short("{at}"))
-    :claim(member, job) => {
-      client = if member == "sam" { @sam } else { @tia }
-      if job is some(name) {
-        @work(client, "claim", name)
-      } else {
-        client.post("{@path}/claim", "")
-      }
-    }
-    :finish(job) => @work(@manager, "finish", job)
-    :release(job) => @work(@manager, "release", job)
-    :cancel(job) => @cancel(job)
-    :replace_plan(draft) => @put_plan(json.encode(draft))
-  }
-}
-
-data Offer is Json { is_impossible: Bool, jobs: List<JobReply> }
-
-// `staff` has each member's id and name. The model goes by their names.
-fn with_names(reply: Reply, staff: [(Text, Text)]) -> Text {
-  var body = Text(reply.body)
-  for (id, name) in staff { body = body.replace(id, name) }
-  body
-}
-
-fn Party.look(self, staff: [(Text, Text)]) -> Seen {
-  whole = json.decode<ScheduleReply>(with_names(@schedule(), staff))
-  offer = json.decode<Offer>(with_names(@tia.get("{@path}/queue"), staff))
-  expect offer.is_impossible == (whole.conflict is not none)
-  expect offer.jobs.all(job => whole.jobs.has(job))
-
-  records = json.decode<RecordsReply>(with_names(@tia.get("{@path}/records"), staff))
-  plan = json.decode<Draft>(@tia.get("{@path}/plan").body)
-  Seen { plan, schedule: whole, queue: offer.jobs.map(job => job.name), records }
-}
-
-fn Day.check_refusal(self, draft: Draft, reply: Reply) {
+pub fn Day.check_refusal(self, draft: Draft, reply: Reply) {
   if is_circular(draft) {
     expect reply.text_at("error") is ("impossible_plan" | "circular_plan")
   } else if @dropped_by(draft) is some(job) {
@@ -740,48 +463,4 @@ fn Day.check_refusal(self, draft: Draft, reply: Reply) {
   } else if @outplanned_by(draft) is some(moment) {
     expect reply.text_at("error") == "moment_delayed" and reply.text_at("message").contains(moment)
   }
-}
-
-// This plays far fewer days than the test above, but takes in the routes, the JSON and the disk.
-test "through a random day, the server agrees with the model" (seed: u64) with scenarios {
-  set_time_limit(120s)
-  with_server(() => {
-    party = set_up_party()
-    staff = ["sam", "tia"].map(name => (hire(party.manager, party.path, name), Text(name)))
-    var rng = random.new(seed), day = Day { now: dawn + 3 }
-    first = random_draft(edit rng)
-    for turn in 0..40 {
-      move_clock_to(in_short("{Time { minutes: day.now }}"))
-      step: Step = if turn == 0 {
-        :replace_plan(first)
-      } else {
-        random_step(edit rng, first, day.now)
-      }
-
-      reply = party.send(step)
-      expect reply.status() is (200 | 204 | 400 | 404 | 409)
-      if step is :replace_plan(draft) { day.check_refusal(draft, reply) }
-      expect (reply.status() < 300) == day.apply(step)
-
-      seen = party.look(staff)
-      day.check(seen)
-
-      // A change replies with what follows from it.
-      if reply.status() == 200 {
-        body = with_names(reply, staff)
-        if step is (:claim(_, _) | :finish(_) | :release(_)) {
-          expect seen.schedule.jobs.has(json.decode<JobReply>(body))
-        } else {
-          expect json.decode<ScheduleReply>(body) == seen.schedule
-        }
-      }
-
-      if rng.below(20) == 0 {
-        power_loss()
-        start([])
-      }
-
-      day.now += rng.below(3)
-    }
-  })
 }
