@@ -191,16 +191,15 @@ fn serve_the_longest_chain(api: web.Client) {
   if not unmet.jobs.all(job => job.is_redo) { panic("a gap that wasn't met should still spoil") }
 }
 
-fn main() {
-  var server = start()
-  api = sign_up("ann")
+// Does every job of the largest plan, spoils them all with one delay, and returns the event's id.
+fn spoil_the_longest_chain(api: web.Client) -> Text {
   id = do_every_job(api, largest_plan())
   _ = timed(api, "POST", "/events/{id}/moments/{moment_name(99)}/delay", `{"minutes":5000}`)
   _ = timed(api, "POST", "/events/{id}/moments/{moment_name(99)}/delay", `{"minutes":1}`)
+  id
+}
 
-  // It's all really on the disk.
-  _ = exec.stop(server, :kill, 0s)
-  server = start()
+fn read_the_spoiled_chain(api: web.Client, id: Str) {
   day = json.decode<Schedule>(timed(api, "GET", "/events/{id}/schedule").body)
   if day.jobs.count(job => job.is_redo and job.status == "held") != 200 {
     panic("the delay should have spoiled every job")
@@ -208,8 +207,11 @@ fn main() {
 
   _ = timed(api, "GET", "/events/{id}/queue")
   _ = timed(api, "GET", "/events/{id}/records")
+}
 
-  // A claim has to work through the same cascade, inside a change.
+// Each of these changes has to find all 200 jobs spoiled, while other writes wait.
+fn change_the_spoiled_chain(api: web.Client, id: Str) {
+  // A claim has to work through the cascade.
   var loose = with_loose_first_job(largest_plan())
   _ = timed(api, "PUT", "/events/{id}/plan", json.encode(loose))
   _ = timed(api, "POST", "/events/{id}/claim")
@@ -231,7 +233,19 @@ fn main() {
   if rest.jobs.size != 199 or not rest.jobs.all(job => job.is_redo) {
     panic("the other jobs should still be spoiled")
   }
+}
 
+fn main() {
+  var server = start()
+  api = sign_up("ann")
+  id = spoil_the_longest_chain(api)
+
+  // It's all really on the disk.
+  _ = exec.stop(server, :kill, 0s)
+  server = start()
+  read_the_spoiled_chain(api, id)
+
+  change_the_spoiled_chain(api, id)
   serve_the_longest_chain(api)
   keep_the_largest_run_sheet(api)
   repeat_the_longest_reply(api)
