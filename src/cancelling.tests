@@ -3,7 +3,9 @@ import json
 import tasks
 import server/scenarios { power_loss, start }
 import ./plan { Draft }
-import ./reading { earliest, hinges_on, is_redo, json_of, late_by, shortfalls, status, text_of }
+import ./reading {
+  earliest, hinges_on, is_redo, json_of, late_by, shortfalls, status, statuses, text_of,
+}
 import ./scenes { Party, at_seven, in_short, move_clock_to, seating_plan, sign_up, with_server }
 
 const evening_plan: Str = `
@@ -224,5 +226,33 @@ test "a job that's claimed as it's cancelled is left with nobody" with scenarios
     } else {
       expect replies[2].status() == 404 and records.int_at("attempts.size") == 0
     }
+  })
+}
+
+// README.md tells a manager to do this.
+test "a mistaken finish is mended by cancelling the job and putting the plan back" with scenarios {
+  with_server(() => {
+    plan = `
+      {"jobs": [{"name": "bake", "minutes": 60}, {"name": "serve", "minutes": 5}],
+       "gaps": [{"from": "bake.finish", "to": "serve.start"}]}
+      `
+
+    party = at_seven(plan)
+    party.do_job("bake")
+    expect party.queue() == ["serve"]
+    refused = party.work(party.manager, "release", "bake")
+    expect refused.status() == 409 and refused.text_at("error") == "not_in_progress"
+
+    expect party.cancel("bake").status() == 200 and party.put_plan(plan).status() == 204
+    day = party.schedule()
+    expect statuses(day) == ["ready", "held"] and not is_redo(day, "bake")
+    expect earliest(day, "serve") == "20:00"
+    expect json_of(day, "serve", "waiting_for") == `["bake.finish"]`
+
+    records = party.records()
+    expect records.int_at("attempts.size") == 1
+    expect ["started", "finished", "discarded"].map(
+      it => in_short(records.text_at("attempts.0.{it}"))
+    ) == ["19:00", "19:00", "cancelled"]
   })
 }

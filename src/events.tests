@@ -21,6 +21,20 @@ test "an event needs a title, and a manager who is signed in" with scenarios {
   })
 }
 
+test "a member's events are listed 50 at a time" with scenarios {
+  with_server(() => {
+    ann = sign_up("ann")
+    paths = List.filled_by(51, i => create_event(ann, "Wedding {i}"))
+    first = ann.get("/events")
+    second = ann.get("/events?from={first.text_at("next")}")
+    expect first.int_at("events.size") == 50 and second.int_at("events.size") == 1
+    expect second.json_at("next") == "null"
+
+    ids = List.filled_by(50, i => first.text_at("events.{i}.id")) + [second.text_at("events.0.id")]
+    expect ids.map(id => "/events/{id}").sorted() == paths.sorted()
+  })
+}
+
 test "staff see an event from when they're added until they leave or are dismissed" with scenarios {
   with_server(() => {
     (ann, sam) = (sign_up("ann"), sign_up("sam"))

@@ -1,8 +1,9 @@
 // Which plans are taken, and which are refused.
-import json
+import json { Json }
 import tasks
 import server/scenarios
-import ./reading { earliest, status }
+import ./plan { DraftGap, Job, Occasion }
+import ./reading { earliest, is_redo, status }
 import ./scenes {
   Party, at_seven, champagne_plan, move_clock_to, party_with, set_up_party, starters_plan,
   with_server,
@@ -42,6 +43,36 @@ test "a bad plan is refused with the field that's wrong, and the old one stays" 
     }
 
     expect party.manager.get("{party.path}/plan").text_at("jobs.0.name") == "pour"
+  })
+}
+
+// A Draft can't be too large, but this can.
+data LooseDraft is Json { moments: List<Occasion>, jobs: List<Job>, gaps: List<DraftGap> }
+
+// Every gap is the same one.
+fn plan_of_size(moments: Size, jobs: Size, gaps: Size) -> Text {
+  json.encode(LooseDraft {
+    moments: List.filled_by(moments, i => Occasion { name: "m{i}" }),
+    jobs: List.filled_by(jobs, i => Job { name: "j{i}", minutes: 1 }),
+    gaps: List.filled(gaps, DraftGap { from: "m0", to: "m1" }),
+  })
+}
+
+test "a plan has up to 100 moments, 200 jobs and 1,000 gaps" with scenarios {
+  with_server(() => {
+    party = set_up_party()
+    too_large = [
+      (plan_of_size(101, 0, 0), "moments"),
+      (plan_of_size(0, 201, 0), "jobs"),
+      (plan_of_size(2, 0, 1001), "gaps"),
+    ]
+
+    for (plan, field) in too_large {
+      reply = party.put_plan(plan)
+      expect reply.status() == 400 and reply.text_at("field") == field
+    }
+
+    expect party.put_plan(plan_of_size(100, 200, 1000)).status() == 204
   })
 }
 
@@ -139,6 +170,24 @@ test "it can leave out one that has spoiled in someone's hands" with scenarios {
     party = with_starters_in_hand()
     expect status(party.delay("dinner", "19:30"), "strters") == "held"
     expect party.put_plan(starters_plan()).status() == 204
+  })
+}
+
+test "a spoiled job that was left out is back in its claimer's hands, once its order lapses"
+    with scenarios {
+  with_server(() => {
+    party = at_seven(starters_plan())
+    expect party.work(party.sam, "claim", "starters").status() == 200
+    expect is_redo(party.delay("dinner", "19:30"), "starters")
+    dinner_alone = `{"moments": [{"name": "dinner", "planned": "2027-03-01T19:20:00Z"}]}`
+    expect party.put_plan(dinner_alone).status() == 204
+    expect party.work(party.sam, "finish", "starters").status() == 404
+
+    expect party.withdraw_delay("dinner").status() == 200
+    expect party.put_plan(starters_plan()).status() == 204
+    day = party.schedule()
+    expect status(day, "starters") == "in_progress" and not is_redo(day, "starters")
+    expect party.work(party.sam, "finish", "starters").status() == 200
   })
 }
 

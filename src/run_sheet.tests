@@ -4,7 +4,7 @@ import ./reading {
   chain_of, deadline, earliest, hinges_on, is_redo, json_of, late_by, latest, shortfalls, status,
   text_of, time_of,
 }
-import ./scenes { at_seven, move_clock_to, with_server }
+import ./scenes { at_seven, move_clock_to, starters_plan, with_server }
 
 const dinner_plan: Str = `
   {"moments": [{"name": "dinner", "planned": "2027-03-01T19:20:00Z"},
@@ -124,6 +124,26 @@ test "a later planned time spoils nothing, but a delay to the same time does" wi
     expect is_redo(delayed, "starters") and status(delayed, "starters") == "held"
     expect earliest(delayed, "starters") == "19:25" and latest(delayed, "starters") == "19:33"
     expect late_by(delayed, "dinner") == 0 and late_by(delayed, "toast") == 15
+  })
+}
+
+test "a moment that's held to keep a job fresh goes back to its planned time, if that spoils anyway"
+    with scenarios {
+  with_server(() => {
+    plan = starters_plan()
+      .replace(`"}],`, `"}, {"name": "speech"}],`)
+      .replace("20}", `20}, {"from": "starters.start", "to": "speech", "max": 30}`)
+    party = at_seven(plan)
+    party.do_job("starters")
+    expect party.put_plan(plan.replace("19:20", "20:00")).status() == 204
+    kept = party.schedule()
+    expect earliest(kept, "dinner") == "19:20" and late_by(kept, "dinner") == -40
+
+    day = party.delay("speech", "19:35")
+    expect is_redo(day, "starters") and status(day, "starters") == "held"
+    expect ["starters", "dinner", "speech"].map(it => earliest(day, it))
+      == ["19:40", "20:00", "19:40"]
+    party.expect_no_blame()
   })
 }
 

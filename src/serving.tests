@@ -164,3 +164,32 @@ test "a redo that had started first spoils a served job, unless it spoils in its
     party.expect_no_blame()
   })
 }
+
+test "a redo that only spoils because it has spoiled a served job leaves both spoiled"
+    with scenarios {
+  with_server(() => {
+    party = at_seven(`
+      {"moments": [{"name": "welcome"}, {"name": "toast"}],
+       "jobs": [{"name": "chill", "minutes": 2, "can_redo": true},
+                {"name": "pour", "minutes": 1, "can_redo": true}],
+       "gaps": [{"from": "chill.finish", "to": "pour.finish"},
+                {"from": "pour.finish", "to": "welcome"},
+                {"from": "chill.start", "to": "toast", "max": 60},
+                {"from": "chill.start", "to": "pour.start", "max": 1}]}
+      `)
+
+    party.do_job("chill")
+    _ = party.delay("toast", "20:01")
+    move_clock_to("19:01")
+    expect party.work(party.sam, "claim", "chill").status() == 200
+    party.do_job("pour", "19:02")
+    day = party.confirm("welcome")
+    expect statuses(day) == ["in_progress", "ready"] and is_redo(day, "pour")
+
+    move_clock_to("19:03")
+    later = party.schedule()
+    expect statuses(later) == ["ready", "held"] and earliest(later, "pour") == "19:04"
+    expect ["chill", "pour"].all(job => json_of(later, job, "spoiled_by") != "null")
+    expect shortfalls(later) == []
+  })
+}

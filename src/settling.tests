@@ -185,3 +185,23 @@ test "with the clock set back, a settled maximum holds the redo back, and the ch
     ]
   })
 }
+
+test "a spoiled attempt settles a gap that's added later, if it met it" with scenarios {
+  with_server(() => {
+    plan = `
+      {"moments": [{"name": "seated"}, {"name": "toast"}],
+       "jobs": [{"name": "pour", "minutes": 5, "can_redo": true}],
+       "gaps": [{"from": "pour.start", "to": "toast", "max": 15}]}
+      `
+
+    party = spoiled_after_seating(plan)
+    wider = plan.replace("15}", `15}, {"from": "pour.finish", "to": "seated", "min": 0}`)
+    expect party.put_plan(wider).status() == 204
+    day = party.schedule()
+    expect status(day, "pour") == "held" and earliest(day, "pour") == "19:15"
+    party.expect_no_blame()
+
+    expect party.put_plan(wider.replace(`"min": 0`, `"min": 1`)).status() == 204
+    expect shortfalls(party.schedule()) == [21]
+  })
+}

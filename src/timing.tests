@@ -1,7 +1,7 @@
 // Delays, confirmations and conflicts, as the manager and the staff see them.
 import json
 import server/scenarios { power_loss, start }
-import ./reading { chain_of, earliest, shortfalls, status, text_of, window }
+import ./reading { chain_of, earliest, json_of, late_by, shortfalls, status, text_of, window }
 import ./scenes {
   Party, at_seven, champagne_party, champagne_plan, in_full, move_clock_to, party_with,
   set_up_party, starters_plan, with_server,
@@ -51,6 +51,20 @@ test "a delay moves what's tied to the moment, until it's replaced or withdrawn"
 
     withdrawn = party.withdraw_delay("speeches")
     expect window(withdrawn, "pour.start") == "09:15 to 10:55"
+  })
+}
+
+test "a delay can be withdrawn before it's set, or once its moment has happened" with scenarios {
+  with_server(() => {
+    party = at_seven(starters_plan())
+    expect party.withdraw_delay("dinner").status() == 200
+    _ = party.delay("dinner", "19:30")
+    day = party.confirm("dinner")
+    expect late_by(day, "dinner") == -20
+    expect text_of(day, "dinner", "delayed_until") == in_full("19:30")
+
+    withdrawn = party.withdraw_delay("dinner")
+    expect withdrawn.status() == 200 and json_of(withdrawn, "dinner", "delayed_until") == "null"
   })
 }
 
