@@ -12,8 +12,23 @@ pub data Attempt {
   started: Int,
   finished: Int? = none,
   discarded: Discard? = none,
-  // If so, it has nothing to do with a later job of the same name, even if it had spoiled.
   job_was_cancelled: Bool = false,
+}
+
+// What an attempt means for the job that has its name now. A spoiled one makes that job a redo, and
+// can settle its gaps.
+pub type Bearing = counts | spoiled | nothing
+
+// Cancelling a job leaves two marks. The attempt that still counted is `discarded` as `cancelled`,
+// which is what the records show. Those that were already released or spoiled keep that reason for
+// good, so every attempt also gets `job_was_cancelled`, which lets a later job start afresh.
+pub fn Attempt.bearing(self) -> Bearing {
+  if @job_was_cancelled { return :nothing }
+  match @discarded {
+    none => :counts
+    some(:spoiled) => :spoiled
+    some(:released | :cancelled) => :nothing
+  }
 }
 
 pub type Records {
@@ -204,7 +219,7 @@ pub spec fn Records.cancels_just(self, earlier: Records, job: Str) -> Bool {
 }
 
 pub fn Records.has_spoiled(self, job: Str) -> Bool {
-  @attempts.any(it => it.job == job and it.discarded == :spoiled and not it.job_was_cancelled)
+  @attempts.any(it => it.job == job and it.bearing() is :spoiled)
 }
 
 fn Records.find_in_progress(self, job: Str) -> Size {

@@ -76,9 +76,13 @@ fn has_met(event: Event, job: Size, gap: Gap, happened: Int, redo_started: Int?)
   plan = event.plan
   for attempt in event.records.attempts {
     // Until the order to redo is final, the attempt isn't discarded, but its times don't count.
-    is_spoiled = if attempt.discarded is some(why) { why is :spoiled } else { redo_started is none }
+    is_spoiled = match attempt.bearing() {
+      :counts => redo_started is none
+      :spoiled => true
+      :nothing => false
+    }
+
     if not is_spoiled or attempt.job != plan.jobs[job].name { continue }
-    if attempt.job_was_cancelled { continue }
 
     time = if gap.from == plan.start_point(job) { some(attempt.started) } else { attempt.finished }
     if gap.is_met_by(happened - (time else continue)) { return true }
