@@ -40,7 +40,7 @@ pub data Job {
 // The point `to` follows the point `from`, by `min` to `max` minutes.
 pub data Gap { from: Size, to: Size, min: Minutes, max: Minutes? }
 
-pub fn Gap.is_met_by(self, minutes: Int) -> Bool {
+pub fn Gap.allows(self, minutes: Int) -> Bool {
   minutes >= @min and if @max is some(most) { minutes <= most } else { true }
 }
 

@@ -48,13 +48,19 @@ pub fn network_of(
   }
 
   for gap in plan.gaps {
-    links.push(Link { from: gap.from, to: gap.to, minutes: gap.min, reason: :min_gap })
-    if gap.max is some(most) {
-      links.push(Link { from: gap.to, to: gap.from, minutes: -most, reason: :max_gap })
-    }
+    links.push(min_link(gap))
+    if max_link(gap) is some(link) { links.push(link) }
   }
 
   Network { now, recorded, links }
+}
+
+pub fn min_link(gap: Gap) -> Link {
+  Link { from: gap.from, to: gap.to, minutes: gap.min, reason: :min_gap }
+}
+
+pub fn max_link(gap: Gap) -> Link? {
+  Link { from: gap.to, to: gap.from, minutes: -(try gap.max), reason: :max_gap }
 }
 
 // Whether the plan or a delay asks for just what the link says, and for the reason that it gives.

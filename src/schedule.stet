@@ -1,6 +1,6 @@
 // Works out an event's windows as they stand at one minute. Nothing here is saved, so a moment that
 // hasn't been confirmed slips with the clock, and everything that's tied to it follows.
-part promises
+part spoiling, promises
 
 import ./network {
   Breach, Conflict, Earliest, Link, Network, Times, is_fact, is_in_time, is_no_later, is_within,
@@ -11,7 +11,7 @@ import ./queue
 import ./requirements
 import ./run_sheet
 import ./serving
-import ./settling
+import ./settling { Standing }
 import ./state { Event }
 
 // `latest` is none if nothing limits the point, and is before `earliest` if it's already too late.
@@ -31,8 +31,6 @@ pub data Schedule {
 
 const max_listed_conflicts = 20
 
-// A spoiled job is planned again as if it had never been done. That can only make other points
-// later, which may spoil more jobs, so this goes round until none does.
 pub fn of(event: Event, now: Int) -> Schedule {
   claim result.now == now and result.windows.size == event.plan.point_count()
   claim result.opens_exactly(event)
@@ -67,105 +65,18 @@ pub fn of(event: Event, now: Int) -> Schedule {
   claim wastes_nothing(event, now, result.spoiled)
   claim follows_the_records(event, result.recorded(), are_spoiled(result.spoiled))
 
-  plan = event.plan
-  var recorded = recorded_times(event), spoiled = List<Breach?>.filled(plan.jobs.size, none)
-  met = settling.met_gaps(event, recorded)
-  spec unspoiled = recorded
-  loop {
-    invariant follows_the_records(event, recorded, are_spoiled(spoiled))
-    invariant wastes_nothing(event, now, spoiled)
-
-    network = requirements.network_of(plan, event.delays, copy recorded, now)
-    earliest = network.earliest() catch _ { panic("a plan with an impossible circle isn't saved") }
-
-    proof settling.spoiling_meets_no_gap(event, unspoiled, network.recorded, met)
-    breaches = next_to_spoil(event, met, network, earliest.times)
-    if breaches.is_empty() {
-      day = completed(event, network, earliest, spoiled)
-      proof conflicts_are_just(day, event)
-      return day
-    }
-
-    // Whatever this round spoils, any fresh timetable has to redo.
-    prove every other: Timetable {
-      if is_all_past(event, now) and other.is_fresh(event, now) {
-        every breach in breaches {
-          plan.job_at(breach.link.to) is some(job) and other.is_redone[job]
-        }
-      }
-    } by {
-      is_no_sooner(event, network, spoiled, other)
-      settles_no_more(event, network.recorded, spoiled, other, now)
-    }
-
-    for breach in breaches {
-      job = plan.job_at(breach.link.to) else panic("only a job can spoil")
-      spoiled[job] = breach
-      recorded[plan.start_point(job)] = none
-      recorded[plan.finish_point(job)] = none
-    }
-  }
-}
-
-// Returns breaches that spoil a job, if there are any. A settled gap spoils nothing. A redo in
-// progress can keep a `met` gap from being settled, but may yet spoil too, so those are left to
-// last.
-fn next_to_spoil(event: Event, met: Set<Gap>, network: Network, times: [Int]) -> List<Breach> {
-  proved require is_late_enough(event, network.recorded, network.now, times)
-  proved require settling.has_each_met_gap(event, network.recorded, met)
-  claim every breach in result { spoils(event, network.recorded, times, breach.link) }
-  claim if result.is_empty() { leaves_nothing_stale(event, network.recorded, times) }
-
-  sure = too_early(settling.without_met_gaps(event, network.recorded, met), network, times)
-  if not sure.is_empty() or met.is_empty() { return sure }
-  too_early(settling.binding_plan(event, network.recorded), network, times)
-}
-
-// A job is spoiled if it came too early for something that's still to happen. Once that has
-// happened too, doing the job again wouldn't help.
-fn too_early(plan: Plan, network: Network, times: [Int]) -> List<Breach> {
-  proved require network.recorded.size == plan.point_count() and times.size == network.recorded.size
-  claim every breach in result {
-    is_too_early(plan, network.recorded, times, breach.link)
-      and requirements.is_asked_for(breach.link, plan, Map(), network.recorded)
-  }
-
-  claim if result.is_empty() {
-    every gap in plan.gaps { is_fresh_for(plan, network.recorded, times, gap) }
-  }
-
-  asked = requirements.network_of(plan, Map(), network.recorded, network.now)
-  asked.breaches(times).filter(breach => {
-    plan.job_at(breach.link.to) is some(job)
-      and plan.jobs[job].can_redo
-      and network.is_open(breach.link.from)
-  })
+  outline = after_spoiling(event, now)
+  day = completed(event, outline)
+  proof conflicts_are_just(day, event)
+  day
 }
 
 // Works out the rest of the schedule from its earliest times, which don't count planned times yet.
 // They come from every gap, but a settled gap sets no deadline, so it can't be overshot or missed.
-fn completed(
-  event: Event,
-  network: Network,
-  earliest: Earliest,
-  take spoiled: List<Breach?>,
-) -> Schedule {
-  proved require network.explains(earliest)
-  proved require network.fits_the_record(earliest.times) and network.is_late_enough(earliest.times)
-  proved require every other: List<Int> {
-    if network.is_late_enough(other) { is_no_later(earliest.times, other) }
-  }
-
-  proved require leaves_nothing_stale(event, network.recorded, earliest.times)
-  proved require requirements.has_all(network, event.plan, event.delays)
-  proved require is_late_enough(event, network.recorded, network.now, earliest.times)
-  proved require follows_the_records(event, network.recorded, are_spoiled(spoiled))
-  proved require every link in network.links {
-    requirements.is_asked_for(link, event.plan, event.delays, network.recorded)
-  }
-
-  claim result.now == network.now and result.spoiled == old spoiled
-  claim result.recorded() == network.recorded
+fn completed(event: Event, outline: Outline) -> Schedule {
+  proved require outline.is_of(event)
+  claim result.now == outline.network.now and result.spoiled == outline.spoiled
+  claim result.recorded() == outline.network.recorded
   claim leaves_nothing_stale(event, result.recorded(), result.earliest())
   claim result.opens_exactly(event)
   claim result.holds_nothing_too_long(event)
@@ -178,7 +89,8 @@ fn completed(
   claim result.lists_the_worst()
   claim result.blames_nothing_settled(event)
 
-  plan = settling.binding_plan(event, network.recorded)
+  Outline { network, earliest, standings, spoiled } = outline
+  plan = settling.binding_plan(event, network.recorded, standings)
   binding = requirements.network_of(plan, event.delays, network.recorded, network.now)
   deadlines = binding.latest()
   prove is_soon_enough(event, network.recorded, deadlines)
@@ -275,23 +187,4 @@ pub fn Schedule.discarded_by_claiming(self, plan: Plan, job: Size) -> List<Size>
   }
 
   jobs.filter(it => @spoiled[it] is not none)
-}
-
-// Returns the time of each point that has happened.
-fn recorded_times(event: Event) -> List<Int?> {
-  claim follows_the_records(event, result, List.filled(event.plan.jobs.size, false))
-
-  plan = event.plan
-  var recorded = requirements.nothing_recorded(plan)
-  for i, moment in plan.moments {
-    recorded[plan.moment_point(i)] = event.records.confirmed.get(moment.name)
-  }
-
-  for i, job in plan.jobs {
-    attempt = event.records.current(job.name)
-    recorded[plan.start_point(i)] = attempt?.started
-    recorded[plan.finish_point(i)] = attempt?.finished
-  }
-
-  recorded
 }

@@ -25,11 +25,11 @@ pub spec fn is_settled(event: Event, recorded: [Int?], gap: Gap) -> Bool {
 pub spec fn was_met(event: Event, gap: Gap, happened: Int, redo_started: Int?) -> Bool {
   plan = event.plan
   job = plan.job_at(gap.from) else return false
-  planned = plan.jobs.get(job) else return false
+  name = plan.jobs.get(job)?.name else return false
   start = plan.start_point(job)
 
   (if redo_started is some(redo) { redo >= happened }) and any attempt in event.records.attempts {
-    attempt.job == planned.name
+    attempt.job == name
       and not attempt.job_was_cancelled
       and (attempt.discarded == :spoiled or (attempt.discarded is none and redo_started is none))
       and (if gap.from == start { some(attempt.started) } else { attempt.finished }) is some(time)
@@ -38,9 +38,92 @@ pub spec fn was_met(event: Event, gap: Gap, happened: Int, redo_started: Int?) -
   }
 }
 
-// Returns the event's plan without its settled gaps.
-pub fn binding_plan(event: Event, recorded: [Int?]) -> Plan {
+// A gap that's `settled_if_spoiled` runs from the finish of a redo in progress. A spoiled attempt
+// met it, and it only binds because the redo had started before its other end happened.
+pub type Standing = unsettled | settled_if_spoiled | settled
+
+pub spec fn are_standings(event: Event, recorded: [Int?], standings: [Standing]) -> Bool {
+  opaque
+  standings.size == event.plan.gaps.size and every i, gap in event.plan.gaps {
+    (standings[i] is :settled) == is_settled(event, recorded, gap)
+  }
+}
+
+// Which attempt met a gap, by keeping to its `min` and `max`. This goes by the records, where a
+// spoiled attempt still counts until the order to redo it is final. Its job then has no `recorded`
+// start.
+pub type MetBy = no_attempt | counting_attempt | spoiled_attempt
+
+// Returns how each of the plan's gaps stands. `known` is only for speed. There can be thousands of
+// attempts and hundreds of rounds of spoiling, so it keeps each gap's `who_met` for later rounds.
+pub fn standings(event: Event, recorded: [Int?], edit known: List<MetBy?>) -> List<Standing> {
   require recorded.size == event.plan.point_count()
+  proved require knows_rightly(event, recorded, known)
+  claim are_standings(event, recorded, result) and knows_rightly(event, recorded, known)
+
+  served = serving.served_jobs(event.plan, recorded)
+  var by_gap = List<Standing>()
+  for i, gap in event.plan.gaps {
+    by_gap.push(standing(event, recorded, served, gap, edit known[i]))
+  }
+
+  by_gap
+}
+
+fn standing(
+  event: Event,
+  recorded: [Int?],
+  served: [Bool],
+  gap: Gap,
+  edit known: MetBy?,
+) -> Standing {
+  proved require serving.are_served(event.plan, recorded, served)
+  proved require is_right(event, recorded, gap, known)
+  claim (result is :settled) == is_settled(event, recorded, gap)
+  claim is_right(event, recorded, gap, known)
+
+  plan = event.plan
+  job = plan.job_at(gap.from) else return :unsettled
+  happened = recorded[gap.to] else return :unsettled
+  if plan.job_at(gap.to) == job or not serving.is_for_good(plan, recorded, served, gap.to) {
+    return :unsettled
+  }
+
+  started = recorded[plan.start_point(job)]
+  started_first = started is some(time) and time < happened
+  if started_first and recorded[gap.from] is not none { return :unsettled }
+
+  met_by = known else who_met(event, job, gap, happened)
+  known = met_by
+  match met_by {
+    :no_attempt => :unsettled
+    :counting_attempt => if started is none { :settled } else { :unsettled }
+    :spoiled_attempt => if started_first { :settled_if_spoiled } else { :settled }
+  }
+}
+
+fn who_met(event: Event, job: Size, gap: Gap, happened: Int) -> MetBy {
+  proved require event.plan.job_at(gap.from) == job
+  claim is_who_met(event, gap, happened, result)
+
+  plan = event.plan
+  var met_by = MetBy.no_attempt
+  for attempt in event.records.attempts {
+    bearing = attempt.bearing()
+    if bearing is :nothing or attempt.job != plan.jobs[job].name { continue }
+
+    time = if gap.from == plan.start_point(job) { some(attempt.started) } else { attempt.finished }
+    if not gap.allows(happened - (time else continue)) { continue }
+    if bearing is :spoiled { return :spoiled_attempt }
+    met_by = :counting_attempt
+  }
+
+  met_by
+}
+
+// Returns the event's plan without its settled gaps.
+pub fn binding_plan(event: Event, recorded: [Int?], standings: [Standing]) -> Plan {
+  proved require are_standings(event, recorded, standings)
   claim result.moments == event.plan.moments and result.jobs == event.plan.jobs
   claim every gap in result.gaps {
     event.plan.gaps.has(gap) and not is_settled(event, recorded, gap)
@@ -48,106 +131,27 @@ pub fn binding_plan(event: Event, recorded: [Int?]) -> Plan {
 
   claim every gap in event.plan.gaps { is_settled(event, recorded, gap) or result.gaps.has(gap) }
 
-  served = serving.served_jobs(event.plan, recorded)
-  gaps = event.plan.gaps.filter(gap => still_binds(event, recorded, served, gap))
+  var gaps = List<Gap>()
+  for i, gap in event.plan.gaps {
+    if standings[i] is not :settled { gaps.push(gap) }
+  }
+
   Plan { ..event.plan, gaps }
 }
 
-fn still_binds(event: Event, recorded: [Int?], served: [Bool], gap: Gap) -> Bool {
-  proved require serving.are_served(event.plan, recorded, served)
-  claim result == not is_settled(event, recorded, gap)
-
-  plan = event.plan
-  job = plan.job_at(gap.from) else return true
-  happened = recorded[gap.to] else return true
-  if plan.job_at(gap.to) == job or not serving.is_for_good(plan, recorded, served, gap.to) {
-    return true
-  }
-
-  not has_met(event, job, gap, happened, recorded[plan.start_point(job)])
+pub spec fn knows_rightly(event: Event, recorded: [Int?], known: [MetBy?]) -> Bool {
+  known.size == event.plan.gaps.size
+    and every i, gap in event.plan.gaps { is_right(event, recorded, gap, known[i]) }
 }
 
-fn has_met(event: Event, job: Size, gap: Gap, happened: Int, redo_started: Int?) -> Bool {
-  proved require event.plan.job_at(gap.from) == job
-  claim result == was_met(event, gap, happened, redo_started)
-
-  if redo_started is some(time) and time < happened { return false }
-
-  plan = event.plan
-  for attempt in event.records.attempts {
-    // Until the order to redo is final, the attempt isn't discarded, but its times don't count.
-    is_spoiled = match attempt.bearing() {
-      :counts => redo_started is none
-      :spoiled => true
-      :nothing => false
-    }
-
-    if not is_spoiled or attempt.job != plan.jobs[job].name { continue }
-
-    time = if gap.from == plan.start_point(job) { some(attempt.started) } else { attempt.finished }
-    if gap.is_met_by(happened - (time else continue)) { return true }
+spec fn is_right(event: Event, recorded: [Int?], gap: Gap, known: MetBy?) -> Bool {
+  if known is some(met_by) and recorded.get(gap.to) is some(some(happened)) {
+    is_who_met(event, gap, happened, met_by)
   }
-
-  false
 }
 
-// Returns the gaps to a served job that are settled, or would be if the job that they run from
-// spoiled. Spoiling can't add to these, so the schedule goes through the attempts for them once.
-pub fn met_gaps(event: Event, recorded: [Int?]) -> Set<Gap> {
-  require recorded.size == event.plan.point_count()
-  claim has_each_met_gap(event, recorded, result)
-
-  plan = event.plan
-  served = serving.served_jobs(plan, recorded)
-  var met = Set<Gap>()
-  for gap in plan.gaps {
-    job = plan.job_at(gap.from) else continue
-    next = plan.job_at(gap.to) else continue
-    happened = recorded[gap.to] else continue
-    if served[next] and has_met(event, job, gap, happened, none) { met.add(gap) }
-  }
-
-  met
-}
-
-// Returns the event's plan without the `met` gaps whose job is still served.
-pub fn without_met_gaps(event: Event, recorded: [Int?], met: Set<Gap>) -> Plan {
-  require recorded.size == event.plan.point_count()
-  proved require has_each_met_gap(event, recorded, met)
-  claim result.moments == event.plan.moments and result.jobs == event.plan.jobs
-  claim every gap in event.plan.gaps { met.has(gap) or result.gaps.has(gap) }
-  claim every gap in result.gaps {
-    event.plan.gaps.has(gap)
-      and if event.plan.job_at(gap.to) is some(next)
-          and event.plan.jobs.get(next)?.can_redo == true {
-            not is_settled(event, recorded, gap)
-          }
-  }
-
-  plan = event.plan
-  served = serving.served_jobs(plan, recorded)
-  gaps = plan.gaps.filter(gap => {
-    not (plan.job_at(gap.to) is some(next) and served[next] and met.has(gap))
-  })
-
-  Plan { ..plan, gaps }
-}
-
-// Whether `met` has each gap to a served job that would be settled if its own job spoiled.
-pub spec fn has_each_met_gap(event: Event, recorded: [Int?], met: Set<Gap>) -> Bool {
+spec fn is_who_met(event: Event, gap: Gap, happened: Int, met_by: MetBy) -> Bool {
   opaque
-  every gap in event.plan.gaps {
-    if event.plan.job_at(gap.to) is some(next)
-        and serving.is_served(event.plan, recorded, next)
-        and recorded.get(gap.to) is some(some(happened))
-        and was_met(event, gap, happened, none) {
-      met.has(gap)
-    }
-  }
-}
-
-// So `met_gaps` only has to be worked out once, however many jobs spoil.
-pub proof fn spoiling_meets_no_gap(event: Event, recorded: [Int?], fewer: [Int?], met: Set<Gap>) {
-  require serving.has_each_time(recorded, fewer), has_each_met_gap(event, recorded, met)
-  claim has_each_met_gap(event, fewer, met)
+  (met_by is not :no_attempt) == was_met(event, gap, happened, none)
+    and (met_by is :spoiled_attempt) == was_met(event, gap, happened, happened)
 }
