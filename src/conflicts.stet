@@ -109,7 +109,7 @@ fn Network.ceiling(self, point: Size) -> Link? {
 }
 
 // Returns the links that these times miss.
-pub fn Network.breaches(self, times: [Int]) -> List<Breach> {
+fn Network.breaches(self, times: [Int]) -> List<Breach> {
   require times.size == @recorded.size
   claim every breach in result {
     @links.has(breach.link)
@@ -145,23 +145,37 @@ pub spec fn is_worst_first(breaches: [Breach]) -> Bool {
 // the order of the links. A link between two recorded points is history, and isn't one of these.
 pub fn Network.overshoots(self, times: [Int]) -> List<Breach> {
   require times.size == @recorded.size
-  claim every breach in result {
-    @links.has(breach.link)
-      and @is_open(breach.link.from)
-      and breach.minutes == shortfall(breach.link, times)
-      and breach.minutes > 0
-  }
-
-  claim every link in @links {
-    if @is_open(link.from) and shortfall(link, times) > 0 {
-      any breach in result { breach.link == link }
-    }
-  }
-
+  claim @are_overshoots(times, result)
   claim result.size == @links.count(link => @is_open(link.from) and shortfall(link, times) > 0)
   claim is_worst_first(result)
 
   @breaches(times).filter(breach => @is_open(breach.link.from)).sorted_by(breach => -breach.minutes)
+}
+
+pub spec fn Network.are_overshoots(self, times: [Int], breaches: [Breach]) -> Bool {
+  (every breach in breaches {
+    @links.has(breach.link)
+      and @is_open(breach.link.from)
+      and breach.minutes == shortfall(breach.link, times)
+      and breach.minutes > 0
+  })
+    and every link in @links {
+      if @is_open(link.from) and shortfall(link, times) > 0 {
+        any breach in breaches { breach.link == link }
+      }
+    }
+}
+
+// Returns the links that recorded times have already broken.
+pub fn Network.missed(self, times: [Int]) -> List<Breach> {
+  claim every breach in result { @links.has(breach.link) and not @is_open(breach.link.from) }
+  claim every link in @links {
+    if not @is_open(link.from) and shortfall(link, times) > 0 {
+      any breach in result { breach.link == link }
+    }
+  }
+
+  @breaches(times).filter(breach => not @is_open(breach.link.from))
 }
 
 // Whether it's one of the links, and keeps an open point from happening now.

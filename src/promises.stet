@@ -270,7 +270,7 @@ spec fn Schedule.counts(self, sooner: Int, later: Int, minutes: Int) -> Bool {
 pub spec fn Schedule.has_only_overshoots(self, event: Event) -> Bool {
   opaque
   every limit in @overshoots {
-    @is_binding(event, limit.link)
+    is_binding(event, @recorded(), limit.link)
       and @is_open(limit.link.from)
       and not @is_open(limit.link.to)
       and limit.minutes == shortfall(limit.link, @earliest())
@@ -292,22 +292,22 @@ pub spec fn Schedule.lists_the_worst(self) -> Bool {
 // maximum can hold a redo back, and then a chain that leaves it out wouldn't add up.
 pub spec fn Schedule.blames_nothing_settled(self, event: Event) -> Bool {
   opaque
-  (every breach in @missed { @is_binding(event, breach.link) })
+  (every breach in @missed { is_binding(event, @recorded(), breach.link) })
     and if is_all_past(event, @now) {
       every conflict in @conflicts {
         every link in conflict.chain {
-          @is_binding(event, link) or is_fact(link, @recorded(), @now)
+          is_binding(event, @recorded(), link) or is_fact(link, @recorded(), @now)
         }
       }
     }
 }
 
 // Whether a delay or the plan asks for the link, without counting its settled gaps.
-spec fn Schedule.is_binding(self, event: Event, link: Link) -> Bool {
-  requirements.is_asked_for(link, event.plan, event.delays, @recorded())
+spec fn is_binding(event: Event, recorded: [Int?], link: Link) -> Bool {
+  requirements.is_asked_for(link, event.plan, event.delays, recorded)
     and if link.reason is (:min_gap | :max_gap) {
       any gap in event.plan.gaps {
-        requirements.is_gap(link, gap) and not settling.is_settled(event, @recorded(), gap)
+        requirements.is_gap(link, gap) and not settling.is_settled(event, recorded, gap)
       }
     }
 }
@@ -404,8 +404,8 @@ pub spec fn Timetable.is_fresh(self, event: Event, now: Int) -> Bool {
 // attempt up. That's no reason to, so a timetable can't count on it.
 spec fn Timetable.settles_by_giving_up(self, event: Event, gap: Gap) -> Bool {
   job = event.plan.job_at(gap.from) else return false
-  planned = event.plan.jobs.get(job) else return false
-  attempt = event.records.current(planned.name) else return false
+  name = event.plan.jobs.get(job)?.name else return false
+  attempt = event.records.current(name) else return false
   some(some(happened)) = @recorded.get(gap.to) else return false
   gap.from == event.plan.finish_point(job)
     and attempt.finished is none
@@ -466,60 +466,4 @@ pub spec fn Schedule.is_in_progress(self, plan: Plan, job: Size) -> Bool {
 
 spec fn Schedule.is_open(self, point: Int) -> Bool {
   @windows.get(point) is some(window) and window.recorded is none
-}
-
-// A timetable that redoes all that's `spoiled` so far is no sooner than the network's earliest
-// times. So it has to redo any job that those times spoil too.
-proof fn is_no_sooner(event: Event, network: Network, spoiled: [Breach?], other: Timetable) {
-  require follows_the_records(event, network.recorded, are_spoiled(spoiled))
-  require every link in network.links {
-    requirements.is_asked_for(link, event.plan, event.delays, network.recorded)
-  }
-
-  require is_all_past(event, network.now), other.is_fresh(event, network.now), other.redoes(spoiled)
-  claim network.is_late_enough(other.times)
-  claim serving.has_each_time(network.recorded, other.recorded)
-
-  // Where the timetable differs, it has swapped a time in the past for one that's still to come.
-  prove every point, time in network.recorded {
-    other.recorded[point] == time
-      or (other.recorded[point] is none and time is some(past) and past <= network.now)
-  }
-}
-
-// If such a timetable is let off a gap from something that's still to come, it's already settled.
-proof fn settles_no_more(
-  event: Event,
-  recorded: [Int?],
-  spoiled: [Breach?],
-  other: Timetable,
-  now: Int,
-) {
-  require follows_the_records(event, recorded, are_spoiled(spoiled))
-  require other.is_fresh(event, now),
-    other.redoes(spoiled),
-    serving.has_each_time(recorded, other.recorded)
-  claim every gap in event.plan.gaps {
-    is_fresh_for(event.plan, other.recorded, other.times, gap)
-      or (other.recorded[gap.to] is not none
-        and if recorded[gap.from] is none { settling.is_settled(event, recorded, gap) })
-  }
-
-  serving.spoiling_serves_nothing(event.plan, recorded, other.recorded)
-}
-
-// A day has a conflict just when no timetable works, whatever its holds have done to its windows.
-proof fn conflicts_are_just(day: Schedule, event: Event) {
-  require day.opens_exactly(event), day.holds_nothing_too_long(event)
-  require day.has_exact_deadlines(event), day.recorded().first() == some(some(0))
-  require day.has_every_overshoot(event), day.has_only_overshoots(event), day.lists_the_worst()
-  claim if day.conflicts.is_empty() { day.is_workable(event, day.earliest()) }
-  claim if not day.conflicts.is_empty() {
-    every times: List<Int> { not day.is_workable(event, times) }
-  }
-
-  if day.overshoots.first() is some(worst) {
-    limit = worst.link
-    prove not is_in_time(day.windows[limit.from].earliest, 0, day.windows[limit.from].deadline)
-  }
 }

@@ -110,17 +110,7 @@ pub fn hinges(plan: Plan, network: Network, earliest: [Int], offered: [Size]) ->
     job < plan.jobs.size and network.is_open(plan.start_point(job))
   }
 
-  claim result.size == plan.moments.size
-  claim every i, jobs in result {
-    every job: Size {
-      jobs.has(job)
-        == (plan.moments[i].planned is not none
-          and network.is_open(1 + i)
-          and job < plan.jobs.size
-          and next_step(plan, network, offered, job) is some(step)
-          and network.drags(earliest, step, 1 + i))
-    }
-  }
+  claim are_hinges(plan, network, earliest, offered, result)
 
   steps = List.filled_by(plan.jobs.size, job => next_step(plan, network, offered, job))
   sources = network.tight_sources(earliest)
@@ -139,6 +129,25 @@ pub fn hinges(plan: Plan, network: Network, earliest: [Int], offered: [Size]) ->
   }
 
   by_moment
+}
+
+pub spec fn are_hinges(
+  plan: Plan,
+  network: Network,
+  earliest: [Int],
+  offered: [Size],
+  hinges: [List<Size>],
+) -> Bool {
+  hinges.size == plan.moments.size and every i, jobs in hinges {
+    every job: Size {
+      jobs.has(job)
+        == (plan.moments[i].planned is not none
+          and network.is_open(1 + i)
+          and job < plan.jobs.size
+          and next_step(plan, network, offered, job) is some(step)
+          and network.drags(earliest, step, 1 + i))
+    }
+  }
 }
 
 // Returns the point that the staff could be chased for: a start that's on offer, or the finish of a

@@ -1,6 +1,6 @@
 // Works out an event's windows as they stand at one minute. Nothing here is saved, so a moment that
 // hasn't been confirmed slips with the clock, and everything that's tied to it follows.
-part spoiling, promises
+part spoiling, promises, schedule_proofs
 
 import ./network {
   Breach, Conflict, Earliest, Link, Network, Times, is_fact, is_in_time, is_no_later, is_within,
@@ -31,6 +31,7 @@ pub data Schedule {
 
 const max_listed_conflicts = 20
 
+// promises.stet has the terms of these claims, and schedule_proofs.stet has their lemmas.
 pub fn of(event: Event, now: Int) -> Schedule {
   claim result.now == now and result.windows.size == event.plan.point_count()
   claim result.opens_exactly(event)
@@ -66,114 +67,70 @@ pub fn of(event: Event, now: Int) -> Schedule {
   claim follows_the_records(event, result.recorded(), are_spoiled(result.spoiled))
 
   outline = after_spoiling(event, now)
-  day = completed(event, outline)
+  spec outlined = outline  // The lemmas need all of it, and `spoiled` is moved out.
+  windows = windows_of(event, outline)
+  offered = queue.of(event.plan, windows, now)
+  expected = windows.map(window => window.earliest)
+  overshoots = outline.binding.overshoots(outline.earliest.times)
+  day = Schedule {
+    now,
+    windows,
+    queue: offered,
+    hinges: run_sheet.hinges(event.plan, outline.network, expected, offered),
+    spoiled: outline.spoiled,
+    overshoots,
+    conflicts: worst_conflicts(outline, overshoots),
+    missed: outline.binding.missed(outline.earliest.times),
+  }
+
+  proof hinges_are_exact(day, event, outlined)
+  proof overshoots_are_exact(day, event, outlined)
+  proof chains_are_true(day, event, outlined)
   proof conflicts_are_just(day, event)
   day
 }
 
-// Works out the rest of the schedule from its earliest times, which don't count planned times yet.
-// They come from every gap, but a settled gap sets no deadline, so it can't be overshot or missed.
-fn completed(event: Event, outline: Outline) -> Schedule {
+// Returns each point's window. The deadlines come first, since a planned time gives way to them.
+fn windows_of(event: Event, outline: Outline) -> List<Window> {
   proved require outline.is_of(event)
-  claim result.now == outline.network.now and result.spoiled == outline.spoiled
-  claim result.recorded() == outline.network.recorded
-  claim leaves_nothing_stale(event, result.recorded(), result.earliest())
-  claim result.opens_exactly(event)
-  claim result.holds_nothing_too_long(event)
-  claim result.has_exact_deadlines(event)
-  claim result.closes_exactly(event)
-  claim result.hinges_exactly(event)
-  claim every conflict in result.conflicts { result.is_true_conflict(event, conflict) }
-  claim result.has_every_overshoot(event)
-  claim result.has_only_overshoots(event)
-  claim result.lists_the_worst()
-  claim result.blames_nothing_settled(event)
+  claim outline.leads_to(event, result)
+  claim every day: Schedule {
+    if day.now == outline.network.now and day.windows == result { day.has_exact_windows(event) }
+  }
 
-  Outline { network, earliest, standings, spoiled } = outline
-  plan = settling.binding_plan(event, network.recorded, standings)
-  binding = requirements.network_of(plan, event.delays, network.recorded, network.now)
-  deadlines = binding.latest()
-  prove is_soon_enough(event, network.recorded, deadlines)
-  held = run_sheet.held(event, network, earliest.times, deadlines)
-  latest = run_sheet.hurried(event, binding, held, deadlines)
+  deadlines = outline.binding.latest()
+  held = run_sheet.held(event, outline.network, outline.earliest.times, deadlines)
+  latest = run_sheet.hurried(event, outline.binding, held, deadlines)
   windows = List.filled_by(deadlines.size, point => {
     Window {
-      recorded: network.recorded[point],
+      recorded: outline.network.recorded[point],
       earliest: held[point],
       latest: latest[point],
       deadline: deadlines[point],
     }
   })
 
-  overshoots = binding.overshoots(earliest.times)
-  conflicts = List.filled_by(
-    min(overshoots.size, max_listed_conflicts),
-    i => network.conflict_at(overshoots[i], earliest),
-  )
-  prove every i, conflict in conflicts {
-    network.has_conflict(conflict)
-      and conflict.chain.has(overshoots[i].link)
-      and conflict.short_by == overshoots[i].minutes
+  prove is_soon_enough(event, outline.network.recorded, deadlines)
+  prove is_late_enough(event, outline.network.recorded, outline.network.now, held)
+  prove windows.map(window => window.recorded) == outline.network.recorded
+  prove windows.map(window => window.earliest) == held
+  prove windows.map(window => window.latest) == latest
+  prove windows.map(window => window.deadline) == deadlines
+  windows
+}
+
+// Returns the chain behind each of the first overshoots.
+fn worst_conflicts(outline: Outline, overshoots: [Breach]) -> List<Conflict> {
+  proved require outline.network.explains(outline.earliest)
+  proved require every limit in overshoots {
+    limit.minutes == shortfall(limit.link, outline.earliest.times)
   }
 
-  offered = queue.of(event.plan, windows, network.now)
-  day = Schedule {
-    now: network.now,
-    windows,
-    queue: offered,
-    hinges: run_sheet.hinges(event.plan, network, held, offered),
-    spoiled,
-    overshoots,
-    conflicts,
-    missed: binding.breaches(earliest.times)
-      .filter(breach => not network.is_open(breach.link.from)),
-  }
+  claim outline.has_chains(overshoots, result)
 
-  prove day.recorded() == network.recorded
-  prove day.earliest() == held
-  prove day.latest() == latest
-  prove day.deadlines() == deadlines
-  prove is_late_enough(event, network.recorded, network.now, held)
-
-  prove every times: Times {
-    day.could_slip_to(event, times.at) == network.is_a_slip(held, times.at)
-  }
-
-  prove every point in 0..held.size {
-    every goal in 0..held.size {
-      day.would_put_off(event, point, goal) == network.drags(held, point, goal)
-    }
-  }
-
-  // A hold stops at the deadline, so each limit is overshot by just what it would be without one.
-  prove every link in binding.links {
-    if network.is_open(link.from)
-        and (shortfall(link, held) > 0 or shortfall(link, earliest.times) > 0) {
-      not network.is_open(link.to) and shortfall(link, held) == shortfall(link, earliest.times)
-    }
-  }
-
-  prove every link in binding.links { day.is_binding(event, link) }
-  prove every link in binding.links { day.counts(link.from, link.to, link.minutes) }
-  prove day.conflicts.size == min(day.overshoots.size, 20)
-  prove every breach in day.missed { day.is_binding(event, breach.link) }
-
-  // A settled maximum asks no more of a redo than a spoiled attempt gave, and that's in the past.
-  prove every link in network.links {
-    if is_all_past(event, network.now) and network.holds_back(link, earliest.times) {
-      day.is_binding(event, link)
-    }
-  }
-
-  prove every i, conflict in day.conflicts {
-    every link in conflict.chain {
-      link == day.overshoots[i].link
-        or is_fact(link, network.recorded, network.now)
-        or network.holds_back(link, earliest.times)
-    }
-  }
-
-  day
+  List.filled_by(min(overshoots.size, max_listed_conflicts), i => {
+    outline.network.conflict_at(overshoots[i], outline.earliest)
+  })
 }
 
 // Returns the spoiled jobs that are given up for good when this one is claimed: itself, and those

@@ -8,30 +8,10 @@ part of schedule
 
 // The day with its spoiled jobs planned afresh, and before planned times are counted.
 data Outline {
-  network: Network,  // from every gap, settled or not
-  earliest: Earliest,
-  standings: List<Standing>,  // by gap
-  spoiled: List<Breach?>,     // by job
-}
-
-// Whether the outline has just the event's requirements and records, and the least times that
-// they allow, at which nothing more would spoil.
-spec fn Outline.is_of(self, event: Event) -> Bool {
-  (network, recorded, times) = (@network, @network.recorded, @earliest.times)
-  follows_the_records(event, recorded, are_spoiled(@spoiled))
-    and settling.are_standings(event, recorded, @standings)
-    and requirements.has_all(network, event.plan, event.delays)
-    and (every link in network.links {
-      requirements.is_asked_for(link, event.plan, event.delays, recorded)
-    })
-    and network.explains(@earliest)
-    and network.fits_the_record(times)
-    and network.is_late_enough(times)
-    and is_late_enough(event, recorded, network.now, times)
-    and leaves_nothing_stale(event, recorded, times)
-    and every other: List<Int> {
-      if network.is_late_enough(other) { is_no_later(times, other) }
-    }
+  network: Network,        // from every gap
+  binding: Network,        // without the settled gaps, which set no deadline and can't be missed
+  earliest: Earliest,      // from `network`
+  spoiled: List<Breach?>,  // by job
 }
 
 fn after_spoiling(event: Event, now: Int) -> Outline {
@@ -50,7 +30,11 @@ fn after_spoiling(event: Event, now: Int) -> Outline {
     earliest = network.earliest() catch _ { panic("a plan with an impossible circle isn't saved") }
     standings = settling.standings(event, recorded, edit known)
     breaches = next_to_spoil(event, network, earliest.times, standings)
-    if breaches.is_empty() { return Outline { network, earliest, standings, spoiled } }
+    if breaches.is_empty() {
+      binding_plan = settling.binding_plan(event, recorded, standings)
+      binding = requirements.network_of(binding_plan, event.delays, recorded, now)
+      return Outline { network, binding, earliest, spoiled }
+    }
 
     // Whatever this round spoils, any fresh timetable has to redo.
     prove every other: Timetable {
