@@ -12,6 +12,7 @@ import server/private_rows
 import server/saved_state
 import ./access
 import ./accounts
+import ./changing
 import ./events
 import ./planning
 import ./records
@@ -44,8 +45,7 @@ fn add_routes(edit router: http.Router<Text>) {
   events.add_routes(edit router)
   planning.add_routes(edit router)
 
-  // The largest plan can take over 100 ms to work out, which is too near the usual limit.
-  router.with(http.Options { cpu: 2s }, group => {
+  router.with(http.Options { cpu: changing.cpu_limit }, group => {
     timing.add_routes(edit group)
     work.add_routes(edit group)
   })

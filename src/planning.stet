@@ -3,6 +3,7 @@ import json { Json }
 import server/http { Request, Response, SignedIn }
 import server/verbs { Verbs }
 import ./access
+import ./changing
 import ./plan { Draft, Name, Plan }
 import ./requirements
 import ./schedule
@@ -14,7 +15,7 @@ pub fn add_routes(edit router: http.Router<Text>) {
   router.read("GET /events/:id/plan", show_plan)
 
   // A new plan may need the schedule, which is slow to work out for the largest.
-  router.with(http.Options { max_body: 1 << 20, cpu: 2s }, group => {
+  router.with(http.Options { max_body: 1 << 20, cpu: changing.cpu_limit }, group => {
     group.write("PUT /events/:id/plan", replace_plan)
   })
 }

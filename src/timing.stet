@@ -5,6 +5,7 @@ import json { Json }
 import server/http { Request, Response, SignedIn }
 import server/verbs { Verbs }
 import ./access
+import ./changing { change_event }
 import ./plan { SomeMinutes }
 import ./records
 import ./replies { RecordsReply, ScheduleReply }
@@ -35,23 +36,6 @@ fn show_records(caller: SignedIn<Text>, request: Request, id: Str) -> RecordsRep
   })
 }
 
-// `change` is given the event and the minute.
-fn change_day(
-  caller: SignedIn<Text>,
-  request: Request,
-  id: Str,
-  change: fn(edit Event, Int) fails error.Error,
-) -> Response {
-  access.write(caller, request, id, (state, tx) => {
-    var event = access.event(state, access.writer_for(tx), id, :manager)
-    now = times.minute_of(tx.now)
-    change(edit event, now)
-    reply = replies.whole(event, schedule.of(event, now))
-    state.save_event(id, event)
-    http.json_of(200, reply)
-  })
-}
-
 // `change` is given the event, the index of the moment that's named, and the minute.
 fn change_moment(
   caller: SignedIn<Text>,
@@ -60,9 +44,10 @@ fn change_moment(
   name: Str,
   change: fn(edit Event, Size, Int) fails error.Error,
 ) -> Response {
-  change_day(caller, request, id, (event, now) => {
+  change_event(caller, request, id, :manager, (event, context) => {
     moment = error.found(event.plan.find_moment(name))
-    change(edit event, moment, now)
+    change(edit event, moment, context.now)
+    :whole_schedule
   })
 }
 
@@ -120,7 +105,10 @@ fn confirm(
 }
 
 fn cancel(caller: SignedIn<Text>, request: Request, id: Str, name: Str) -> Response {
-  change_day(caller, request, id, (event, _) => cancel_job(edit event, name))
+  change_event(caller, request, id, :manager, (event, _) => {
+    cancel_job(edit event, name)
+    :whole_schedule
+  })
 }
 
 // Takes a job out of the plan. Any times that were recorded for it stay, as they never move.

@@ -4,6 +4,7 @@ import json { Json }
 import server/http { Request, Response, SignedIn }
 import server/verbs { Verbs }
 import ./access
+import ./changing { change_event }
 import ./records { Attempt, Records }
 import ./replies { JobReply }
 import ./schedule { Schedule }
@@ -43,13 +44,8 @@ fn claim_named(caller: SignedIn<Text>, request: Request, id: Str, name: Str) -> 
 
 // The queue is worked out in the change that takes from it, so two callers can't get the same job.
 fn claim_job(caller: SignedIn<Text>, request: Request, id: Str, name: Str?) -> Response {
-  access.write(caller, request, id, (state, tx) => {
-    var event = access.event(state, access.writer_for(tx), id, :staff)
-    now = times.minute_of(tx.now)
-    job = take_job(edit event, name, tx.user_id, now)
-    reply = replies.job(event, schedule.of(event, now), job)
-    state.save_event(id, event)
-    http.json_of(200, reply)
+  change_event(caller, request, id, :staff, (event, context) => {
+    :job(take_job(edit event, name, context.viewer.id, context.now))
   })
 }
 
@@ -170,23 +166,18 @@ fn handle_job(
   name: Str,
   ending: Ending,
 ) -> Response {
-  access.write(caller, request, id, (state, tx) => {
-    viewer = access.writer_for(tx)
-    var event = access.event(state, viewer, id, :staff)
+  change_event(caller, request, id, :staff, (event, context) => {
     job = error.found(event.plan.find_job(name))
     if event.records.current(name) is some(attempt) {
-      access.permit_handling(state, viewer, id, attempt)
+      access.permit_handling(context.state, context.viewer, id, attempt)
     }
 
-    now = times.minute_of(tx.now)
-    end_job(edit event, name, ending, now)
-    reply = replies.job(event, schedule.of(event, now), job)
-    state.save_event(id, event)
-    http.json_of(200, reply)
+    end_job(edit event, name, ending, context.now)
+    :job(job)
   })
 }
 
-// These claims are worded as `State.rules` are, which keeps the proofs of those short.
+// These claims are worded as the rules in rules.stet are, which keeps the proofs of those short.
 fn end_job(edit event: Event, name: Str, ending: Ending, now: Int) {
   claim event.has_timing_of(old event)
   claim event.records.keeps_times_of((old event).records)
