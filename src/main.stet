@@ -12,6 +12,7 @@ import server/private_rows
 import server/saved_state
 import ./access
 import ./accounts
+import ./cancelling
 import ./changing
 import ./events
 import ./planning
@@ -38,7 +39,7 @@ claim never uses records.Records.start except [work.take_job]
 claim never uses records.Records.discard_spoiled except [work.take_job]
 
 // So a job's attempts are only set aside as it leaves the plan.
-claim never uses records.Records.cancel except [timing.cancel_job]
+claim never uses records.Records.cancel except [cancelling.cancel_job]
 
 fn add_routes(edit router: http.Router<Text>) {
   accounts.add_routes(edit router)
@@ -47,6 +48,7 @@ fn add_routes(edit router: http.Router<Text>) {
 
   router.with(http.Options { cpu: changing.cpu_limit }, group => {
     timing.add_routes(edit group)
+    cancelling.add_routes(edit group)
     work.add_routes(edit group)
   })
 

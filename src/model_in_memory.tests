@@ -1,5 +1,6 @@
 // Plays random days on the functions that the routes call, and compares each step with the model.
 import random
+import ./cancelling
 import ./model { Day, Seen, Step }
 import ./plan { Draft }
 import ./planning
@@ -37,7 +38,7 @@ fn apply_to(edit event: Event, step: Step, now: Int) -> Bool {
       :claim(member, job) => { _ = work.take_job(edit event, job, member, now) }
       :finish(job) => event.records.finish(job, now)
       :release(job) => event.records.release(job)
-      :cancel(job) => timing.cancel_job(edit event, job)
+      :cancel(job) => cancelling.cancel_job(edit event, job)
       :replace_plan(draft) => planning.adopt(edit event, draft.to_plan())
     }
   } catch _ {
