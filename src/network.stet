@@ -119,21 +119,22 @@ pub fn Network.earliest(self) -> Earliest {
       }
     }
 
-    var is_settled = true
+    var is_steady = true
     for link in @links {
       time = times[link.from] + link.minutes
       if @is_open(link.to) and time > times[link.to] {
         times[link.to] = time
         pushed_by[link.to] = link
         last_pushed = link.to
-        is_settled = false
+        is_steady = false
       }
     }
 
-    if is_settled { return Earliest { times, pushed_by } }
+    if is_steady { return Earliest { times, pushed_by } }
   }
 
-  // A chain with no circle has fewer links than there are points, so it would have settled.
+  // A chain with no circle has fewer links than there are points, so the times would be steady by
+  // now.
   fail @checked(circle_behind(last_pushed, pushed_by))
 }
 
@@ -147,28 +148,28 @@ pub fn Network.put_off(self, take times: List<Int>) -> List<Int> {
   }
 
   for _ in 0..times.size {
-    var is_settled = true
+    var is_steady = true
     for link in @links {
       time = times[link.from] + link.minutes
       if @is_open(link.to) and time > times[link.to] {
         times[link.to] = time
-        is_settled = false
+        is_steady = false
       }
     }
 
-    if is_settled { return times }
+    if is_steady { return times }
   }
 
   panic("the links are circular, which `earliest` would have reported")
 }
 
-// Returns each point's latest time, or none if nothing limits it. It's before the earliest if the
+// Returns each point's deadline, or none if nothing limits it. It's before the earliest if the
 // point is already too late. Call this only once `earliest` has succeeded.
-pub fn Network.latest(self) -> List<Int?> {
+pub fn Network.deadlines(self) -> List<Int?> {
   claim @is_soon_enough(result)
   claim every other: List<Int?> {
     if @is_soon_enough(other) {
-      every point, latest in result { is_in_time(other[point], 0, latest) }
+      every point, deadline in result { is_in_time(other[point], 0, deadline) }
     }
   }
 
@@ -187,16 +188,16 @@ pub fn Network.bring_forward(self, take times: List<Int?>) -> List<Int?> {
   }
 
   for _ in 0..times.size {
-    var is_settled = true
+    var is_steady = true
     for link in reverse @links {
       time = (times[link.to] else continue) - link.minutes
       if @is_open(link.from) and not (times[link.from] is some(limit) and limit <= time) {
         times[link.from] = time
-        is_settled = false
+        is_steady = false
       }
     }
 
-    if is_settled { return times }
+    if is_steady { return times }
   }
 
   panic("the links are circular, which `earliest` would have reported")

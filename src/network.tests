@@ -30,7 +30,7 @@ fn longest_chains(network: Network) -> List<List<Int?>> {
 
 fn lengthen(edit longest: Int?, minutes: Int) { longest = max(longest else minutes, minutes) }
 
-test "earliest and latest times agree with a table of all chains" (sketch: Sketch) {
+test "earliest times and deadlines agree with a table of all chains" (sketch: Sketch) {
   network = sketch.network()
   longest = longest_chains(network)
   var is_circular = false
@@ -43,7 +43,7 @@ test "earliest and latest times agree with a table of all chains" (sketch: Sketc
     return
   }
 
-  (earliest, latest) = (network.earliest().times, network.latest())
+  (earliest, deadlines) = (network.earliest().times, network.deadlines())
   for point, recorded in network.recorded {
     var floors: List<Int> = [network.now], ceilings = List<Int>()
     for other, time in network.recorded {
@@ -54,11 +54,11 @@ test "earliest and latest times agree with a table of all chains" (sketch: Sketc
     }
 
     expect some(earliest[point]) == (recorded else floors.max())
-    expect latest[point] == (recorded else ceilings.min())
+    expect deadlines[point] == (recorded else ceilings.min())
   }
 }
 
-test "a chain through every point settles, whichever way its links are listed" {
+test "a chain through every point is followed to its end, whichever way its links are listed" {
   var links = [Link { from: origin, to: 1, minutes: 100, reason: :earliest }] + List<Link>()
   for from in 1..50 {
     links.push(Link { from, to: from + 1, minutes: 1, reason: :min_gap })
@@ -71,7 +71,7 @@ test "a chain through every point settles, whichever way its links are listed" {
   recorded[origin] = 0
   network = Network { now: 0, recorded, links }
   expect network.earliest().times[50] == 149
-  expect network.latest()[1] == 151
+  expect network.deadlines()[1] == 151
 }
 
 fn conflicts_in(network: Network) -> List<Conflict> {

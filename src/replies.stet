@@ -1,6 +1,6 @@
 // How a schedule and its records are shown to callers.
 import json { Json }
-import ./plan { Occasion, Plan }
+import ./plan { Job, Occasion, Plan }
 import ./queue
 import ./records { Discard, Records }
 import ./schedule { Schedule }
@@ -78,14 +78,14 @@ fn moment(event: Event, day: Schedule, index: Size) -> MomentReply {
 }
 
 pub fn job(event: Event, day: Schedule, index: Size) -> JobReply {
-  planned = event.plan.jobs[index]
+  Job { name, note, .. } = event.plan.jobs[index]
   spoiled = day.spoiled[index]
   JobReply {
-    name: planned.name,
-    note: planned.note,
+    name,
+    note,
     status: status(event.plan, day, index),
-    claimed_by: if spoiled is none { event.records.current(planned.name)?.by } else { none },
-    is_redo: spoiled is not none or event.records.has_spoiled(planned.name),
+    claimed_by: if spoiled is none { event.records.current(name)?.by } else { none },
+    is_redo: spoiled is not none or event.records.has_spoiled(name),
     spoiled_by: spoiled.map(breach => wording.breach(event.plan, breach)),
     waiting_for: queue.awaited(event.plan, day.windows, index).map(it => event.plan.point_name(it)),
     start: window(day, event.plan.start_point(index)),

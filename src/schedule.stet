@@ -98,7 +98,7 @@ fn windows_of(event: Event, outline: Outline) -> List<Window> {
     if day.now == outline.network.now and day.windows == result { day.has_exact_windows(event) }
   }
 
-  deadlines = outline.binding.latest()
+  deadlines = outline.binding.deadlines()
   held = run_sheet.held(event, outline.network, outline.earliest.times, deadlines)
   latest = run_sheet.hurried(event, outline.binding, held, deadlines)
   windows = List.filled_by(deadlines.size, point => {
