@@ -119,16 +119,10 @@ pub fn Network.earliest(self) -> Earliest {
       }
     }
 
-    var is_steady = true
-    for link in @links {
-      time = times[link.from] + link.minutes
-      if @is_open(link.to) and time > times[link.to] {
-        times[link.to] = time
-        pushed_by[link.to] = link
-        last_pushed = link.to
-        is_steady = false
-      }
-    }
+    is_steady = @push_once(edit times, link => {
+      pushed_by[link.to] = link
+      last_pushed = link.to
+    })
 
     if is_steady { return Earliest { times, pushed_by } }
   }
@@ -148,19 +142,26 @@ pub fn Network.put_off(self, take times: List<Int>) -> List<Int> {
   }
 
   for _ in 0..times.size {
-    var is_steady = true
-    for link in @links {
-      time = times[link.from] + link.minutes
-      if @is_open(link.to) and time > times[link.to] {
-        times[link.to] = time
-        is_steady = false
-      }
-    }
-
-    if is_steady { return times }
+    if @push_once(edit times, _ => {}) { return times }
   }
 
   panic("the links are circular, which `earliest` would have reported")
+}
+
+// Goes through the links once. Each that's missed pushes its open point later, and is passed to
+// `on_push`. Returns whether the times were steady, so that none was.
+inline fn Network.push_once(self, edit times: List<Int>, on_push: fn(Link)) -> Bool {
+  var is_steady = true
+  for link in @links {
+    time = times[link.from] + link.minutes
+    if @is_open(link.to) and time > times[link.to] {
+      times[link.to] = time
+      on_push(link)
+      is_steady = false
+    }
+  }
+
+  is_steady
 }
 
 // Returns each point's deadline, or none if nothing limits it. It's before the earliest if the
