@@ -3,7 +3,7 @@
 import error
 import server/http { Request, Response, SignedIn }
 import server/verbs { Verbs }
-import ./changing { change_event }
+import ./changing { change_as_manager }
 import ./state { Event }
 
 pub fn add_routes(edit router: http.Router<Text>) {
@@ -11,10 +11,7 @@ pub fn add_routes(edit router: http.Router<Text>) {
 }
 
 fn cancel(caller: SignedIn<Text>, request: Request, id: Str, name: Str) -> Response {
-  change_event(caller, request, id, :manager, (event, _) => {
-    cancel_job(edit event, name)
-    :whole_schedule
-  })
+  change_as_manager(caller, request, id, (event, _) => cancel_job(edit event, name))
 }
 
 // Takes a job out of the plan. Any times that were recorded for it stay, as they never move.
@@ -34,6 +31,7 @@ pub fn cancel_job(edit event: Event, name: Str) {
     event.records.current(name) is none and not event.records.has_spoiled(name)
   }
 
+  // These repeat the claims on Records, as the proofs of the rules in rules.stet need them here.
   claim event.records.keeps_times_of((old event).records)
   claim event.records.keeps_discards_of((old event).records)
   claim if (old event).records.shares_no_job() { event.records.shares_no_job() }

@@ -153,6 +153,7 @@ pub fn Network.overshoots(self, times: [Int]) -> List<Breach> {
 }
 
 pub spec fn Network.are_overshoots(self, times: [Int], breaches: [Breach]) -> Bool {
+  opaque
   (every breach in breaches {
     @links.has(breach.link)
       and @is_open(breach.link.from)

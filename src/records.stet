@@ -145,6 +145,8 @@ fn Records.find_current(self, job: Str) -> Size? {
 
 pub fn Records.start(edit self, job: Str, by: Str, now: Int) {
   require @current(job) is none
+  claim identical(@confirmed, old @confirmed)
+  claim @attempts == old @attempts + [Attempt { job, by, started: now }]
 
   @attempts.push(Attempt { job, by, started: now })
 }

@@ -1,61 +1,101 @@
-// The rules that every change to the stored data has to pass, by subject. `State.rules` runs them.
-// Each is checked at each change. One with a `proved require` is also proved for every route.
+// The rules that every change to the stored data has to pass, whichever route made it. If one is
+// broken, nothing is saved. One with a `proved require` is also proved for every route.
 part of state
 
-// Who may change what.
-inline fn check_access(before: State, after: State, edit tx: Tx) {
-  keeps_manager = after.events.all_changes(before.events, (_, old_row, new_row) => {
-    manager = old_row?.owner else tx.user_id
-    if new_row is some(row) { row.owner == manager } else { manager == tx.user_id }
-  })
+pub State is saved_state.Stored {
+  keeps_members = true
 
-  kept_manager = tx.keeps_rule("an event belongs to whoever created it", keeps_manager)
-  proved require kept_manager
+  // A `proved require` only reaches the routes from this function, so it can't move to a helper.
+  fn rules(before: State, after: State, edit tx: Tx) {
+    State { events: _, crew: _ } = after  // A new table won't compile until it's listed here.
+    (user, now) = (tx.user_id, times.minute_of(tx.now))
 
-  only_by_crew = after.events.all_changes(before.events, (id, old_row, _) => {
-    old_row is none or before.crew.has((id, tx.user_id))
-  })
+    // Access.
+    kept_manager =
+      tx.keeps_rule("an event belongs to whoever created it", keeps_manager(before, after, user))
+    proved require kept_manager
+    tx.guard_rule("only its crew can change an event", is_by_crew(before, after, user))
+    kept_timed_by_manager = tx.keeps_rule(
+      "only its manager can change an event's timing",
+      is_timed_by_manager(before, after, user),
+    )
+    proved require kept_timed_by_manager
+    kept_only_by_manager = tx.keeps_rule(
+      "only the manager chooses the crew, but anyone can leave it",
+      is_crewed_by_manager(before, after, user),
+    )
+    proved require kept_only_by_manager
 
-  tx.guard_rule("only its crew can change an event", only_by_crew)
+    // Timing.
+    kept_planned_in_time = tx.keeps_rule(
+      "a moment is never planned anew for after its delay",
+      is_planned_in_time(before, after),
+    )
+    proved require kept_planned_in_time
+    kept_delayed_ahead =
+      tx.keeps_rule("a delay is never set in the past", is_delayed_ahead(before, after, now))
+    proved require kept_delayed_ahead
+    tx.guard_rule(
+      "a job in progress only leaves the plan by being cancelled",
+      keeps_work(before, after, now),
+    )
 
-  timed_by_manager = all_saves(before, after, (manager, was, is_now) => {
-    manager == tx.user_id or is_now.has_timing_of(was)
-  })
+    // Records.
+    kept_never_move = tx.keeps_rule("recorded times never move", keeps_times(before, after))
+    proved require kept_never_move
+    kept_one_holder =
+      tx.keeps_rule("two people never hold the same job", has_one_holder(before, after))
+    proved require kept_one_holder
+    kept_stay_discarded =
+      tx.keeps_rule("a discarded attempt never counts again", keeps_discards(before, after))
+    proved require kept_stay_discarded
 
-  kept_timed_by_manager =
-    tx.keeps_rule("only its manager can change an event's timing", timed_by_manager)
-  proved require kept_timed_by_manager
-
-  only_by_manager = after.crew.all_changes(before.crew, ((id, member), _, name) => {
-    is_leaving = member == tx.user_id and name is none
-    is_leaving or (before.events.get(id) else after.events.get(id))?.owner == tx.user_id
-  })
-
-  kept_only_by_manager =
-    tx.keeps_rule("only the manager chooses the crew, but anyone can leave it", only_by_manager)
-  proved require kept_only_by_manager
+    check_limits(before, after, edit tx)
+  }
 }
 
-// What a new plan or a delay may do to the day.
-inline fn check_timing(before: State, after: State, edit tx: Tx) {
-  planned_in_time = all_saves(before, after, (_, was, is_now) => is_now.overrides_no_new_time(was))
-  kept_planned_in_time =
-    tx.keeps_rule("a moment is never planned anew for after its delay", planned_in_time)
-  proved require kept_planned_in_time
+// Access: who may change what.
 
-  now = times.minute_of(tx.now)
-  delayed_ahead = all_saves(before, after, (_, was, is_now) => {
+inline fn keeps_manager(before: State, after: State, user: Str) -> Bool {
+  after.events.all_changes(before.events, (_, old_row, new_row) => {
+    manager = old_row?.owner else user
+    if new_row is some(row) { row.owner == manager } else { manager == user }
+  })
+}
+
+inline fn is_by_crew(before: State, after: State, user: Str) -> Bool {
+  after.events.all_changes(before.events, (id, old_row, _) => {
+    old_row is none or before.crew.has((id, user))
+  })
+}
+
+inline fn is_timed_by_manager(before: State, after: State, user: Str) -> Bool {
+  all_saves(before, after, (manager, was, is_now) => manager == user or is_now.has_timing_of(was))
+}
+
+inline fn is_crewed_by_manager(before: State, after: State, user: Str) -> Bool {
+  after.crew.all_changes(before.crew, ((id, member), _, name) => {
+    is_leaving = member == user and name is none
+    is_leaving or (before.events.get(id) else after.events.get(id))?.owner == user
+  })
+}
+
+// Timing: what a new plan or a delay may do to the day.
+
+inline fn is_planned_in_time(before: State, after: State) -> Bool {
+  all_saves(before, after, (_, was, is_now) => is_now.overrides_no_new_time(was))
+}
+
+inline fn is_delayed_ahead(before: State, after: State, now: Int) -> Bool {
+  all_saves(before, after, (_, was, is_now) => {
     is_now.delays.all((moment, until) => until >= now or was.delays.get(moment) == until)
   })
+}
 
-  kept_delayed_ahead = tx.keeps_rule("a delay is never set in the past", delayed_ahead)
-  proved require kept_delayed_ahead
-
-  // This one isn't proved for every route. It works out the schedule to see what had spoiled, and
-  // the proof didn't go through with that in it. The plan's own route has a proved check.
-  keeps_work =
-    all_saves(before, after, (_, was, is_now) => is_now.drops_no_job_in_progress(was, now))
-  tx.guard_rule("a job in progress only leaves the plan by being cancelled", keeps_work)
+// This isn't proved for every route. It works out the schedule to see what had spoiled, and the
+// proof didn't go through with that in it. The plan's own route has a proved check.
+inline fn keeps_work(before: State, after: State, now: Int) -> Bool {
+  all_saves(before, after, (_, was, is_now) => is_now.drops_no_job_in_progress(was, now))
 }
 
 // A delay takes the place of a planned time, so it would silently bring a later one forward. This
@@ -85,26 +125,24 @@ fn Event.drops_no_job_in_progress(self, was: Event, now: Int) -> Bool {
   every job, breach in spoiled { not is_dropped[job] or breach is not none }
 }
 
-// What has happened stays as it was recorded.
-inline fn check_records(before: State, after: State, edit tx: Tx) {
-  never_move =
-    all_saves(before, after, (_, was, is_now) => is_now.records.keeps_times_of(was.records))
-  kept_never_move = tx.keeps_rule("recorded times never move", never_move)
-  proved require kept_never_move
+// Records: what has happened stays as it was recorded.
 
-  // A proof starts from any rows at all, so this says that no change makes the first shared job.
-  one_holder = all_saves(before, after, (_, was, is_now) => {
+inline fn keeps_times(before: State, after: State) -> Bool {
+  all_saves(before, after, (_, was, is_now) => is_now.records.keeps_times_of(was.records))
+}
+
+// A proof starts from any rows at all, so this says that no change makes the first shared job.
+inline fn has_one_holder(before: State, after: State) -> Bool {
+  all_saves(before, after, (_, was, is_now) => {
     not is_now.records.has_shared_job() or was.records.has_shared_job()
   })
-
-  kept_one_holder = tx.keeps_rule("two people never hold the same job", one_holder)
-  proved require kept_one_holder
-
-  stay_discarded =
-    all_saves(before, after, (_, was, is_now) => is_now.records.keeps_discards_of(was.records))
-  kept_stay_discarded = tx.keeps_rule("a discarded attempt never counts again", stay_discarded)
-  proved require kept_stay_discarded
 }
+
+inline fn keeps_discards(before: State, after: State) -> Bool {
+  all_saves(before, after, (_, was, is_now) => is_now.records.keeps_discards_of(was.records))
+}
+
+// Limits: how much one event or one member may store.
 
 const max_events = 200
 const max_crew = 200

@@ -138,6 +138,7 @@ pub spec fn are_hinges(
   offered: [Size],
   hinges: [List<Size>],
 ) -> Bool {
+  opaque
   hinges.size == plan.moments.size and every i, jobs in hinges {
     every job: Size {
       jobs.has(job)

@@ -5,6 +5,7 @@ part of schedule
 // Whether the outline has just the event's requirements and records, and the least times that
 // they allow, at which nothing more would spoil.
 spec fn Outline.is_of(self, event: Event) -> Bool {
+  opaque
   (network, recorded, times) = (@network, @network.recorded, @earliest.times)
   follows_the_records(event, recorded, are_spoiled(@spoiled))
     and @binds_just(event)
@@ -41,6 +42,7 @@ spec fn Outline.binds_just(self, event: Event) -> Bool {
 
 // Whether the windows have the outline's recorded times, and their holds do no harm to it.
 spec fn Outline.leads_to(self, event: Event, windows: [Window]) -> Bool {
+  opaque
   (held, deadlines) = (windows.map(it => it.earliest), windows.map(it => it.deadline))
   windows.map(it => it.recorded) == @network.recorded
     and @network.fits_the_record(held)
@@ -51,6 +53,7 @@ spec fn Outline.leads_to(self, event: Event, windows: [Window]) -> Bool {
 }
 
 spec fn Schedule.has_exact_windows(self, event: Event) -> Bool {
+  opaque
   @opens_exactly(event)
     and @holds_nothing_too_long(event)
     and @has_exact_deadlines(event)
@@ -59,6 +62,7 @@ spec fn Schedule.has_exact_windows(self, event: Event) -> Bool {
 
 // Whether the first 20 overshoots each have a conflict, made of that limit and what pushes it.
 spec fn Outline.has_chains(self, overshoots: [Breach], conflicts: [Conflict]) -> Bool {
+  opaque
   conflicts.size == min(overshoots.size, 20) and every i, conflict in conflicts {
     @network.has_conflict(conflict)
       and conflict.chain.has(overshoots[i].link)

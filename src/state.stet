@@ -67,16 +67,3 @@ pub fn State.remove_member(edit self, edit tx: Tx, _member_id: Str) {
   for id in @events.all_with_key(it => it.manager, tx.user_id).keys() { @remove_event(id) }
   for key in @crew.all_with_key(it => it.member, tx.user_id).keys() { @crew.remove(key) }
 }
-
-pub State is saved_state.Stored {
-  keeps_members = true
-
-  // This runs after every change, whichever route made it. If a rule is broken, nothing is saved.
-  fn rules(before: State, after: State, edit tx: Tx) {
-    State { events: _, crew: _ } = after  // A new table won't compile until it's listed here.
-    check_access(before, after, edit tx)
-    check_timing(before, after, edit tx)
-    check_records(before, after, edit tx)
-    check_limits(before, after, edit tx)
-  }
-}

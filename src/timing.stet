@@ -5,7 +5,7 @@ import json { Json }
 import server/http { Request, Response, SignedIn }
 import server/verbs { Verbs }
 import ./access
-import ./changing { change_event }
+import ./changing { change_as_manager }
 import ./plan { SomeMinutes }
 import ./records
 import ./replies { RecordsReply, ScheduleReply }
@@ -43,10 +43,9 @@ fn change_moment(
   name: Str,
   change: fn(edit Event, Size, Int) fails error.Error,
 ) -> Response {
-  change_event(caller, request, id, :manager, (event, context) => {
+  change_as_manager(caller, request, id, (event, now) => {
     moment = error.found(event.plan.find_moment(name))
-    change(edit event, moment, context.now)
-    :whole_schedule
+    change(edit event, moment, now)
   })
 }
 

@@ -4,7 +4,7 @@ import json { Json }
 import server/http { Request, Response, SignedIn }
 import server/verbs { Verbs }
 import ./access
-import ./changing { change_event }
+import ./changing { change_as_staff }
 import ./records { Attempt, Records }
 import ./replies { JobReply }
 import ./schedule { Schedule }
@@ -44,9 +44,21 @@ fn claim_named(caller: SignedIn<Text>, request: Request, id: Str, name: Str) -> 
 
 // The queue is worked out in the change that takes from it, so two callers can't get the same job.
 fn claim_job(caller: SignedIn<Text>, request: Request, id: Str, name: Str?) -> Response {
-  change_event(caller, request, id, :staff, (event, context) => {
-    :job(take_job(edit event, name, context.viewer.id, context.now))
+  change_as_staff(caller, request, id, (event, context) => {
+    start_job(edit event, name, context.viewer.id, context.now)
   })
+}
+
+// This is only `take_job` with fewer claims. Those about the schedule would swamp the proofs of the
+// rules in rules.stet.
+fn start_job(edit event: Event, name: Str?, member_id: Str, now: Int) -> Size {
+  claim identical(event, Event { ..old event, records: event.records })
+  claim event.has_timing_of(old event)
+  claim event.records.keeps_times_of((old event).records)
+  claim event.records.keeps_discards_of((old event).records)
+  claim if (old event).records.shares_no_job() { event.records.shares_no_job() }
+
+  take_job(edit event, name, member_id, now)
 }
 
 // Starts the job that's named, or else the first on offer, and returns it.
@@ -166,14 +178,14 @@ fn handle_job(
   name: Str,
   ending: Ending,
 ) -> Response {
-  change_event(caller, request, id, :staff, (event, context) => {
+  change_as_staff(caller, request, id, (event, context) => {
     job = error.found(event.plan.find_job(name))
     if event.records.current(name) is some(attempt) {
       access.permit_handling(context.state, context.viewer, id, attempt)
     }
 
     end_job(edit event, name, ending, context.now)
-    :job(job)
+    job
   })
 }
 
