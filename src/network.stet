@@ -309,6 +309,8 @@ pub fn Network.dragging(self, goal: Size, times: [Int], sources: [List<Size>]) -
   }
 
   prove @is_a_slip(times, slipped.at) and not slipped.is_after(times, goal)
+
+  // So no point that wasn't found drags the goal.
   prove every it, found in is_found {
     if @is_open(it) and not found { slipped.is_after(times, it) }
   }
